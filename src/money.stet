@@ -1,6 +1,6 @@
 // Amounts of money and percentages, as people type and read them.
 
-type Hundredths = Decimal(2)
+pub type Hundredths = Decimal(2)
 
 // A price or a limit that someone has entered.
 pub type Amount = Hundredths where 0 <= it <= 999_999_999.99

@@ -1,0 +1,102 @@
+// What one item is worth. Nothing here knows where the item was kept.
+import json { Json }
+import ./age { Months }
+import ./money { Amount, Cents, Percent, cents }
+
+pub type Quantity = Int where 1 <= it <= 999_999
+
+// What the family remembers about an item's worth. A blank is none.
+pub data Facts is Json {
+  quantity: Quantity = 1,
+  // What one would cost new.
+  price: Amount? = none,
+  age: Months? = none,
+  // This takes the place of its category's yearly allowance.
+  yearly_allowance: Percent? = none,
+}
+
+// What the policy says about each item in a category. A blank is none.
+pub data ItemTerms is Json {
+  // The share of the cost new that comes off for each year of age.
+  yearly_allowance: Percent? = none,
+  // The most that comes off, however old the item is.
+  max_allowance: Percent? = none,
+  // The most that's paid for one article.
+  item_limit: Amount? = none,
+}
+
+// Returns the terms that apply in a category, given those of the category around it.
+pub fn ItemTerms.inside(self, outer: ItemTerms) -> ItemTerms {
+  // An inner category can tighten an item limit, but can't escape one.
+  claim if outer.item_limit is some(limit) { result.item_limit is some(used) and used <= limit }
+  claim if @item_limit is some(limit) { result.item_limit is some(used) and used <= limit }
+  claim result.item_limit == @item_limit or result.item_limit == outer.item_limit
+
+  ItemTerms {
+    yearly_allowance: @yearly_allowance else outer.yearly_allowance,
+    max_allowance: @max_allowance else outer.max_allowance,
+    item_limit: match (@item_limit, outer.item_limit) {
+      (some(own), some(around)) => min(own, around)
+      else => @item_limit else outer.item_limit
+    },
+  }
+}
+
+// More than the highest price times the highest quantity.
+pub type ItemCents = Cents where 0 <= it <= 100_000_000_000_000_000
+
+pub data Valuation {
+  cost_new: ItemCents,
+  // The cost new, less the allowance for age.
+  loss: ItemCents,
+  // The loss, held to the item limit. Its categories' limits come after this.
+  estimate: ItemCents,
+}
+
+pub fn Valuation.allowance(self) -> Cents { @cost_new - @loss }
+pub fn Valuation.over_limit(self) -> Cents { @loss - @estimate }
+
+// A share of the cost is counted in twelfths of a hundredth of a percent, so that a month's
+// allowance is exact.
+const whole_share = 12 * 100 * 100
+
+pub fn yearly_allowance(facts: Facts, terms: ItemTerms) -> Percent? {
+  facts.yearly_allowance else terms.yearly_allowance
+}
+
+fn share_for_age(facts: Facts, terms: ItemTerms) -> Int {
+  claim 0 <= result <= whole_share
+
+  yearly = yearly_allowance(facts, terms) else return 0
+  months = facts.age else return 0
+  most: Percent = terms.max_allowance else 100
+  min(yearly.units * months, most.units * 12)
+}
+
+pub fn value(facts: Facts, terms: ItemTerms) -> Valuation {
+  claim result.cost_new == if facts.price is some(price) { price.units * facts.quantity } else { 0 }
+
+  // Age never makes a thing worth less than nothing or more than new, and takes nothing off a new
+  // thing.
+  claim 0 <= result.loss <= result.cost_new
+  claim if facts.age is none or facts.age == 0 { result.loss == result.cost_new }
+
+  // No more comes off than the policy's most, give or take half a cent.
+  claim if terms.max_allowance is some(most) {
+    (result.cost_new - result.loss) * 10_000 < result.cost_new * most.units + 5_000
+  }
+
+  claim result.estimate
+    == if terms.item_limit is some(limit) {
+      min(result.loss, limit.units * facts.quantity)
+    } else {
+      result.loss
+    }
+
+  cost_new = if facts.price is some(price) { cents(price) * facts.quantity } else { 0 }
+
+  // This rounds to the nearest cent, and half a cent goes to the family.
+  loss = (cost_new * (whole_share - share_for_age(facts, terms)) + whole_share / 2) / whole_share
+  limit = terms.item_limit else return Valuation { cost_new, loss, estimate: loss }
+  Valuation { cost_new, loss, estimate: min(loss, cents(limit) * facts.quantity) }
+}

@@ -1,0 +1,154 @@
+// All that the family has entered. There's one list of items, and each item points into both
+// outlines, so neither view has a copy of its own.
+import json { Json }
+import ./money { Amount }
+import ./outline { HeadingId, Outline }
+import ./valuation { Facts, ItemTerms }
+
+pub table Side | noun: Str {
+  rooms        | "place"
+  policy       | "category"
+}
+
+pub fn Side.other(self) -> Side {
+  if self is :rooms { :policy } else { :rooms }
+}
+
+pub type ItemId = distinct Int
+
+pub data Details is Json { name: Text, listed_by: Text = "", note: Text = "", facts: Facts }
+pub data Item is Json { id: ItemId, details: Details, place: HeadingId, category: HeadingId }
+
+pub fn Item.heading(self, side: Side) -> HeadingId {
+  match side {
+    :rooms => @place
+    :policy => @category
+  }
+}
+
+fn Item.put_under(edit self, side: Side, heading: HeadingId) {
+  match side {
+    :rooms => @place = heading
+    :policy => @category = heading
+  }
+}
+
+// What the policy says about a category. `limit` is for all that's in it together.
+pub data Terms is Json { limit: Amount? = none, each_item: ItemTerms = ItemTerms {} }
+
+pub type Inventory {
+  pub readonly places: Outline,
+  pub readonly categories: Outline,
+  pub readonly terms: Map<HeadingId, Terms> = Map(),
+  pub readonly items: List<Item> = [],
+}
+  // Each item is somewhere in both outlines, and is in the list once.
+  // allow(slow-guard): this only runs as a file is read, and is quick for 10,000 items
+  claim every item in @items { @places.has(item.place) and @categories.has(item.category) }
+  // allow(slow-guard): the same
+  claim every at in 0..@items.size {
+    every earlier in 0..at { @items[earlier].id != @items[at].id }
+  }
+
+  // There's only one way for an item to leave the list.
+  claim every method except [remove_item] {
+    (old @items).size <= @items.size
+      and every at in 0..(old @items).size { @items[at].id == (old @items)[at].id }
+  }
+
+pub Inventory is Json { is_saved = true }
+
+pub fn Inventory.new() -> Inventory {
+  Inventory { places: Outline.new("Home"), categories: Outline.new("Whole policy") }
+}
+
+pub fn Inventory.outline(self, side: Side) -> read Outline {
+  match side {
+    :rooms => @places
+    :policy => @categories
+  }
+}
+
+pub fn Inventory.position(self, id: ItemId) -> Size {
+  claim result < @items.size and @items[result].id == id
+
+  @items.find_where(item => item.id == id) else panic("the item is in the list")
+}
+
+pub fn Inventory.item(self, id: ItemId) -> read Item { @items[@position(id)] }
+
+pub fn Inventory.terms_of(self, category: HeadingId) -> Terms { @terms.get(category) else Terms {} }
+
+pub fn Inventory.add_item(
+  edit self,
+  take details: Details,
+  place: HeadingId,
+  category: HeadingId,
+) -> ItemId {
+  require @places.has(place), @categories.has(category)
+  claim @items == old @items + [Item { id: result, details, place, category }]
+
+  var id = ItemId(@items.size + 1)
+  while @items.any(item => item.id == id) { id += 1 }
+  @items.push(Item { id, details, place, category })
+  id
+}
+
+pub fn Inventory.set_details(edit self, id: ItemId, take details: Details) {
+  @items[@position(id)].details = details
+}
+
+pub fn Inventory.move_item(edit self, id: ItemId, side: Side, heading: HeadingId) {
+  require @outline(side).has(heading)
+
+  @items[@position(id)].put_under(side, heading)
+}
+
+pub fn Inventory.remove_item(edit self, id: ItemId) {
+  claim @items == (old @items).without((old self).position(id))
+
+  _ = @items.remove(@position(id))
+}
+
+pub fn Inventory.add_heading(edit self, side: Side, parent: HeadingId, name: Str) -> HeadingId {
+  match side {
+    :rooms => @places.add(parent, name)
+    :policy => @categories.add(parent, name)
+  }
+}
+
+pub fn Inventory.rename_heading(edit self, side: Side, id: HeadingId, name: Str) {
+  match side {
+    :rooms => @places.rename(id, name)
+    :policy => @categories.rename(id, name)
+  }
+}
+
+pub fn Inventory.move_heading(edit self, side: Side, id: HeadingId, parent: HeadingId) {
+  match side {
+    // allow(slow-guard): a move goes over the whole outline anyway
+    :rooms => @places.move(id, parent)
+    // allow(slow-guard): the same
+    :policy => @categories.move(id, parent)
+  }
+}
+
+// What was inside the heading goes to the one around it.
+pub fn Inventory.remove_heading(edit self, side: Side, id: HeadingId) {
+  parent = match side {
+    :rooms => @places.remove(id)
+    :policy => @categories.remove(id)
+  }
+
+  for edit item in @items {
+    if item.heading(side) == id { item.put_under(side, parent) }
+  }
+
+  if side is :policy { @terms.retain((category, _) => category != id) }
+}
+
+pub fn Inventory.set_terms(edit self, category: HeadingId, terms: Terms) {
+  require @categories.has(category)
+
+  @terms[category] = terms
+}

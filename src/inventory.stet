@@ -58,6 +58,15 @@ pub type Inventory {
 
 pub Inventory is Json { is_saved = true }
 
+pub spec fn differs_only_in_rooms(before: Inventory, after: Inventory) -> Bool {
+  before.categories == after.categories
+    and identical(before.terms, after.terms)
+    and before.items.size == after.items.size
+    and every at in 0..before.items.size {
+      after.items[at] == Item { ..before.items[at], place: after.items[at].place }
+    }
+}
+
 pub fn Inventory.new() -> Inventory {
   Inventory { places: Outline.new("Home"), categories: Outline.new("Whole policy") }
 }
@@ -100,6 +109,7 @@ pub fn Inventory.set_details(edit self, id: ItemId, take details: Details) {
 
 pub fn Inventory.move_item(edit self, id: ItemId, side: Side, heading: HeadingId) {
   require @outline(side).has(heading)
+  claim if side is :rooms { differs_only_in_rooms(old self, self) }
 
   @items[@position(id)].put_under(side, heading)
 }
@@ -125,6 +135,8 @@ pub fn Inventory.rename_heading(edit self, side: Side, id: HeadingId, name: Str)
 }
 
 pub fn Inventory.move_heading(edit self, side: Side, id: HeadingId, parent: HeadingId) {
+  claim if side is :rooms { differs_only_in_rooms(old self, self) }
+
   match side {
     // allow(slow-guard): a move goes over the whole outline anyway
     :rooms => @places.move(id, parent)
@@ -135,6 +147,8 @@ pub fn Inventory.move_heading(edit self, side: Side, id: HeadingId, parent: Head
 
 // What was inside the heading goes to the one around it.
 pub fn Inventory.remove_heading(edit self, side: Side, id: HeadingId) {
+  claim if side is :rooms { differs_only_in_rooms(old self, self) }
+
   parent = match side {
     :rooms => @places.remove(id)
     :policy => @categories.remove(id)

@@ -1,0 +1,141 @@
+// Works out every figure that the two views and the saved estimate show.
+import ./inventory { Inventory, Side, Terms, differs_only_in_rooms }
+import ./money { Cents, cents }
+import ./outline { HeadingId, Outline }
+import ./totals { Subtotal, directly_under, passed_up }
+import ./valuation { Facts, ItemTerms, Valuation }
+
+// Each list is in the order of the inventory's items, or of its categories.
+pub data Coverage {
+  items: List<Valuation>,
+  // The terms that apply in each category, including those that it inherits.
+  item_terms: List<ItemTerms>,
+  category_losses: List<Cents>,
+  categories: List<Subtotal>,
+}
+
+pub data Estimate { coverage: Coverage, place_losses: List<Cents> }
+
+// All that an item's estimate depends on. Its place is left out on purpose.
+data Filed { facts: Facts, category: HeadingId }
+
+pub fn Estimate.of(list: Inventory) -> Estimate {
+  claim result.coverage == cover(list.categories, list.terms, filed_items(list))
+
+  // Each item counts once, and both views show the same total loss.
+  claim result.coverage.items.size == list.items.size
+  claim result.place_losses[0] == result.coverage.items.sum(item => item.loss)
+  claim result.coverage.category_losses[0] == result.place_losses[0]
+
+  coverage = cover(list.categories, list.terms, filed_items(list))
+  homes = list.items.map(item => list.places.position(item.place))
+  Estimate { coverage, place_losses: losses_by_heading(list.places, homes, coverage.items) }
+}
+
+// Moving things between rooms, or changing the rooms themselves, changes no figure but the rooms'.
+pub proof fn rooms_are_ignored(before: Inventory, after: Inventory) {
+  require differs_only_in_rooms(before, after)
+  claim Estimate.of(before).coverage == Estimate.of(after).coverage
+}
+
+fn filed_items(list: Inventory) -> List<Filed> {
+  list.items.map(item => Filed { facts: item.details.facts, category: item.category })
+}
+
+fn cover(categories: Outline, terms: Map<HeadingId, Terms>, filed: [Filed]) -> Coverage {
+  claim result.items.size == filed.size
+  claim result.categories.size == result.category_losses.size == categories.headings.size
+  claim result.category_losses[0] == result.items.sum(item => item.loss)
+
+  // Each item is valued on the terms of its own category.
+  claim result.item_terms.size == categories.headings.size
+  claim every at, item in filed {
+    result.items[at]
+      == valuation.value(item.facts, result.item_terms[categories.position(item.category)])
+  }
+
+  // A category's limit is applied to its own items, and to what its inner limits let through.
+  claim every at in 0..categories.headings.size {
+    result.categories[at].before_limit
+      == directly_under(at, homes_of(filed, categories), estimates_of(result.items))
+        + passed_up(at, categories.parents(), result.categories, 1)
+  }
+
+  claim every at, category in categories.headings {
+    (terms.get(category.id)?.limit is some(limit) and result.categories[at].allowed == limit.units)
+      or result.categories[at].allowed == result.categories[at].before_limit
+  }
+
+  claim every category in result.categories { category.allowed <= category.before_limit }
+
+  // No category is allowed more than its limit.
+  claim every at, category in categories.headings {
+    if terms.get(category.id) is some(own) and own.limit is some(limit) {
+      result.categories[at].allowed <= limit.units
+    }
+  }
+
+  // Every cent of the loss is either in the estimate, or shown as over exactly one limit.
+  claim result.category_losses[0]
+    == result.categories[0].allowed
+      + result.items.sum(item => item.loss - item.estimate)
+      + result.categories.sum(category => category.before_limit - category.allowed)
+
+  parents = categories.parents()
+  own_terms = categories.headings.map(category => terms.get(category.id) else Terms {})
+  item_terms = inherit(parents, own_terms)
+  homes = homes_of(filed, categories)
+  items = List.filled_by(filed.size, at => valuation.value(filed[at].facts, item_terms[homes[at]]))
+
+  own = totals.by_heading(parents.size, homes, estimates_of(items))
+  limits = own_terms.map(each => each.limit.map(limit => cents(limit)))
+  Coverage {
+    items,
+    item_terms,
+    category_losses: losses_by_heading(categories, homes, items),
+    categories: totals.roll_up(parents, own, limits),
+  }
+}
+
+fn homes_of(filed: [Filed], categories: Outline) -> List<Size> {
+  claim result.size == filed.size
+  claim every at, item in filed { result[at] == categories.position(item.category) }
+  claim every home in result { home < categories.headings.size }
+
+  filed.map(item => categories.position(item.category))
+}
+
+fn estimates_of(items: [Valuation]) -> List<Cents> { items.map(item => Cents(item.estimate)) }
+
+fn inherit(parents: [Size], own_terms: [Terms]) -> List<ItemTerms> {
+  claim result.size == own_terms.size
+
+  var inherited = List<ItemTerms>()
+  for at, terms in own_terms {
+    outer = if at == 0 { ItemTerms {} } else { inherited[parents[at]] }
+    inherited.push(terms.each_item.inside(outer))
+  }
+
+  inherited
+}
+
+fn losses_by_heading(outline: Outline, homes: [Size], items: [Valuation]) -> List<Cents> {
+  proved require every home in homes { home < outline.headings.size }
+  claim result.size == outline.headings.size and result[0] == items.sum(item => item.loss)
+
+  own = totals.by_heading(outline.headings.size, homes, items.map(item => Cents(item.loss)))
+  totals.with_contents(outline.parents(), own)
+}
+
+// The loss under each heading of this view, with all that's inside it. The first is the total.
+pub fn Estimate.losses(self, side: Side) -> [Cents] {
+  match side {
+    :rooms => @place_losses
+    :policy => @coverage.category_losses
+  }
+}
+
+// What can be claimed, after every limit.
+pub fn Estimate.total(self) -> Cents { @coverage.categories[0].allowed }
+
+pub fn Estimate.over_limits(self) -> Cents { @coverage.category_losses[0] - @total() }

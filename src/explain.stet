@@ -1,0 +1,92 @@
+// Puts the figures into words, for the screen and the saved estimate alike.
+import ./age
+import ./estimate { Estimate }
+import ./inventory { Inventory }
+import ./money { show, show_amount, show_percent }
+import ./valuation { ItemTerms }
+
+// The terms that apply to the item at this position.
+pub fn terms_for(list: Inventory, estimate: Estimate, at: Size) -> ItemTerms {
+  estimate.coverage.item_terms[list.categories.position(list.items[at].category)]
+}
+
+// Shows the working for the item at this position.
+pub fn item(list: Inventory, estimate: Estimate, at: Size) -> Text {
+  facts = list.items[at].details.facts
+  worth = estimate.coverage.items[at]
+  applied = terms_for(list, estimate, at)
+  price = facts.price else return "No price yet, so it counts as 0.00"
+
+  var working = if facts.quantity > 1 { "{facts.quantity} × {show_amount(price)} = " } else { "" }
+  working.add("{show(worth.cost_new)} new")
+  if valuation.yearly_allowance(facts, applied) is some(yearly) and yearly > 0 {
+    if facts.age is some(months) {
+      rate = "{age.show(months)} at {allowance(yearly, applied.max_allowance)}"
+      working.add(", less {show(worth.allowance())} for age ({rate}) = {show(worth.loss)}")
+    } else {
+      working.add(", with nothing off because its age is blank")
+    }
+  }
+
+  if worth.over_limit() > 0 and applied.item_limit is some(limit) {
+    working.add(", held to {show(worth.estimate)} by the limit of {show_amount(limit)} an item")
+  }
+
+  working
+}
+
+// Shows the working for the category at this position.
+pub fn category(estimate: Estimate, at: Size) -> Text {
+  loss = estimate.coverage.category_losses[at]
+  subtotal = estimate.coverage.categories[at]
+  var working = "Loss {show(loss)}"
+  if subtotal.before_limit < loss {
+    working.add(", less {show(loss - subtotal.before_limit)} over inner limits")
+  }
+
+  if subtotal.over_limit() > 0 {
+    working.add(", less {show(subtotal.over_limit())} over its limit")
+  }
+
+  if subtotal.allowed < loss { working.add(" = {show(subtotal.allowed)}") }
+  working
+}
+
+// Lists the terms that apply in the category at this position, including those that it inherits.
+pub fn terms(list: Inventory, estimate: Estimate, at: Size) -> Text {
+  own = list.terms_of(list.categories.headings[at].id)
+  applied = estimate.coverage.item_terms[at]
+  var parts: List<Text> = [
+    if own.limit is some(limit) { "Limit {show_amount(limit)}" } else { "No limit of its own" },
+  ]
+  if applied.item_limit is some(limit) { parts.push("{show_amount(limit)} an item") }
+  if applied.yearly_allowance is some(yearly) {
+    parts.push("age takes {allowance(yearly, applied.max_allowance)}")
+  } else if applied.max_allowance is some(most) {
+    parts.push("age takes at most {show_percent(most)}")
+  }
+
+  parts.join("; ")
+}
+
+fn allowance(yearly: money.Percent, most: money.Percent?) -> Text {
+  ceiling = if most is some(percent) { ", at most {show_percent(percent)}" } else { "" }
+  "{show_percent(yearly)} a year{ceiling}"
+}
+
+// Something about an item that the family should look at before they claim.
+pub table Gap | label: Str | advice: Str {
+  no_price    | "no price" | "no price yet, so counted as 0.00"
+  unsorted    | "unsorted" | "not in a category yet, so a limit may be missed"
+  no_age      | "no age"   | "no age yet, so nothing taken off for it"
+}
+
+pub fn gaps(list: Inventory, estimate: Estimate, at: Size) -> List<Gap> {
+  facts = list.items[at].details.facts
+  yearly = valuation.yearly_allowance(facts, terms_for(list, estimate, at))
+  Gap.all.filter(gap => match gap {
+    :no_price => facts.price is none
+    :unsorted => list.items[at].category == list.categories.top()
+    :no_age => facts.age is none and yearly is some(percent) and percent > 0
+  })
+}

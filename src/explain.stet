@@ -1,9 +1,18 @@
 // Puts the figures into words, for the screen and the saved estimate alike.
 import ./age
 import ./estimate { Estimate }
-import ./inventory { Inventory }
+import ./inventory { Details, Inventory, Item }
 import ./money { show, show_amount, show_percent }
 import ./valuation { ItemTerms }
+
+pub fn name_and_count(details: Details) -> Text {
+  if details.facts.quantity > 1 { "{details.name} ×{details.facts.quantity}" } else { details.name }
+}
+
+pub fn category_of(list: Inventory, listed: Item) -> Text {
+  if listed.category == list.categories.top() { return "no category yet" }
+  list.categories.path(listed.category)
+}
 
 // The terms that apply to the item at this position.
 pub fn terms_for(list: Inventory, estimate: Estimate, at: Size) -> ItemTerms {

@@ -1,0 +1,38 @@
+// Types into the interface with no terminal, for other tests.
+import extra/term_ui as ui
+import extra/tui
+import ./app { App }
+import ./inventory { Inventory }
+import ./view
+
+pub const up = "\x1b[A"
+pub const down = "\x1b[B"
+pub const right = "\x1b[C"
+pub const left = "\x1b[D"
+pub const escape = "\x1b"
+
+pub data Driver { app: App, session: ui.Session, frame: tui.Frame }
+
+pub fn Driver.new(list: Inventory, size: (Int, Int) = (80, 24)) -> Driver {
+  var driver = Driver {
+    app: App.new(list),
+    session: ui.Session.new(size),
+    frame: tui.Frame.new(size),
+  }
+
+  driver.press("")
+  driver
+}
+
+pub fn Driver.press(edit self, keys: Str) {
+  @session.send_keys(keys, uses_alt: false)
+  edit app = @app
+  @frame = @session.render((edit provider) => with ui.View = edit provider { view.show(edit app) })
+}
+
+// Whether a line of the screen has this text, however many spaces there are between its words.
+pub fn Driver.shows(self, text: Str) -> Bool {
+  @frame.text().lines().any(line => line.words().list().join(" ").contains(text))
+}
+
+pub fn Driver.selected_name(self) -> Str { @app.row().name(@app.list, @app.side) }

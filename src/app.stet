@@ -4,6 +4,8 @@ import ./inventory { Inventory, Side }
 import ./outline { HeadingId }
 import ./rows { Entry, Row }
 
+pub type Saving = saved | due | failed(reason: Text)
+
 // The screen's loop copies this for each key, so what's large is frozen.
 pub type App {
   pub readonly list: Frozen<Inventory>,
@@ -14,6 +16,7 @@ pub type App {
   folded: Map<Side, Set<HeadingId>> = Map(),
   // A message that's shown until the next key.
   pub notice: Text = "",
+  pub saving: Saving = :saved,
 }
 
 pub fn App.new(take list: Inventory) -> App {

@@ -1,26 +1,53 @@
-// roomclaim
+// roomclaim [FOLDER]
 //
-// Lists what was lost in a fire, by room and by insurance limit.
+// Opens a claim's folder, runs the interface on the terminal, and saves the list as it changes.
 import cli
 import io
 import screen_io { ScreenIo }
 import terminal
 import extra/term_ui as ui
 import ./app { App }
-import ./inventory { Inventory }
+import ./folder { Unusable }
 import ./view
 
-// Lists what was lost in a fire, by room and by insurance limit.
-data Options is cli.Cli {}
+// Lists what was lost in a fire, by room and by insurance limit, and estimates the claim.
+data Options {
+  folder: cli.File?,  // where the list and the estimate are kept (default: claim)
+}
+
+Options is cli.Cli { folder as "FOLDER" }
 
 // How long the program has to finish after a signal such as SIGTERM.
 const time_to_stop = 5s
 
+const time_between_tries = 2s
+
+fn save_list(path: Path, edit app: App) {
+  folder.save(path, app.list)
+  app.saving = :saved
+}
+
+// The family can carry on while a save is failing, and it's tried again until it works.
+fn autosave(path: Path, edit app: App) {
+  is_due = match app.saving {
+    :saved => false
+    :due => true
+    :failed(_) => ui.every("save again", time_between_tries)
+  }
+
+  if is_due {
+    save_list(path, edit app) catch e { app.saving = :failed("{e.unquoted()}") }
+  }
+}
+
 // Takes over the terminal, runs the view until it ends, and then puts the terminal back.
-fn run_on_screen(edit app: App) -> ui.Ending {
+fn run_on_screen(path: Path, edit app: App) -> ui.Ending {
+  // Esc and a quick letter are two keys, since nothing here uses Alt.
+  options = ui.Options { uses_alt: false }
   (ending, received) = terminal.full_screen(time_to_stop, screen => with ScreenIo = screen.io() {
-    ui.run(edit app, (edit draft, edit provider) => with ui.View = edit provider {
+    ui.run(edit app, options, (edit draft, edit provider) => with ui.View = edit provider {
       view.show(edit draft)
+      autosave(path, edit draft)
     })
   })
 
@@ -29,14 +56,35 @@ fn run_on_screen(edit app: App) -> ui.Ending {
   ending
 }
 
-fn main() -> u8 {
-  _ = cli.read<Options>("roomclaim") catch e { return cli.report(e) }
-  var app = App.new(Inventory.new())
-  ending = run_on_screen(edit app) catch e {
-    return io.report(1, "roomclaim: can't use the terminal: {e}")
+fn run(path: Path) -> ui.Ending {
+  // A list that couldn't be read is never written over.
+  claim before folder.save(_, _) { folder.load returned _ }
+
+  _lock = folder.lock(path)
+  var app = App.new(folder.load(path))
+  ending = run_on_screen(path, edit app) catch e {
+    save_or_print(path, edit app)
+    fail Unusable { message: "can't use the terminal: {e}" }
   }
 
-  // Save the user's work however it ended, but act on what they chose only after a quit.
+  save_or_print(path, edit app)
+  ending
+}
+
+fn save_or_print(path: Path, edit app: App) {
+  if app.saving is :saved { return }
+  save_list(path, edit app) catch e {
+    Console.print(folder.encode(app.list))
+    fail Unusable {
+      message: "can't save the list, so it's printed above, to keep as {folder.list_name}: {e}",
+    }
+  }
+}
+
+fn main() -> u8 {
+  options = cli.read<Options>("roomclaim") catch e { return cli.report(e) }
+  path: Path = if options.folder is some(named) { named.path() } else { "claim" }
+  ending = run(path) catch e { return io.report(1, "roomclaim: {e.message}") }
   match ending {
     :quit => 0
     :interrupted => 130  // as a shell reports Ctrl-C

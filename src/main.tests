@@ -1,38 +1,89 @@
-// These tests run the real main on a fake terminal. Time is simulated, so waiting takes no time.
-import sockets { FakeSignals }
-import system { FakeEnv, FakeLog, FakeStdin, FakeStdout }
-import unix { FakeTerminal }
+// These tests run the real main on a simulated machine, with a terminal and a disk.
+import extra/tui
+import server/scenarios {
+  HostProcess, becomes_true, read_file, run_command, start_command, write_file,
+}
+import ./sample { household }
 
-with Env = FakeEnv.new(),
-  Log = FakeLog.new(),
-  Signals = FakeSignals.new(),
-  Stdin = FakeStdin { input: [], stays_open: true },
-  Stdout, Console = FakeStdout.new(),
-  Terminal = FakeTerminal.new()
+const list_file = "claim/inventory.json"
 
-test "q quits, and the terminal is put back" {
-  // If the q were lost, the program would rightly keep running.
-  run_as_written()
-  Stdin.after(1s, "\t")
-  Stdin.after(2s, "q")
-  expect main() == 0 and Terminal.mode is :normal
-  expect Stdout.out.contains("Room by Room Claim")
+fn shows(program: HostProcess, text: Str) -> Bool {
+  var pane = tui.Pane.new(80, 24, 0)
+  _ = pane.push(program.terminal_output().bytes)
+  pane.frame(0).text().contains(text)
 }
 
-test "Ctrl-C isn't a success" {
-  run_as_written()
-  Stdin.after(1s, "\x03")
-  expect main() == 130
+// Types the keys, and waits for the screen to show the text.
+fn press(program: HostProcess, keys: Str, expected: Str) {
+  program.type_text(keys)
+  expect becomes_true(5s, () => shows(program, expected))
 }
 
-test "the terminal is put back after SIGTERM" {
-  run_as_written()  // If the signal were lost, the program would rightly keep running.
-  Signals.after(1s, :term)
-  _ = main()
-  expect Terminal.mode is :normal and Signals.exit_signal == :term
+fn open(arguments: Str = "") -> HostProcess {
+  program = start_command(arguments, has_terminal: true)
+  press(program, "", "Total loss")
+  program
 }
 
-test "it says so if there's no terminal" {
-  Terminal.attached = false
-  expect main() == 1 and Log.lines.any(line => line.contains("can't use the terminal"))
+fn quit(program: HostProcess) {
+  program.type_text("q")
+  expect program.wait_for_exit(5s) == 0
+}
+
+fn expect_terminal_put_back(program: HostProcess) {
+  expect program.terminal_output().contains("\x1b[?1049l")
+}
+
+test "a saved list is opened, q quits, and the terminal is put back" with scenarios {
+  scenarios.run(main, autostart: false, () => {
+    write_file("ours/inventory.json", folder.encode(household()))
+    program = open("ours")
+    press(program, "\t", "Valuables")
+    expect shows(program, "Claim estimate 3,960.00")
+    quit(program)
+    expect_terminal_put_back(program)
+  })
+}
+
+test "Ctrl-C isn't a success" with scenarios {
+  scenarios.run(main, autostart: false, () => {
+    program = open()
+    program.type_text("\x03")
+    expect program.wait_for_exit(5s) == 130
+  })
+}
+
+test "the terminal is put back after SIGTERM" with scenarios {
+  scenarios.run(main, autostart: false, () => {
+    program = open()
+    program.signal(:term)
+    expect program.wait_for_exit(5s) == 143
+    expect_terminal_put_back(program)
+  })
+}
+
+test "it says so if there's no terminal" with scenarios {
+  scenarios.run(main, autostart: false, () => {
+    result = run_command("")
+    expect result.exit_code == 1 and result.stderr.contains("can't use the terminal")
+  })
+}
+
+test "a file that isn't a list is left alone" with scenarios {
+  scenarios.run(main, autostart: false, () => {
+    write_file(list_file, "shopping list")
+    program = start_command("", has_terminal: true)
+    expect program.wait_for_exit(5s) == 1 and read_file(list_file) == "shopping list"
+    expect program.terminal_output().contains("isn't a valid list")
+  })
+}
+
+test "two relatives can't have one folder open at once" with scenarios {
+  scenarios.run(main, autostart: false, () => {
+    first = open()
+    second = start_command("", has_terminal: true)
+    expect second.wait_for_exit(5s) == 1 and second.terminal_output().contains("already open")
+    quit(first)
+    quit(open())
+  })
 }

@@ -1,0 +1,39 @@
+// The folder that holds one claim's files.
+import io
+import json
+import ./inventory { Inventory }
+
+pub const list_name = "inventory.json"
+
+pub data Unusable { message: LogLine }
+
+// Only one copy of the program may have a folder open, or each would save over the other's work.
+pub fn lock(folder: Path) -> io.Lock {
+  {
+    io.make_folders(folder)
+    io.lock("{folder}/", 0s)
+  } catch e {
+    if e.reason is :busy {
+      fail Unusable { message: "{folder} is already open in another window" }
+    }
+
+    fail Unusable { message: "can't open the folder: {e}" }
+  }
+}
+
+// Only a missing file starts a new list, since the next save would replace one that's damaged.
+pub fn load(folder: Path) -> Inventory {
+  path: Path = "{folder}/{list_name}"
+  saved = io.read(path) catch e {
+    if e.reason is :missing { return Inventory.new() }
+    fail Unusable { message: "can't read the list: {e}" }
+  }
+
+  json.decode_saved<Inventory>(saved) catch e {
+    fail Unusable { message: "{path} isn't a valid list, and has been left as it is: {e}" }
+  }
+}
+
+pub fn encode(list: Inventory) -> Text { json.pretty(json.encode(list)) + "\n" }
+
+pub fn save(folder: Path, list: Inventory) { io.save("{folder}/{list_name}", encode(list)) }

@@ -1,0 +1,37 @@
+import system { FakeDisk }
+import ./sample { household }
+
+with Fs, Disk, FileInfo, FileControl = FakeDisk.new()
+
+fn write(contents: Str) { Fs.files["claim/inventory.json"] = copy contents.bytes }
+
+test "a list reads back as it was saved" {
+  _lock = lock("claim")
+  expect load("claim").items.is_empty()
+  save("claim", household())
+  expect encode(load("claim")) == encode(household())
+}
+
+test "a file that would make an item count twice, or not at all, is refused" {
+  (good, bad) = each(
+    (`"id":5,"details"`, `"id":4,"details"`),
+    (`"place":3`, `"place":9`),
+    (`"category":1`, `"category":9`),
+    (`"id":4,"depth":2`, `"id":4,"depth":3`),
+    (`"depth":1,"name":"Lounge"`, `"depth":0,"name":"Lounge"`),
+    (`"quantity":6`, `"quantity":0`),
+    (`"price":10.00`, `"price":-10.00`),
+    (`"price":10.00`, `"cost":10.00`),
+  )
+  _lock = lock("claim")
+  saved = json.encode(household())
+  expect saved.contains(good)
+  write(saved.replace(good, bad))
+  expect load("claim") fails Unusable { .. }
+}
+
+test "a file that's empty or cut short is refused" {
+  _lock = lock("claim")
+  write(encode(household()).first_bytes(each(0, 100)))
+  expect load("claim") fails Unusable { .. }
+}

@@ -1,0 +1,113 @@
+// The forms that the family fills in, and how what they type is read.
+import unicode
+import ./age
+import ./inventory { Details, Terms }
+import ./money
+import ./valuation { Facts, ItemTerms, Quantity }
+
+pub table Field    | label: Str         | hint: Str {
+  name             | "Name"             | "What you call it. This can't be blank."
+  quantity         | "How many"         | "A whole number from 1 to 999999. Blank is 1."
+  price            | "Price new, each"  | "What one would cost today, such as 1,299.50. Blank if you don't know yet."
+  age              | "Age"              | "At the time of the fire, such as 3, 2.5, 8m or 2y 6m. Blank if you don't know."
+  own_allowance    | "Own % off a year" | "From 0 to 100. Blank to use its category's allowance for age."
+  listed_by        | "Listed by"        | "Who remembered it."
+  note             | "Note"             | "A make, a model, or where there's a receipt or a photo."
+  limit            | "Limit in all"     | "The most the policy pays for all of this together, such as 2,500. Blank for no limit."
+  item_limit       | "Limit per item"   | "The most it pays for any one article in here, such as 1,000. Blank for no limit."
+  yearly_allowance | "% off a year"     | "The allowance for age, from 0 to 100. Blank to follow the category around it."
+  max_allowance    | "% off at most"    | "The most that age takes off, from 0 to 100. Blank to follow the category around it."
+  lister           | "Your name"        | "What you add is marked with it, to spot things that two of you both list."
+}
+
+pub data Input { field: Field, text: Text }
+
+// `mistake` is the field that couldn't be read, the last time that the form was sent.
+pub data Form { title: Text, inputs: List<Input>, mistake: Field? = none }
+
+pub data Mistake { field: Field }
+
+fn with_inputs(title: Str, inputs: [(Field, Text)]) -> Form {
+  Form { title, inputs: inputs.map(((field, text)) => Input { field, text }) }
+}
+
+fn amount_text(amount: money.Amount?) -> Text {
+  amount.map(value => money.show_amount(value)) else ""
+}
+
+fn percent_text(percent: money.Percent?) -> Text {
+  percent.map(value => money.show_percent(value)) else ""
+}
+
+pub fn for_item(title: Str, details: Details) -> Form {
+  facts = details.facts
+  with_inputs(title, [
+    (:name, details.name),
+    (:price, amount_text(facts.price)),
+    (:age, facts.age.map(months => age.show(months)) else ""),
+    (:quantity, if facts.quantity == 1 { "" } else { "{facts.quantity}" }),
+    (:note, details.note),
+    (:own_allowance, percent_text(facts.yearly_allowance)),
+    (:listed_by, details.listed_by),
+  ])
+}
+
+pub fn for_place(title: Str, name: Str) -> Form { with_inputs(title, [(:name, name)]) }
+
+pub fn for_category(title: Str, name: Str, terms: Terms) -> Form {
+  with_inputs(title, [
+    (:name, name),
+    (:limit, amount_text(terms.limit)),
+    (:item_limit, amount_text(terms.each_item.item_limit)),
+    (:yearly_allowance, percent_text(terms.each_item.yearly_allowance)),
+    (:max_allowance, percent_text(terms.each_item.max_allowance)),
+  ])
+}
+
+pub fn for_lister(name: Str) -> Form { with_inputs("Who is listing?", [(:lister, name)]) }
+
+// What's typed in a field, with single spaces between its words.
+pub fn Form.text(self, field: Field) -> Text {
+  input = @inputs.first_where(input => input.field == field) else panic("the form has that field")
+  unicode.words(input.text).join(" ")
+}
+
+// A blank is none. Anything else has to be understood, and is never taken for a blank.
+fn Form.optional<T: Owned>(self, field: Field, read: fn(Str) -> T?) -> T? {
+  typed = @text(field)
+  if typed.is_empty() { return none }
+  some(read(typed) else fail Mistake { field })
+}
+
+pub fn Form.name(self) -> Text {
+  name = @text(:name)
+  if name.is_empty() { fail Mistake { field: :name } }
+  name
+}
+
+fn read_quantity(typed: Str) -> Quantity? { Quantity.of(try typed.parse_digits(10)) }
+
+pub fn Form.details(self) -> Details {
+  Details {
+    name: @name(),
+    listed_by: @text(:listed_by),
+    note: @text(:note),
+    facts: Facts {
+      price: @optional(:price, money.read_amount),
+      age: @optional(:age, age.read),
+      quantity: @optional(:quantity, read_quantity) else 1,
+      yearly_allowance: @optional(:own_allowance, money.read_percent),
+    },
+  }
+}
+
+pub fn Form.terms(self) -> Terms {
+  Terms {
+    limit: @optional(:limit, money.read_amount),
+    each_item: ItemTerms {
+      item_limit: @optional(:item_limit, money.read_amount),
+      yearly_allowance: @optional(:yearly_allowance, money.read_percent),
+      max_allowance: @optional(:max_allowance, money.read_percent),
+    },
+  }
+}

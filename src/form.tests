@@ -1,0 +1,39 @@
+fn Form.typed(self, field: Field, text: Str) -> Form {
+  var form = copy self
+  for edit input in form.inputs {
+    if input.field == field { input.text = text }
+  }
+
+  form
+}
+
+fn lamp() -> Form { for_item("Edit", Details { name: "Lamp", facts: Facts {} }) }
+
+test "a form that's sent untouched changes no figure" (facts: Facts, terms: Terms) {
+  details = Details { name: "Lamp", listed_by: "Ann", note: "Brass", facts }
+  expect for_item("Edit", details).details() == details
+  expect for_category("Edit", "Art", terms).terms() == terms
+}
+
+test "spaces are tidied" {
+  details = lamp().typed(:name, " Desk \t lamp ").typed(:price, " 45 ").details()
+  expect details.name == "Desk lamp" and details.facts.price == 45
+}
+
+test "what can't be read is refused, and not taken for a blank" {
+  (field, text): (Field, Str) = each(
+    (:name, "  "),
+    (:price, "about 50"),
+    (:age, "2019"),
+    (:quantity, "0"),
+    (:quantity, "1.5"),
+    (:own_allowance, "101"),
+  )
+  expect lamp().typed(field, text).details() fails Mistake { field }
+}
+
+test "a limit of 0 isn't the same as no limit" {
+  art = for_category("Edit", "Art", Terms {})
+  expect art.terms().limit is none and art.typed(:limit, "0").terms().limit == 0
+  expect art.typed(:limit, "2.500").terms() fails Mistake { field: :limit }
+}

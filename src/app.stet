@@ -1,10 +1,16 @@
 // The state of the interface, and what the family can do to it. Nothing here draws or saves.
 import ./estimate { Estimate }
-import ./inventory { Inventory, Side }
+import ./form { Form }
+import ./inventory { Details, Inventory, ItemId, Side, Terms }
 import ./outline { HeadingId }
 import ./rows { Entry, Row }
+import ./valuation { Facts }
+
+part editing
 
 pub type Saving = saved | due | failed(reason: Text)
+
+pub type Dialog = form(Purpose, Form) | quit_unsaved
 
 // The screen's loop copies this for each key, so what's large is frozen.
 pub type App {
@@ -17,6 +23,9 @@ pub type App {
   // A message that's shown until the next key.
   pub notice: Text = "",
   pub saving: Saving = :saved,
+  pub dialog: Dialog? = none,
+  // The relative who is at the keyboard, or "" if they haven't said.
+  pub readonly lister: Text = "",
 }
 
 pub fn App.new(take list: Inventory) -> App {
@@ -25,6 +34,21 @@ pub fn App.new(take list: Inventory) -> App {
     rows: Frozen.of(rows.of(list, :rooms)),
     list: Frozen.of(list),
   }
+}
+
+// Every change to the list comes through here. `change` returns the entry to select afterward. If
+// it fails, nothing has changed.
+fn App.change<E>(edit self, change: fn(edit Inventory) -> Entry fails E) {
+  var list = copy @list.value
+  entry = change(edit list)
+  @show_list(Frozen.of(list), entry)
+}
+
+fn App.show_list(edit self, take list: Frozen<Inventory>, entry: Entry) {
+  @estimate = Frozen.of(Estimate.of(list))
+  @list = list
+  @saving = :due
+  @go_to(entry)
 }
 
 pub fn App.row(self) -> Row { @rows[@selected] }

@@ -64,7 +64,7 @@ pub fn for_category(title: Str, name: Str, terms: Terms) -> Form {
   ])
 }
 
-pub fn for_lister(name: Str) -> Form { with_inputs("Who is listing?", [(:lister, name)]) }
+pub fn for_lister() -> Form { with_inputs("Who is listing?", [(:lister, "")]) }
 
 // What's typed in a field, with single spaces between its words.
 pub fn Form.text(self, field: Field) -> Text {

@@ -62,6 +62,7 @@ fn run(path: Path) -> ui.Ending {
 
   _lock = folder.lock(path)
   var app = App.new(folder.load(path))
+  app.ask_who()
   ending = run_on_screen(path, edit app) catch e {
     save_or_print(path, edit app)
     fail Unusable { message: "can't use the terminal: {e}" }

@@ -1,8 +1,10 @@
 // These tests run the real main on a simulated machine, with a terminal and a disk.
 import extra/tui
 import server/scenarios {
-  HostProcess, becomes_true, read_file, run_command, start_command, write_file,
+  HostProcess, becomes_true, read_file, set_disk_fault, run_command, start_command, write_file,
 }
+import json
+import ./inventory { Inventory }
 import ./sample { household }
 
 const list_file = "claim/inventory.json"
@@ -21,7 +23,8 @@ fn press(program: HostProcess, keys: Str, expected: Str) {
 
 fn open(arguments: Str = "") -> HostProcess {
   program = start_command(arguments, has_terminal: true)
-  press(program, "", "Total loss")
+  press(program, "", "Who is listing?")
+  press(program, "Ann\r", "Listing: Ann")
   program
 }
 
@@ -85,5 +88,46 @@ test "two relatives can't have one folder open at once" with scenarios {
     expect second.wait_for_exit(5s) == 1 and second.terminal_output().contains("already open")
     quit(first)
     quit(open())
+  })
+}
+
+fn saved_names() -> List<Text> {
+  saved = read_file(list_file) else return []
+  json.decode_saved<Inventory>(saved).items.map(item => item.details.name)
+}
+
+test "what was typed outlasts a kill" with scenarios {
+  scenarios.run(main, autostart: false, () => {
+    first = open()
+    press(first, "nLounge\raSofa\t1200\r", "Total loss 1,200.00")
+    first.signal(:kill)
+    _ = first.wait_for_exit(5s)
+    second = open()
+    expect shows(second, "Sofa") and shows(second, "Total loss 1,200.00")
+    quit(second)
+  })
+}
+
+test "a failing save is shown, and tried again until it works" with scenarios {
+  scenarios.run(main, autostart: false, () => {
+    program = open()
+    set_disk_fault(:full)
+    press(program, "aSofa\r", "Not saved")
+    press(program, "aLamp\rq", "Quit anyway?")
+    program.type_text("n")
+    set_disk_fault(:ok)
+    expect becomes_true(5s, () => not shows(program, "Not saved"))
+    expect saved_names() == ["Sofa", "Lamp"]
+    quit(program)
+  })
+}
+
+test "a list that can't be saved is printed at the end" with scenarios {
+  scenarios.run(main, autostart: false, () => {
+    program = open()
+    set_disk_fault(:full)
+    press(program, "aSofa\r", "Not saved")
+    program.type_text("qy")
+    expect program.wait_for_exit(5s) == 1 and program.terminal_output().contains(`"name": "Sofa"`)
   })
 }

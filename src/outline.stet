@@ -50,6 +50,8 @@ pub fn Outline.parent(self, at: Size) -> Size {
     else panic("the top is less deep than any other heading")
 }
 
+pub fn Outline.around(self, id: HeadingId) -> HeadingId { @headings[@parent(@position(id))].id }
+
 pub fn Outline.parents(self) -> List<Size> {
   claim result.size == @headings.size
   claim every at in 0..result.size { result[at] == @parent(at) }

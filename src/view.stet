@@ -2,6 +2,8 @@
 import extra/term_ui as ui
 import extra/tui { Run, Style }
 import ./app { App }
+import ./dialogs
+import ./keys
 import ./inventory { Side }
 import ./money
 import ./outline_table
@@ -23,6 +25,7 @@ pub fn show(edit app: App) {
   })
 
   handle_keys(edit app)
+  dialogs.show(edit app)
 }
 
 table tab_title(side: Side) -> Str {
@@ -41,6 +44,10 @@ fn title_bar(app: App) {
         underline: is_shown,
         dim: not is_shown,
       })
+    }
+
+    if not app.lister.is_empty() {
+      ui.label("Listing: {app.lister}", align: :right, width: :fill)
     }
   })
 }
@@ -63,18 +70,13 @@ fn figure(amount: money.Cents, color: tui.Color) -> Run {
 }
 
 fn status(app: App) {
-  if not app.notice.is_empty() { return ui.text(app.notice, style: Style { color: :cyan }) }
-  key_line([("Tab", "other view"), ("q", "quit")])
-}
+  if app.saving is :failed(reason) {
+    return ui.text("Not saved, still trying: {reason}", style: Style { color: :red, bold: true })
+  }
 
-fn key_line(keys: [(Str, Str)]) {
-  ui.styled_text(
-    runs: keys.flat_map(((key, action)) => [
-      Run { text: key, style: Style { color: :cyan, bold: true } },
-      Run { text: " {action}  " },
-    ]),
-    wraps: false,
-  )
+  if not app.notice.is_empty() { return ui.text(app.notice, style: Style { color: :cyan }) }
+  keys.show([("a", "add item"), ("n", "new {app.side.noun}"), ("e", "edit")])
+  keys.show([("Tab", "other view"), ("w", "who"), ("q", "quit")])
 }
 
 fn handle_keys(edit app: App) {
@@ -84,5 +86,12 @@ fn handle_keys(edit app: App) {
   if ui.is_pressed(:left) or ui.is_pressed(:char('h')) { app.fold() }
   if ui.is_pressed(:right) or ui.is_pressed(:char('l')) { app.unfold() }
   if ui.is_pressed(:char('b')) { app.go_to_next_bite() }
-  if ui.is_pressed(:char('q')) { ui.quit() }
+  if ui.is_pressed(:char('a')) { app.begin_item() }
+  if ui.is_pressed(:char('n')) { app.begin_heading_inside() }
+  if ui.is_pressed(:char('N')) { app.begin_heading_beside() }
+  if ui.is_pressed(:char('e')) or ui.is_pressed(:enter) { app.begin_edit() }
+  if ui.is_pressed(:char('w')) { app.ask_who() }
+  if ui.is_pressed(:char('q')) {
+    if app.saving is :failed(_) { app.dialog = :quit_unsaved } else { ui.quit() }
+  }
 }

@@ -1,0 +1,68 @@
+// The boxes that open over the main screen, and their keys.
+import extra/term_ui as ui
+import extra/tui { Style }
+import ./app { App }
+import ./form { Form }
+import ./keys
+
+pub fn show(edit app: App) {
+  match app.dialog else return {
+    :form(_, filled) => show_form(edit app, filled)
+    :quit_unsaved => show_quit_unsaved(edit app)
+  }
+}
+
+// Esc closes any dialog, and changes nothing.
+fn dialog(edit app: App, name: Str, title: Str, contents: fn(edit App)) {
+  ui.dialog(name, title, width: :fixed(72), () => ui.column(padding: (1, 0), () => {
+    contents(edit app)
+    if ui.is_pressed(:escape) { app.dialog = none }
+  }))
+}
+
+fn show_form(edit app: App, filled: Form) {
+  dialog(edit app, "form", filled.title, (edit current) => {
+    some(:form(_, open)) = edit current.dialog else return
+    is_sent = form_fields(edit open)
+    keys.show([("Enter", "done"), ("Tab", "next field"), ("Esc", "cancel")])
+    if is_sent {
+      current.send_form()
+      if current.dialog is some(:form(_, refused)) and refused.mistake is some(field) {
+        ui.focus(field.name)
+      }
+    }
+  })
+}
+
+// Returns true when Enter is pressed in any of the fields.
+fn form_fields(edit filled: Form) -> Bool {
+  var is_sent = false
+  for edit input in filled.inputs {
+    style = if ui.has_focus(input.field.name) { keys.key_style } else { Style {} }
+    ui.row(() => {
+      ui.label(input.field.label, style: style, width: :fixed(18))
+      if ui.text_input(input.field.name, edit input.text) { is_sent = true }
+    })
+  }
+
+  ui.separator()
+  ui.column(height: :fixed(2), () => {
+    field = filled.inputs.first_where(input => ui.has_focus(input.field.name))?.field else return
+    if filled.mistake == field {
+      ui.text("That won't do. {field.hint}", style: ui.theme().error)
+    } else {
+      ui.text(field.hint, style: ui.theme().muted)
+    }
+  })
+
+  is_sent
+}
+
+fn show_quit_unsaved(edit app: App) {
+  dialog(edit app, "quit", "Quit anyway?", (edit current) => {
+    ui.text("The latest changes aren't saved. If they still can't be, the list will be printed.")
+    keys.show([("y", "quit"), ("n", "stay")])
+    if ui.is_pressed(:char('y')) { ui.quit() }
+    if ui.is_pressed(:char('n')) { current.dialog = none }
+  })
+}

@@ -1,0 +1,87 @@
+// Adding and editing through forms.
+part of app
+
+// What a form is for. A new entry goes under the heading that its case holds.
+pub type Purpose =
+  | new_item(HeadingId)
+  | item(ItemId)
+  | new_heading(HeadingId)
+  | heading(HeadingId)
+  | lister
+
+pub fn App.ask_who(edit self) { @dialog = :form(:lister, form.for_lister()) }
+
+pub fn App.begin_item(edit self) {
+  under = @heading_of(@row().entry)
+  details = Details { name: "", listed_by: @lister, facts: Facts {} }
+  @dialog = :form(
+    :new_item(under),
+    form.for_item("New item in {@list.outline(@side).name(under)}", details),
+  )
+}
+
+pub fn App.begin_heading_inside(edit self) { @begin_heading(@heading_of(@row().entry)) }
+
+pub fn App.begin_heading_beside(edit self) {
+  @begin_heading(@list.outline(@side).around(@heading_of(@row().entry)))
+}
+
+fn App.begin_heading(edit self, parent: HeadingId) {
+  title = "New {@side.noun} in {@list.outline(@side).name(parent)}"
+  @dialog = :form(:new_heading(parent), heading_form(@side, title, "", Terms {}))
+}
+
+pub fn App.begin_edit(edit self) {
+  @dialog = match @row().entry {
+    :item(id) => :form(:item(id), form.for_item("Edit item", @list.item(id).details))
+    :heading(id) => {
+      name = @list.outline(@side).name(id)
+      :form(:heading(id), heading_form(@side, "Edit {@side.noun}", name, @list.terms_of(id)))
+    }
+  }
+}
+
+fn heading_form(side: Side, title: Str, name: Str, terms: Terms) -> Form {
+  match side {
+    :rooms => form.for_place(title, name)
+    :policy => form.for_category(title, name, terms)
+  }
+}
+
+// Acts on the open form and closes it, or else marks the field that can't be read.
+pub fn App.send_form(edit self) {
+  some(:form(purpose, filled)) = copy @dialog else panic("a form is open")
+  @act_on(purpose, filled) catch mistake {
+    @dialog = :form(purpose, Form { ..filled, mistake: mistake.field })
+    return
+  }
+
+  @dialog = none
+}
+
+fn App.act_on(edit self, purpose: Purpose, filled: Form) {
+  side = @side
+  match purpose {
+    :lister => @lister = filled.text(:lister)
+    :new_item(under) => @change((edit list) => {
+      // In the other view it waits at the top, until it's sorted there.
+      id = list.add_item(filled.details(), list.places.top(), list.categories.top())
+      list.move_item(id, side, under)
+      :item(id)
+    })
+    :item(id) => @change((edit list) => {
+      list.set_details(id, filled.details())
+      :item(id)
+    })
+    :new_heading(parent) => @change((edit list) => {
+      id = list.add_heading(side, parent, filled.name())
+      if side is :policy { list.set_terms(id, filled.terms()) }
+      :heading(id)
+    })
+    :heading(id) => @change((edit list) => {
+      list.rename_heading(side, id, filled.name())
+      if side is :policy { list.set_terms(id, filled.terms()) }
+      :heading(id)
+    })
+  }
+}

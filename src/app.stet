@@ -3,14 +3,15 @@ import ./estimate { Estimate }
 import ./form { Form }
 import ./inventory { Details, Inventory, ItemId, Side, Terms }
 import ./outline { HeadingId }
+import ./picker { Choice, Picker }
 import ./rows { Entry, Row }
 import ./valuation { Facts }
 
-part editing
+part editing, moving
 
 pub type Saving = saved | due | failed(reason: Text)
 
-pub type Dialog = form(Purpose, Form) | quit_unsaved
+pub type Dialog = form(Purpose, Form) | picker(Goal, Picker) | quit_unsaved
 
 // The screen's loop copies this for each key, so what's large is frozen.
 pub type App {

@@ -8,6 +8,7 @@ import ./keys
 pub fn show(edit app: App) {
   match app.dialog else return {
     :form(_, filled) => show_form(edit app, filled)
+    :picker(_, open) => show_picker(edit app, open.title)
     :quit_unsaved => show_quit_unsaved(edit app)
   }
 }
@@ -56,6 +57,26 @@ fn form_fields(edit filled: Form) -> Bool {
   })
 
   is_sent
+}
+
+fn show_picker(edit app: App, title: Str) {
+  dialog(edit app, "picker", title, (edit current) => {
+    some(:picker(_, open)) = edit current.dialog else return
+    is_sent = ui.text_input("query", edit open.query, placeholder: "Type to narrow the list")
+    if ui.has_changed("query", open.query) { open.selected = 0 }
+    ui.separator()
+    matches = open.matches()
+    open.selected = ui.list(
+      "choices",
+      matches.size,
+      open.selected,
+      takes_focus: false,
+      height: :fixed(10),
+      row => { ui.label(open.choice(matches[row]).label) },
+    )
+    keys.show([("↑↓", "choose"), ("Enter", "done"), ("Esc", "cancel")])
+    if is_sent { current.pick() }
+  })
 }
 
 fn show_quit_unsaved(edit app: App) {

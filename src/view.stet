@@ -75,7 +75,13 @@ fn status(app: App) {
   }
 
   if not app.notice.is_empty() { return ui.text(app.notice, style: Style { color: :cyan }) }
-  keys.show([("a", "add item"), ("n", "new {app.side.noun}"), ("e", "edit")])
+  keys.show([
+    ("a", "add item"),
+    ("n", "new {app.side.noun}"),
+    ("e", "edit"),
+    ("m", "move"),
+    ("/", "find"),
+  ])
   keys.show([("Tab", "other view"), ("w", "who"), ("q", "quit")])
 }
 
@@ -90,6 +96,10 @@ fn handle_keys(edit app: App) {
   if ui.is_pressed(:char('n')) { app.begin_heading_inside() }
   if ui.is_pressed(:char('N')) { app.begin_heading_beside() }
   if ui.is_pressed(:char('e')) or ui.is_pressed(:enter) { app.begin_edit() }
+  if ui.is_pressed(:char('m')) { app.begin_move(app.side) }
+  if ui.is_pressed(:char('c')) { app.begin_move(:policy) }
+  if ui.is_pressed(:char('p')) { app.begin_move(:rooms) }
+  if ui.is_pressed(:char('/')) { app.begin_find() }
   if ui.is_pressed(:char('w')) { app.ask_who() }
   if ui.is_pressed(:char('q')) {
     if app.saving is :failed(_) { app.dialog = :quit_unsaved } else { ui.quit() }

@@ -1,0 +1,80 @@
+// Moving things within either outline, and finding them again.
+part of app
+
+// What a picker is for.
+pub type Goal = move(Entry, Side) | find
+
+// An item can be moved in either outline from either view. A heading has only its own.
+pub fn App.begin_move(edit self, side: Side) {
+  row = @row()
+  outline = @list.outline(side)
+  var targets = outline.headings.map(heading => heading.id)
+  current = match row.entry {
+    :item(id) => @list.item(id).heading(side)
+    :heading(id) => {
+      if side != @side {
+        return @notice.add("Only an item can be put in a {side.noun} from here.")
+      }
+
+      if id == outline.top() {
+        return @notice.add("{outline.name(id)} holds everything, so it stays.")
+      }
+
+      targets.retain(target => not outline.is_within(target, id))
+      outline.around(id)
+    }
+  }
+
+  choices = targets.map(target => Choice(:heading(target), outline.path(target)))
+  title = "Which {side.noun} for {row.name(@list, @side)}?"
+  @dialog = :picker(:move(row.entry, side), Picker(title, choices, :heading(current)))
+}
+
+pub fn App.begin_find(edit self) {
+  choices = rows.of(@list, @side).map(row => Choice(row.entry, match row.entry {
+    :heading(id) => @list.outline(@side).path(id)
+    :item(_) => {
+      item = @list.items[row.at]
+      "{item.details.name}, in {@list.outline(@side).name(item.heading(@side))}"
+    }
+  }))
+
+  @dialog = :picker(:find, Picker("Find", choices, @row().entry))
+}
+
+// Acts on the open picker's choice and closes it, unless nothing matches.
+pub fn App.pick(edit self) {
+  some(:picker(goal, open)) = copy @dialog else panic("a picker is open")
+  chosen = open.chosen() else return
+  @dialog = none
+  match (goal, chosen) {
+    (:find, _) => @go_to(chosen)
+    (:move(entry, side), :heading(target)) => @move(entry, side, target)
+    (:move(_, _), :item(_)) => panic("only headings are offered for a move")
+  }
+}
+
+fn App.move(edit self, entry: Entry, side: Side, target: HeadingId) {
+  notice = "{@row().name(@list, @side)} is now in {@list.outline(side).path(target)}."
+  next = if side == @side { @next_unsorted() else entry } else { entry }
+  @change((edit list) => {
+    match entry {
+      :item(id) => list.move_item(id, side, target)
+      :heading(id) => list.move_heading(side, id, target)
+    }
+
+    next
+  })
+
+  @notice = notice
+}
+
+// While the items that wait at the top are being sorted, the selection stays among them.
+fn App.next_unsorted(self) -> Entry? {
+  if not is_unsorted(@row()) { return none }
+  if @rows.get(@selected + 1) is some(below) { return below.entry }
+  above = @rows[@selected - 1]
+  if is_unsorted(above) { above.entry } else { none }
+}
+
+fn is_unsorted(row: Row) -> Bool { row.entry is :item(_) and row.depth == 1 }

@@ -7,11 +7,11 @@ import ./picker { Choice, Picker }
 import ./rows { Entry, Row }
 import ./valuation { Facts }
 
-part editing, moving
+part editing, history, moving, removing
 
 pub type Saving = saved | due | failed(reason: Text)
 
-pub type Dialog = form(Purpose, Form) | picker(Goal, Picker) | quit_unsaved
+pub type Dialog = form(Purpose, Form) | picker(Goal, Picker) | removal(Entry) | quit_unsaved
 
 // The screen's loop copies this for each key, so what's large is frozen.
 pub type App {
@@ -21,6 +21,8 @@ pub type App {
   pub readonly rows: Frozen<List<Row>>,
   pub readonly selected: Size = 0,
   folded: Map<Side, Set<HeadingId>> = Map(),
+  past: List<Step> = [],
+  undone: List<Step> = [],
   // A message that's shown until the next key.
   pub notice: Text = "",
   pub saving: Saving = :saved,
@@ -39,9 +41,10 @@ pub fn App.new(take list: Inventory) -> App {
 
 // Every change to the list comes through here. `change` returns the entry to select afterward. If
 // it fails, nothing has changed.
-fn App.change<E>(edit self, change: fn(edit Inventory) -> Entry fails E) {
+fn App.change<E>(edit self, action: Str, change: fn(edit Inventory) -> Entry fails E) {
   var list = copy @list.value
   entry = change(edit list)
+  @remember(action)
   @show_list(Frozen.of(list), entry)
 }
 

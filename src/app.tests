@@ -92,3 +92,40 @@ test "the top doesn't move, and a place has no category" {
   screen.press("jc")
   expect screen.shows("Only an item") and screen.app.dialog is none
 }
+
+test "an item is removed only by a yes" {
+  var screen = Driver(household())
+  screen.press("jjx")
+  expect screen.shows("Remove Sofa?") and screen.shows("900.00 off")
+  screen.press("\r x" + each("n", escape))
+  expect screen.app.list.items.size == 5 and screen.app.dialog is none
+  screen.press("xy")
+  expect screen.shows("Total loss 3,960.00") and screen.shows("Removed Sofa.")
+}
+
+test "removing a heading keeps its items" {
+  var screen = Driver(household())
+  screen.press("/bedroom\rxy")
+  expect screen.app.list.items.size == 5 and screen.shows("Top drawer 2,400.00")
+  screen.press("\t/valuables\rxy")
+  expect screen.shows("Total loss 4,860.00 Over limits 400.00")
+  screen.press("/whole\rx")
+  expect screen.app.dialog is none
+}
+
+test "a change can be undone and redone, from either view" {
+  var screen = Driver(household())
+  screen.press("jjxy\tu")
+  expect screen.shows("Undid removing Sofa.") and screen.selected_name() == "Sofa"
+  expect screen.app.list.items == household().items and screen.app.saving is :due
+  screen.press("r")
+  expect screen.shows("Total loss 3,960.00")
+  screen.press("uaLamp\rr")
+  expect screen.shows("nothing to redo") and screen.app.list.items.size == 6
+}
+
+test "undo goes back only so far" {
+  var screen = Driver(Inventory.new())
+  screen.press("aCup\r".repeat(max_undo_steps + 2) + "u".repeat(max_undo_steps + 1))
+  expect screen.shows("nothing to undo") and screen.app.list.items.size == 2
+}

@@ -2,13 +2,17 @@
 import extra/term_ui as ui
 import extra/tui { Style }
 import ./app { App }
+import ./explain
 import ./form { Form }
 import ./keys
+import ./money
+import ./rows { Entry }
 
 pub fn show(edit app: App) {
   match app.dialog else return {
     :form(_, filled) => show_form(edit app, filled)
     :picker(_, open) => show_picker(edit app, open.title)
+    :removal(entry) => show_removal(edit app, entry)
     :quit_unsaved => show_quit_unsaved(edit app)
   }
 }
@@ -77,6 +81,38 @@ fn show_picker(edit app: App, title: Str) {
     keys.show([("↑↓", "choose"), ("Enter", "done"), ("Esc", "cancel")])
     if is_sent { current.pick() }
   })
+}
+
+fn show_removal(edit app: App, entry: Entry) {
+  dialog(edit app, "removal", "Remove {entry.name(app.list, app.side)}?", (edit current) => {
+    if is_removal_confirmed(removal_warning(current, entry)) { return current.confirm_removal() }
+    if ui.is_pressed(:char('n')) { current.dialog = none }
+  })
+}
+
+// Only y says yes. Enter doesn't, since it's so often pressed once too many.
+pub fn is_removal_confirmed(warning: Str) -> Bool {
+  claim if result { ui.is_pressed(key: :char('y')) returned true }
+
+  ui.text(warning)
+  keys.show([("y", "remove"), ("n", "keep")])
+  ui.is_pressed(:char('y'))
+}
+
+fn removal_warning(app: App, entry: Entry) -> Text {
+  match entry {
+    :item(id) => {
+      item = app.list.item(id)
+      loss = money.show(app.estimate.coverage.items[app.list.position(id)].loss)
+      "{explain.name_and_count(item.details)}, in {app.list.places.path(item.place)}, will go from"
+        + " both views. That takes {loss} off the total loss."
+    }
+    :heading(id) => {
+      outline = app.list.outline(app.side)
+      moved = "Whatever is inside it is kept, and goes to {outline.name(outline.around(id))}."
+      if app.side is :rooms { moved } else { "{moved} Its limits and allowances no longer apply." }
+    }
+  }
 }
 
 fn show_quit_unsaved(edit app: App) {

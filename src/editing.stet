@@ -63,22 +63,22 @@ fn App.act_on(edit self, purpose: Purpose, filled: Form) {
   side = @side
   match purpose {
     :lister => @lister = filled.text(:lister)
-    :new_item(under) => @change((edit list) => {
+    :new_item(under) => @change("adding {filled.name()}", (edit list) => {
       // In the other view it waits at the top, until it's sorted there.
       id = list.add_item(filled.details(), list.places.top(), list.categories.top())
       list.move_item(id, side, under)
       :item(id)
     })
-    :item(id) => @change((edit list) => {
+    :item(id) => @change("editing {filled.name()}", (edit list) => {
       list.set_details(id, filled.details())
       :item(id)
     })
-    :new_heading(parent) => @change((edit list) => {
+    :new_heading(parent) => @change("adding {filled.name()}", (edit list) => {
       id = list.add_heading(side, parent, filled.name())
       if side is :policy { list.set_terms(id, filled.terms()) }
       :heading(id)
     })
-    :heading(id) => @change((edit list) => {
+    :heading(id) => @change("editing {filled.name()}", (edit list) => {
       list.rename_heading(side, id, filled.name())
       if side is :policy { list.set_terms(id, filled.terms()) }
       :heading(id)

@@ -55,9 +55,9 @@ pub fn App.pick(edit self) {
 }
 
 fn App.move(edit self, entry: Entry, side: Side, target: HeadingId) {
-  notice = "{@row().name(@list, @side)} is now in {@list.outline(side).path(target)}."
+  name = Text(entry.name(@list, @side))
   next = if side == @side { @next_unsorted() else entry } else { entry }
-  @change((edit list) => {
+  @change("moving {name}", (edit list) => {
     match entry {
       :item(id) => list.move_item(id, side, target)
       :heading(id) => list.move_heading(side, id, target)
@@ -66,7 +66,7 @@ fn App.move(edit self, entry: Entry, side: Side, target: HeadingId) {
     next
   })
 
-  @notice = notice
+  @notice = "{name} is now in {@list.outline(side).path(target)}."
 }
 
 // While the items that wait at the top are being sorted, the selection stays among them.

@@ -46,3 +46,10 @@ pub fn Row.name(self, list: Inventory, side: Side) -> Str {
     :item(_) => list.items[@at].details.name
   }
 }
+
+pub fn Entry.name(self, list: Inventory, side: Side) -> Str {
+  match self {
+    :heading(id) => list.outline(side).name(id)
+    :item(id) => list.item(id).details.name
+  }
+}

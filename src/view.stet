@@ -4,12 +4,15 @@ import extra/tui { Run, Style }
 import ./app { App }
 import ./dialogs
 import ./keys
-import ./inventory { Side }
+import ./inventory { Inventory, Side }
 import ./money
 import ./outline_table
 
 // This runs again after every key or timer, so the state changes only inside a handler.
 pub fn show(edit app: App) {
+  // No item is removed unless the family has just answered yes.
+  claim before Inventory.remove_item(_, _) { last dialogs.is_removal_confirmed returned true }
+
   ui.intercept_keys(_ => {
     app.notice.clear()
     false
@@ -80,6 +83,8 @@ fn status(app: App) {
     ("n", "new {app.side.noun}"),
     ("e", "edit"),
     ("m", "move"),
+    ("x", "remove"),
+    ("u", "undo"),
     ("/", "find"),
   ])
   keys.show([("Tab", "other view"), ("w", "who"), ("q", "quit")])
@@ -100,6 +105,9 @@ fn handle_keys(edit app: App) {
   if ui.is_pressed(:char('c')) { app.begin_move(:policy) }
   if ui.is_pressed(:char('p')) { app.begin_move(:rooms) }
   if ui.is_pressed(:char('/')) { app.begin_find() }
+  if ui.is_pressed(:char('x')) or ui.is_pressed(:delete) { app.ask_to_remove() }
+  if ui.is_pressed(:char('u')) { app.undo() }
+  if ui.is_pressed(:char('r')) { app.redo() }
   if ui.is_pressed(:char('w')) { app.ask_who() }
   if ui.is_pressed(:char('q')) {
     if app.saving is :failed(_) { app.dialog = :quit_unsaved } else { ui.quit() }

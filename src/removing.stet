@@ -1,0 +1,32 @@
+// Removing an entry, which always takes a question and an answer.
+part of app
+
+pub fn App.ask_to_remove(edit self) {
+  row = @row()
+  if row.depth == 0 {
+    return @notice.add("{row.name(@list, @side)} holds everything, so it stays.")
+  }
+
+  @dialog = :removal(row.entry)
+}
+
+pub fn App.confirm_removal(edit self) {
+  some(:removal(entry)) = copy @dialog else panic("a removal is being asked about")
+  side = @side
+  name = Text(entry.name(@list, side))
+  @go_to(entry)
+
+  // The top heading is always above it.
+  above = @rows[@selected - 1].entry
+  @change("removing {name}", (edit list) => {
+    match entry {
+      :item(id) => list.remove_item(id)
+      :heading(id) => list.remove_heading(side, id)
+    }
+
+    above
+  })
+
+  @dialog = none
+  @notice = "Removed {name}. Press u to undo that."
+}

@@ -41,6 +41,8 @@ pub type Inventory {
   pub readonly categories: Outline,
   pub readonly terms: Map<HeadingId, Terms> = Map(),
   pub readonly items: List<Item> = [],
+  // Pairs of items that the family has said are two different things, the lower id first.
+  told_apart: Set<(ItemId, ItemId)> = Set(),
 }
   // Each item is somewhere in both outlines, and is in the list once.
   // allow(slow-guard): this only runs as a file is read, and is quick for 10,000 items
@@ -118,6 +120,15 @@ pub fn Inventory.remove_item(edit self, id: ItemId) {
   claim @items == (old @items).without((old self).position(id))
 
   _ = @items.remove(@position(id))
+  @told_apart.retain(pair => pair.0 != id and pair.1 != id)
+}
+
+pub fn Inventory.tell_apart(edit self, a: ItemId, b: ItemId) {
+  _ = @told_apart.add((min(a, b), max(a, b)))
+}
+
+pub fn Inventory.are_told_apart(self, a: ItemId, b: ItemId) -> Bool {
+  @told_apart.has((min(a, b), max(a, b)))
 }
 
 pub fn Inventory.add_heading(edit self, side: Side, parent: HeadingId, name: Str) -> HeadingId {

@@ -1,4 +1,5 @@
 // The state of the interface, and what the family can do to it. Nothing here draws or saves.
+import ./duplicates { Pair }
 import ./estimate { Estimate }
 import ./form { Form }
 import ./inventory { Details, Inventory, ItemId, Side, Terms }
@@ -7,16 +8,23 @@ import ./picker { Choice, Picker }
 import ./rows { Entry, Row }
 import ./valuation { Facts }
 
-part editing, history, moving, removing
+part editing, history, moving, removing, reviewing
 
 pub type Saving = saved | due | failed(reason: Text)
 
-pub type Dialog = form(Purpose, Form) | picker(Goal, Picker) | removal(Entry) | quit_unsaved
+pub type Dialog =
+  | form(Purpose, Form)
+  | picker(Goal, Picker)
+  // If a review of the duplicates led here, it carries on afterward from that position.
+  | removal(entry: Entry, review_at: Size?)
+  | review(at: Size)
+  | quit_unsaved
 
 // The screen's loop copies this for each key, so what's large is frozen.
 pub type App {
   pub readonly list: Frozen<Inventory>,
   pub readonly estimate: Frozen<Estimate>,
+  pub readonly suspects: Frozen<List<Pair>>,
   pub readonly side: Side = :rooms,
   pub readonly rows: Frozen<List<Row>>,
   pub readonly selected: Size = 0,
@@ -34,6 +42,7 @@ pub type App {
 pub fn App.new(take list: Inventory) -> App {
   App {
     estimate: Frozen.of(Estimate.of(list)),
+    suspects: Frozen.of(duplicates.find(list)),
     rows: Frozen.of(rows.of(list, :rooms)),
     list: Frozen.of(list),
   }
@@ -50,6 +59,7 @@ fn App.change<E>(edit self, action: Str, change: fn(edit Inventory) -> Entry fai
 
 fn App.show_list(edit self, take list: Frozen<Inventory>, entry: Entry) {
   @estimate = Frozen.of(Estimate.of(list))
+  @suspects = Frozen.of(duplicates.find(list))
   @list = list
   @saving = :due
   @go_to(entry)

@@ -1,4 +1,5 @@
-import ./driver { Driver, down, escape }
+import json
+import ./driver { Driver, down, escape, right }
 import ./sample { by, home, household, sofa, whole_policy }
 
 const clear = "\x15"
@@ -128,4 +129,92 @@ test "undo goes back only so far" {
   var screen = Driver(Inventory.new())
   screen.press("aCup\r".repeat(max_undo_steps + 2) + "u".repeat(max_undo_steps + 1))
   expect screen.shows("nothing to undo") and screen.app.list.items.size == 2
+}
+
+fn with_two_suspects() -> Driver {
+  var screen = Driver(household())
+  screen.press("wCy\raCouch\t1000\raRing\t50\r/home\r")
+  screen
+}
+
+test "a possible duplicate is pointed out, and still counts" {
+  screen = with_two_suspects()
+  expect screen.shows("2 possible duplicates") and screen.shows("Total loss 5,910.00")
+  expect screen.shows("Sofa duplicate? Ann") and screen.shows("Couch duplicate? Cy")
+}
+
+test "a duplicate is removed only after it's chosen and confirmed" {
+  var screen = with_two_suspects()
+  screen.press("d")
+  expect screen.shows("listed by Ann in Lounge") and screen.shows("listed by Cy in Home")
+  screen.press("\ry2")
+  expect screen.shows("Remove Couch?") and screen.app.list.items.size == 7
+  screen.press(each("n", escape))
+  expect screen.shows("(1 of 2)") and screen.app.list.items.size == 7
+  screen.press("1y")
+  expect screen.shows("(1 of 1)") and screen.shows("Total loss 5,010.00")
+  expect not screen.app.list.items.any(item => item.id == sofa)
+}
+
+test "a pair can be skipped, or kept for good" {
+  var screen = with_two_suspects()
+  screen.press("d{right}k")
+  expect screen.shows("(1 of 1)") and screen.shows("1 Sofa")
+  screen.press("k")
+  expect screen.shows("No possible duplicates") and screen.shows("Total loss 5,910.00")
+  expect App.new(json.decode_saved<Inventory>(json.encode(screen.app.list.value))).suspects
+    .is_empty()
+}
+
+// These are all the keys that do anything, but for y and u, and some things to type in a form.
+const harmless_keys: List<Text> = [
+  "a",
+  "n",
+  "N",
+  "e",
+  "m",
+  "c",
+  "p",
+  "x",
+  "d",
+  "k",
+  "j",
+  "h",
+  "l",
+  "b",
+  "w",
+  "r",
+  "/",
+  "1",
+  "2",
+  "\r",
+  "\t",
+  escape,
+  down,
+  right,
+  clear,
+  "Sofa\r",
+  "Ring\t90\r",
+]
+
+test "no keys lose an item without a yes or an undo" (choices: List<u8>) {
+  var screen = with_two_suspects()
+  for choice in choices {
+    before = screen.app.list.items.map(item => item.id)
+    screen.press(harmless_keys[choice % harmless_keys.size])
+    expect screen.app.list.items.map(item => item.id).first_items(before.size) == before
+  }
+}
+
+test "whatever is typed, the views agree and the list can be read back" (choices: List<u8>) {
+  var screen = with_two_suspects()
+  keys = harmless_keys + ["y", "u", "xy", "d1y", "m{down}\r"]
+  for choice in choices {
+    screen.press(keys[choice % keys.size])
+    expect screen.app.estimate.value == Estimate.of(screen.app.list)
+    expect screen.app.estimate.losses(:rooms)[0] == screen.app.estimate.losses(:policy)[0]
+  }
+
+  saved = json.encode(screen.app.list.value)
+  expect json.encode(json.decode_saved<Inventory>(saved)) == saved
 }

@@ -1,9 +1,11 @@
 // The boxes that open over the main screen, and their keys.
 import extra/term_ui as ui
 import extra/tui { Style }
+import ./age
 import ./app { App }
 import ./explain
 import ./form { Form }
+import ./inventory { ItemId }
 import ./keys
 import ./money
 import ./rows { Entry }
@@ -12,7 +14,8 @@ pub fn show(edit app: App) {
   match app.dialog else return {
     :form(_, filled) => show_form(edit app, filled)
     :picker(_, open) => show_picker(edit app, open.title)
-    :removal(entry) => show_removal(edit app, entry)
+    :removal(entry, _) => show_removal(edit app, entry)
+    :review(at) => show_review(edit app, at)
     :quit_unsaved => show_quit_unsaved(edit app)
   }
 }
@@ -21,7 +24,7 @@ pub fn show(edit app: App) {
 fn dialog(edit app: App, name: Str, title: Str, contents: fn(edit App)) {
   ui.dialog(name, title, width: :fixed(72), () => ui.column(padding: (1, 0), () => {
     contents(edit app)
-    if ui.is_pressed(:escape) { app.dialog = none }
+    if ui.is_pressed(:escape) { app.close_dialog() }
   }))
 }
 
@@ -86,7 +89,7 @@ fn show_picker(edit app: App, title: Str) {
 fn show_removal(edit app: App, entry: Entry) {
   dialog(edit app, "removal", "Remove {entry.name(app.list, app.side)}?", (edit current) => {
     if is_removal_confirmed(removal_warning(current, entry)) { return current.confirm_removal() }
-    if ui.is_pressed(:char('n')) { current.dialog = none }
+    if ui.is_pressed(:char('n')) { current.close_dialog() }
   })
 }
 
@@ -104,8 +107,8 @@ fn removal_warning(app: App, entry: Entry) -> Text {
     :item(id) => {
       item = app.list.item(id)
       loss = money.show(app.estimate.coverage.items[app.list.position(id)].loss)
-      "{explain.name_and_count(item.details)}, in {app.list.places.path(item.place)}, will go from"
-        + " both views. That takes {loss} off the total loss."
+      "{explain.name_and_count(item.details)}, {explain.origin(app.list, item)}, will go from both"
+        + " views. That takes {loss} off the total loss."
     }
     :heading(id) => {
       outline = app.list.outline(app.side)
@@ -115,11 +118,43 @@ fn removal_warning(app: App, entry: Entry) -> Text {
   }
 }
 
+fn show_review(edit app: App, at: Size) {
+  pair = app.suspects[at]
+  title = "Is this one thing, listed twice? ({at + 1} of {app.suspects.size})"
+  dialog(edit app, "review", title, (edit current) => {
+    for (number, id) in [('1', pair.first), ('2', pair.second)] { suspect(current, number, id) }
+    keys.show([("1 or 2", "remove that one"), ("k", "keep both"), ("←→", "skip"), ("Esc", "close")])
+    if ui.is_pressed(:char('1')) { current.dialog = :removal(:item(pair.first), at) }
+    if ui.is_pressed(:char('2')) { current.dialog = :removal(:item(pair.second), at) }
+    if ui.is_pressed(:char('k')) { current.keep_both(at) }
+    if ui.is_pressed(:right) { current.review(at + 1) }
+    if ui.is_pressed(:left) { current.review(at - 1) }
+  })
+}
+
+fn suspect(app: App, number: Char, id: ItemId) {
+  item = app.list.item(id)
+  facts = item.details.facts
+  price = facts.price.map(each => "{money.show_amount(each)} new") else "no price"
+  how_old = facts.age.map(months => "{age.show(months)} old") else "no age"
+  ui.row(gap: 2, () => {
+    ui.label("{number}", style: keys.key_style)
+    ui.column(width: :fill, () => {
+      ui.label(explain.name_and_count(item.details), style: Style { bold: true })
+      ui.label(explain.origin(app.list, item))
+      ui.label("{price}, {how_old}, under {explain.category_of(app.list, item)}")
+      ui.label(item.details.note)
+    })
+  })
+
+  ui.separator()
+}
+
 fn show_quit_unsaved(edit app: App) {
   dialog(edit app, "quit", "Quit anyway?", (edit current) => {
     ui.text("The latest changes aren't saved. If they still can't be, the list will be printed.")
     keys.show([("y", "quit"), ("n", "stay")])
     if ui.is_pressed(:char('y')) { ui.quit() }
-    if ui.is_pressed(:char('n')) { current.dialog = none }
+    if ui.is_pressed(:char('n')) { current.close_dialog() }
   })
 }

@@ -9,6 +9,12 @@ pub fn name_and_count(details: Details) -> Text {
   if details.facts.quantity > 1 { "{details.name} ×{details.facts.quantity}" } else { details.name }
 }
 
+// Tells one item from another of the same name.
+pub fn origin(list: Inventory, listed: Item) -> Text {
+  lister = listed.details.listed_by
+  "listed {if lister.is_empty() { "" } else { "by {lister} " }}in {list.places.path(listed.place)}"
+}
+
 pub fn category_of(list: Inventory, listed: Item) -> Text {
   if listed.category == list.categories.top() { return "no category yet" }
   list.categories.path(listed.category)

@@ -99,6 +99,7 @@ fn item_cell(app: App, row: Row, column: Column) -> Text {
 // Sorting is the policy view's job, so the rooms don't nag about it.
 fn item_check(app: App, row: Row) -> Text {
   if app.side is :policy and app.limit_bites(row) { return "limit bites" }
+  if app.is_suspect(app.list.items[row.at].id) { return "duplicate?" }
   gaps = explain.gaps(app.list, app.estimate, row.at)
   gaps.first_where(gap => app.side is :policy or gap is not :unsorted)?.label else ""
 }

@@ -7,11 +7,11 @@ pub fn App.ask_to_remove(edit self) {
     return @notice.add("{row.name(@list, @side)} holds everything, so it stays.")
   }
 
-  @dialog = :removal(row.entry)
+  @dialog = :removal(row.entry, none)
 }
 
 pub fn App.confirm_removal(edit self) {
-  some(:removal(entry)) = copy @dialog else panic("a removal is being asked about")
+  some(:removal(entry, _)) = copy @dialog else panic("a removal is being asked about")
   side = @side
   name = Text(entry.name(@list, side))
   @go_to(entry)
@@ -27,6 +27,10 @@ pub fn App.confirm_removal(edit self) {
     above
   })
 
-  @dialog = none
+  @close_dialog()
   @notice = "Removed {name}. Press u to undo that."
+}
+
+pub fn App.close_dialog(edit self) {
+  if @dialog is some(:removal(_, some(at))) { @review(at) } else { @dialog = none }
 }

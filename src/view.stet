@@ -21,6 +21,7 @@ pub fn show(edit app: App) {
   ui.column(height: :fill, padding: (1, 0), () => {
     title_bar(app)
     totals_bar(app)
+    suspects_bar(app)
     outline_table.show(edit app)
     ui.separator()
     ui.column(height: :fixed(4), () => outline_table.show_details(app))
@@ -68,6 +69,12 @@ fn totals_bar(app: App) {
   ])
 }
 
+fn suspects_bar(app: App) {
+  if app.suspects.is_empty() { return ui.label("") }
+  count = app.suspects.size.with_noun("possible duplicate", "possible duplicates")
+  ui.label("{count}, still counted. Press d to look.", style: Style { color: :yellow })
+}
+
 fn figure(amount: money.Cents, color: tui.Color) -> Run {
   Run { text: money.show(amount), style: Style { color, bold: true } }
 }
@@ -87,7 +94,7 @@ fn status(app: App) {
     ("u", "undo"),
     ("/", "find"),
   ])
-  keys.show([("Tab", "other view"), ("w", "who"), ("q", "quit")])
+  keys.show([("Tab", "other view"), ("d", "duplicates"), ("w", "who"), ("q", "quit")])
 }
 
 fn handle_keys(edit app: App) {
@@ -106,6 +113,7 @@ fn handle_keys(edit app: App) {
   if ui.is_pressed(:char('p')) { app.begin_move(:rooms) }
   if ui.is_pressed(:char('/')) { app.begin_find() }
   if ui.is_pressed(:char('x')) or ui.is_pressed(:delete) { app.ask_to_remove() }
+  if ui.is_pressed(:char('d')) { app.begin_review() }
   if ui.is_pressed(:char('u')) { app.undo() }
   if ui.is_pressed(:char('r')) { app.redo() }
   if ui.is_pressed(:char('w')) { app.ask_who() }

@@ -1,0 +1,182 @@
+// The itemized claim estimate, as a page to print and as a spreadsheet.
+import csv
+import printf
+import unicode
+import ./age
+import ./duplicates { Pair }
+import ./estimate { Estimate }
+import ./explain
+import ./inventory { Inventory }
+import ./money { Cents, plain, show }
+import ./rows
+
+// A longer line pushes its amount out, so that nothing is cut short.
+const page_width = 80
+
+pub fn page(list: Inventory, estimate: Estimate, suspects: [Pair]) -> Text {
+  sections = [
+    section("CLAIM ESTIMATE", summary(list, estimate)),
+    section("TO CHECK BEFORE CLAIMING", to_check(list, estimate, suspects)),
+    section("ITEMS BY CATEGORY, WITH WHAT CAN BE CLAIMED", by_category(list, estimate)),
+    section("LOSS BY ROOM, BEFORE LIMITS", by_room(list, estimate)),
+  ]
+  sections.filter(text => not text.is_empty()).join("\n")
+}
+
+fn section(title: Str, lines: [Text]) -> Text {
+  if lines.is_empty() { return "" }
+  body = lines.map(line => "{printf.replace_control_chars(line)}\n").join("")
+  "{title}\n{"=".repeat(page_width)}\n{body}"
+}
+
+fn amount_line(label: Str, amount: Cents) -> Text {
+  figure = show(amount)
+  "{unicode.pad_end(label, page_width - figure.size - 2)}  {figure}"
+}
+
+fn summary(list: Inventory, estimate: Estimate) -> List<Text> {
+  items = estimate.coverage.items
+  var lines: List<Text> = [
+    amount_line(
+      "Cost new of {items.size.with_noun("item", "items")}",
+      items.sum(item => Cents(item.cost_new)),
+    ),
+    amount_line("Allowances for age", -items.sum(item => item.allowance())),
+    amount_line("Total loss", estimate.losses(:policy)[0]),
+  ]
+  for at, worth in items {
+    if worth.over_limit() > 0 {
+      lines.push(
+        amount_line("  Over the item limit: {list.items[at].details.name}", -worth.over_limit())
+      )
+    }
+  }
+
+  for cut in category_cuts(list, estimate) {
+    lines.push(amount_line("  Over the limit of {cut.limit}: {cut.category}", -cut.amount))
+  }
+
+  lines + [
+    amount_line("Claim estimate", estimate.total()),
+    "",
+    "This is an estimate from the figures entered. No deductible has been taken off.",
+  ]
+}
+
+data Cut { category: Text, limit: Text, amount: Cents }
+
+// The category limits that bite, in the order that they're applied.
+fn category_cuts(list: Inventory, estimate: Estimate) -> List<Cut> {
+  var cuts = List<Cut>()
+  for at, subtotal in reverse estimate.coverage.categories {
+    if subtotal.over_limit() == 0 { continue }
+    category = list.categories.path(list.categories.headings[at].id)
+    cuts.push(Cut { category, limit: show(subtotal.allowed), amount: subtotal.over_limit() })
+  }
+
+  cuts
+}
+
+fn to_check(list: Inventory, estimate: Estimate, suspects: [Pair]) -> List<Text> {
+  var lines = List<Text>()
+  for pair in suspects {
+    lines.push("- These may be one thing, and both are counted:")
+    for id in [pair.first, pair.second] {
+      item = list.item(id)
+      lines.push("    {item.details.name}, {explain.origin(list, item)}")
+    }
+  }
+
+  for at, item in list.items {
+    for gap in explain.gaps(list, estimate, at) {
+      lines.push("- {item.details.name}: {gap.advice}")
+    }
+  }
+
+  lines
+}
+
+fn by_category(list: Inventory, estimate: Estimate) -> List<Text> {
+  var lines = List<Text>()
+  for row in rows.of(list, :policy) {
+    indent = "  ".repeat(row.depth)
+    if not lines.is_empty() { lines.push("") }
+    match row.entry {
+      :heading(_) => {
+        allowed = estimate.coverage.categories[row.at].allowed
+        lines.push(amount_line("{indent}[{row.name(list, :policy)}]", allowed))
+        lines.push("{indent}  {explain.terms(list, estimate, row.at)}")
+        lines.push("{indent}  {explain.category(estimate, row.at)}")
+      }
+      :item(_) => {
+        item = list.items[row.at]
+        worth = estimate.coverage.items[row.at]
+        lines.push(amount_line("{indent}- {explain.name_and_count(item.details)}", worth.estimate))
+        if not item.details.note.is_empty() { lines.push("{indent}  {item.details.note}") }
+        lines.push("{indent}  {explain.origin(list, item)}")
+        lines.push("{indent}  {explain.item(list, estimate, row.at)}")
+      }
+    }
+  }
+
+  lines
+}
+
+fn by_room(list: Inventory, estimate: Estimate) -> List<Text> {
+  rows.of(list, :rooms).map(row => {
+    indent = "  ".repeat(row.depth)
+    match row.entry {
+      :heading(_) =>
+        amount_line("{indent}[{row.name(list, :rooms)}]", estimate.place_losses[row.at])
+      :item(_) => {
+        name = explain.name_and_count(list.items[row.at].details)
+        amount_line("{indent}- {name}", estimate.coverage.items[row.at].loss)
+      }
+    }
+  })
+}
+
+// There's a row for each item, and then one for each category limit that bites. So the Loss column
+// adds up to the total loss, and the Estimate column to the claim estimate.
+pub fn spreadsheet(list: Inventory, estimate: Estimate, suspects: [Pair]) -> Text {
+  var sheet = csv.Writer.for_people(',', [:words, :words, :words, :words, :words])
+  sheet.write_row([
+    "Item", "Category", "Place", "Listed by", "Note", "Quantity", "Price new", "Age", "Cost new",
+    "Allowance for age", "Loss", "Over limit", "Estimate", "To check",
+  ])
+  suspect_ids = Set.of(suspects.map(pair => pair.first) + suspects.map(pair => pair.second))
+  for row in rows.of(list, :policy) {
+    :item(id) = row.entry else continue
+    item = list.items[row.at]
+    facts = item.details.facts
+    worth = estimate.coverage.items[row.at]
+    var checks = explain.gaps(list, estimate, row.at).map(gap => Text(gap.label))
+    if suspect_ids.has(id) { checks.push("possible duplicate") }
+    sheet.write_row([
+      item.details.name,
+      list.categories.path(item.category),
+      list.places.path(item.place),
+      item.details.listed_by,
+      item.details.note,
+      "{facts.quantity}",
+      facts.price.map(price => plain(money.cents(price))) else "",
+      facts.age.map(months => age.show(months)) else "",
+      plain(worth.cost_new),
+      plain(worth.allowance()),
+      plain(worth.loss),
+      plain(worth.over_limit()),
+      plain(worth.estimate),
+      checks.join("; "),
+    ])
+  }
+
+  for cut in category_cuts(list, estimate) {
+    for cell in ["Over the limit of {cut.limit}", cut.category] { sheet.write_cell(cell) }
+    for _ in 0..9 { sheet.write_cell("") }
+    for cell in [plain(cut.amount), plain(-cut.amount), ""] { sheet.write_cell(cell) }
+    sheet.end_row()
+  }
+
+  // Excel needs this mark to read the file as UTF-8.
+  "\u{feff}{sheet.take_text()}"
+}

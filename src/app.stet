@@ -34,6 +34,7 @@ pub type App {
   // A message that's shown until the next key.
   pub notice: Text = "",
   pub saving: Saving = :saved,
+  pub wants_estimate_saved: Bool = false,
   pub dialog: Dialog? = none,
   // The relative who is at the keyboard, or "" if they haven't said.
   pub readonly lister: Text = "",

@@ -4,6 +4,8 @@ import json
 import ./inventory { Inventory }
 
 pub const list_name = "inventory.json"
+pub const page_name = "estimate.txt"
+pub const sheet_name = "estimate.csv"
 
 pub data Unusable { message: LogLine }
 
@@ -37,3 +39,15 @@ pub fn load(folder: Path) -> Inventory {
 pub fn encode(list: Inventory) -> Text { json.pretty(json.encode(list)) + "\n" }
 
 pub fn save(folder: Path, list: Inventory) { io.save("{folder}/{list_name}", encode(list)) }
+
+// The page goes last, so that if it's up to date, the spreadsheet is too.
+pub fn save_estimate(folder: Path, page: Str, sheet: Str) {
+  io.save("{folder}/{sheet_name}", sheet)
+  io.save("{folder}/{page_name}", page)
+}
+
+// Whether a page was saved earlier that's no longer the same as this one.
+pub fn has_stale_estimate(folder: Path, page: Str) -> Bool {
+  saved = io.read("{folder}/{page_name}") catch io.Error { reason: :missing, .. } { return false }
+  saved != page.bytes
+}

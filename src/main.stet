@@ -8,6 +8,7 @@ import terminal
 import extra/term_ui as ui
 import ./app { App }
 import ./folder { Unusable }
+import ./report
 import ./view
 
 // Lists what was lost in a fire, by room and by insurance limit, and estimates the claim.
@@ -40,6 +41,29 @@ fn autosave(path: Path, edit app: App) {
   }
 }
 
+fn page_of(app: App) -> Text { report.page(app.list, app.estimate, app.suspects) }
+
+// Returns what to tell the family.
+fn save_estimate(path: Path, app: App) -> Text {
+  sheet = report.spreadsheet(app.list, app.estimate, app.suspects)
+  folder.save_estimate(path, page_of(app), sheet) catch e {
+    return "The estimate wasn't saved: {e.unquoted()}"
+  }
+
+  "Saved {folder.page_name} and {folder.sheet_name} in {path.display()}"
+}
+
+// An old estimate could be sent to the insurer by mistake.
+fn warn_of_stale_estimate(path: Path, app: App) {
+  is_stale = folder.has_stale_estimate(path, page_of(app)) catch e {
+    return io.print_error("Can't tell whether the saved estimate is up to date: {e.unquoted()}")
+  }
+
+  if is_stale {
+    io.print_error("The saved estimate no longer matches the list. Open it again and press s.")
+  }
+}
+
 // Takes over the terminal, runs the view until it ends, and then puts the terminal back.
 fn run_on_screen(path: Path, edit app: App) -> ui.Ending {
   // Esc and a quick letter are two keys, since nothing here uses Alt.
@@ -48,6 +72,9 @@ fn run_on_screen(path: Path, edit app: App) -> ui.Ending {
     ui.run(edit app, options, (edit draft, edit provider) => with ui.View = edit provider {
       view.show(edit draft)
       autosave(path, edit draft)
+      if replace(edit draft.wants_estimate_saved, false) {
+        draft.notice = save_estimate(path, draft)
+      }
     })
   })
 
@@ -69,6 +96,7 @@ fn run(path: Path) -> ui.Ending {
   }
 
   save_or_print(path, edit app)
+  warn_of_stale_estimate(path, app)
   ending
 }
 

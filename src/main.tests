@@ -1,7 +1,8 @@
 // These tests run the real main on a simulated machine, with a terminal and a disk.
 import extra/tui
 import server/scenarios {
-  HostProcess, becomes_true, read_file, set_disk_fault, run_command, start_command, write_file,
+  HostProcess, becomes_true, power_loss, read_file, wait, set_disk_fault, run_command,
+  start_command, write_file,
 }
 import json
 import ./inventory { Inventory }
@@ -129,5 +130,45 @@ test "a list that can't be saved is printed at the end" with scenarios {
     press(program, "aSofa\r", "Not saved")
     program.type_text("qy")
     expect program.wait_for_exit(5s) == 1 and program.terminal_output().contains(`"name": "Sofa"`)
+  })
+}
+
+test "s saves the estimate, and one that's out of date is pointed out" with scenarios {
+  scenarios.run(main, autostart: false, () => {
+    first = open()
+    press(first, "aSofa\t1200\rs", "Saved estimate.txt and estimate.csv in claim")
+    quit(first)
+    expect read_file("claim/estimate.txt") is some(page) and page.contains("1,200.00")
+    expect read_file("claim/estimate.csv") is some(sheet) and sheet.contains("Sofa")
+    expect not first.terminal_output().contains("no longer matches")
+
+    second = open()
+    press(second, "aLamp\t40\r", "1,240.00")
+    quit(second)
+    expect second.terminal_output().contains("no longer matches")
+  })
+}
+
+test "it says so if the estimate can't be saved" with scenarios {
+  scenarios.run(main, autostart: false, () => {
+    program = open()
+    set_disk_fault(:full)
+    press(program, "s", "The estimate wasn't saved")
+    quit(program)
+  })
+}
+
+test "a power cut or a failing disk never damages the list" with scenarios {
+  scenarios.run(main, autostart: false, () => {
+    first = open()
+    press(first, "aSofa\t1200\r", "Total loss 1,200.00")
+    simulate(() => {
+      first.type_text("aLamp\raRug\r")
+      wait(3s)
+    })
+
+    power_loss()
+    names = saved_names()
+    expect names.size >= 1 and "Sofa Lamp Rug".starts_with(names.join(" "))
   })
 }

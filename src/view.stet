@@ -94,7 +94,13 @@ fn status(app: App) {
     ("u", "undo"),
     ("/", "find"),
   ])
-  keys.show([("Tab", "other view"), ("d", "duplicates"), ("w", "who"), ("q", "quit")])
+  keys.show([
+    ("Tab", "other view"),
+    ("d", "duplicates"),
+    ("s", "save estimate"),
+    ("w", "who"),
+    ("q", "quit"),
+  ])
 }
 
 fn handle_keys(edit app: App) {
@@ -116,6 +122,7 @@ fn handle_keys(edit app: App) {
   if ui.is_pressed(:char('d')) { app.begin_review() }
   if ui.is_pressed(:char('u')) { app.undo() }
   if ui.is_pressed(:char('r')) { app.redo() }
+  if ui.is_pressed(:char('s')) { app.wants_estimate_saved = true }
   if ui.is_pressed(:char('w')) { app.ask_who() }
   if ui.is_pressed(:char('q')) {
     if app.saving is :failed(_) { app.dialog = :quit_unsaved } else { ui.quit() }

@@ -18,6 +18,7 @@ pub type Dialog =
   // If a review of the duplicates led here, it carries on afterward from that position.
   | removal(entry: Entry, review_at: Size?)
   | review(at: Size)
+  | help
   | quit_unsaved
 
 // The screen's loop copies this for each key, so what's large is frozen.

@@ -16,6 +16,7 @@ pub fn show(edit app: App) {
     :picker(_, open) => show_picker(edit app, open.title)
     :removal(entry, _) => show_removal(edit app, entry)
     :review(at) => show_review(edit app, at)
+    :help => show_help(edit app)
     :quit_unsaved => show_quit_unsaved(edit app)
   }
 }
@@ -148,6 +149,21 @@ fn suspect(app: App, number: Char, id: ItemId) {
   })
 
   ui.separator()
+}
+
+fn show_help(edit app: App) {
+  dialog(edit app, "help", "Keys", (edit current) => {
+    for (key, action) in keys.all {
+      ui.row(() => {
+        ui.label(key, style: keys.key_style, width: :fixed(10))
+        ui.label(action)
+      })
+    }
+
+    ui.separator()
+    keys.show([("Esc", "close")])
+    if ui.is_pressed(:char('?')) { current.close_dialog() }
+  })
 }
 
 fn show_quit_unsaved(edit app: App) {

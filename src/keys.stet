@@ -1,8 +1,27 @@
-// A line of hints that say what each key does.
+// Hints that say what each key does.
 import extra/term_ui as ui
 import extra/tui { Run, Style }
 
 pub const key_style = Style { color: :cyan, bold: true }
+
+pub const all: List<(Text, Text)> = [
+  ("Tab", "Switch views, staying on the selected item"),
+  ("↑ ↓  k j", "Go up or down"),
+  ("← →  h l", "Fold or unfold"),
+  ("a", "Add an item here"),
+  ("n  N", "Add a place or category: n inside this one, N beside it"),
+  ("e  Enter", "Edit"),
+  ("m", "Move it within this view"),
+  ("c  p", "Give an item a category, or a place, from either view"),
+  ("x  Del", "Remove, after asking"),
+  ("u  r", "Undo or redo"),
+  ("/", "Find"),
+  ("b", "Go to the next limit that bites"),
+  ("d", "Look through the possible duplicates"),
+  ("w", "Say who is listing"),
+  ("s", "Save the itemized estimate"),
+  ("q", "Quit. The list is saved after every change"),
+]
 
 pub fn show(hints: [(Str, Str)]) {
   var runs = List<Run>()

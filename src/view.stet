@@ -23,6 +23,7 @@ pub fn show(edit app: App) {
     totals_bar(app)
     suspects_bar(app)
     outline_table.show(edit app)
+    if first_step(app) is some(advice) { ui.text(advice, style: Style { color: :cyan }) }
     ui.separator()
     ui.column(height: :fixed(4), () => outline_table.show_details(app))
     ui.column(height: :fixed(2), () => status(app))
@@ -79,6 +80,22 @@ fn figure(amount: money.Cents, color: tui.Color) -> Run {
   Run { text: money.show(amount), style: Style { color, bold: true } }
 }
 
+// What to do next, for someone who has only just begun.
+fn first_step(app: App) -> Str? {
+  has_headings = app.list.outline(app.side).headings.size > 1
+  match app.side {
+    :rooms if not has_headings =>
+      "Walk through your home in your mind. Press n to add the first room."
+    :rooms if app.list.items.is_empty() => {
+      "Press a to add a thing that was here, n for a cupboard or a drawer inside it, or N for the next room."
+    }
+    :policy if not has_headings => {
+      "Press e on the top line for the policy's overall limit, and n to copy each category. Then press m on each item to sort it."
+    }
+    else => none
+  }
+}
+
 fn status(app: App) {
   if app.saving is :failed(reason) {
     return ui.text("Not saved, still trying: {reason}", style: Style { color: :red, bold: true })
@@ -98,7 +115,7 @@ fn status(app: App) {
     ("Tab", "other view"),
     ("d", "duplicates"),
     ("s", "save estimate"),
-    ("w", "who"),
+    ("?", "help"),
     ("q", "quit"),
   ])
 }
@@ -123,6 +140,7 @@ fn handle_keys(edit app: App) {
   if ui.is_pressed(:char('u')) { app.undo() }
   if ui.is_pressed(:char('r')) { app.redo() }
   if ui.is_pressed(:char('s')) { app.wants_estimate_saved = true }
+  if ui.is_pressed(:char('?')) { app.dialog = :help }
   if ui.is_pressed(:char('w')) { app.ask_who() }
   if ui.is_pressed(:char('q')) {
     if app.saving is :failed(_) { app.dialog = :quit_unsaved } else { ui.quit() }

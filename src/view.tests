@@ -1,4 +1,4 @@
-import ./driver { Driver, down, left, right }
+import ./driver { Driver, down, escape, left, right }
 import ./inventory { Inventory }
 import ./sample { household }
 
@@ -54,5 +54,26 @@ test "Left goes out and folds, and Right unfolds" {
 
 test "a screen of any size can be drawn" (columns: u8, rows: u8) {
   var screen = Driver(household(), (Int(columns), Int(rows % 50)))
-  screen.press("jj\t")
+  for typed in ["jj\t", "e", escape, "m", escape, "x", escape, "aCouch\rd", escape, "?"] {
+    screen.press(typed)
+  }
+}
+
+test "a newcomer is told what to do next" {
+  var screen = Driver(Inventory.new())
+  expect screen.shows("Press n to add the first room.")
+  screen.press("nHall\r")
+  expect screen.shows("Press a to add a thing")
+  screen.press("aCoat\r")
+  expect not screen.shows("Press")
+  screen.press("\t")
+  expect screen.shows("overall limit")
+}
+
+test "the help fits on a standard screen" {
+  var screen = Driver(household())
+  screen.press("?")
+  expect keys.all.all(((_, action)) => screen.shows(action))
+  screen.press(escape)
+  expect screen.app.dialog is none
 }

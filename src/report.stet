@@ -2,6 +2,7 @@
 import csv
 import printf
 import unicode
+import unicode/wrapping
 import ./age
 import ./duplicates { Pair }
 import ./estimate { Estimate }
@@ -10,7 +11,6 @@ import ./inventory { Inventory }
 import ./money { Cents, plain, show }
 import ./rows
 
-// A longer line pushes its amount out, so that nothing is cut short.
 const page_width = 80
 
 pub fn page(list: Inventory, estimate: Estimate, suspects: [Pair]) -> Text {
@@ -29,9 +29,17 @@ fn section(title: Str, lines: [Text]) -> Text {
   "{title}\n{"=".repeat(page_width)}\n{body}"
 }
 
+// A long label pushes its amount out, so that nothing is cut short.
 fn amount_line(label: Str, amount: Cents) -> Text {
   figure = show(amount)
   "{unicode.pad_end(label, page_width - figure.size - 2)}  {figure}"
+}
+
+fn wrapped(indent: Str, text: Str) -> List<Text> {
+  width = F64(page_width - indent.size)
+  wrapping
+    .at_spaces(text, width, word => F64(unicode.display_width(word)))
+    .map(line => indent + line)
 }
 
 fn summary(list: Inventory, estimate: Estimate) -> List<Text> {
@@ -101,21 +109,27 @@ fn by_category(list: Inventory, estimate: Estimate) -> List<Text> {
   for row in rows.of(list, :policy) {
     indent = "  ".repeat(row.depth)
     if not lines.is_empty() { lines.push("") }
-    match row.entry {
+    remarks: List<Text> = match row.entry {
       :heading(_) => {
         allowed = estimate.coverage.categories[row.at].allowed
         lines.push(amount_line("{indent}[{row.name(list, :policy)}]", allowed))
-        lines.push("{indent}  {explain.terms(list, estimate, row.at)}")
-        lines.push("{indent}  {explain.category(estimate, row.at)}")
+        [explain.terms(list, estimate, row.at), explain.category(estimate, row.at)]
       }
       :item(_) => {
         item = list.items[row.at]
         worth = estimate.coverage.items[row.at]
         lines.push(amount_line("{indent}- {explain.name_and_count(item.details)}", worth.estimate))
-        if not item.details.note.is_empty() { lines.push("{indent}  {item.details.note}") }
-        lines.push("{indent}  {explain.origin(list, item)}")
-        lines.push("{indent}  {explain.item(list, estimate, row.at)}")
+        how_old = item.details.facts.age.map(months => "{age.show(months)} old, ") else ""
+        [
+          item.details.note,
+          how_old + explain.origin(list, item),
+          explain.item(list, estimate, row.at),
+        ]
       }
+    }
+
+    for remark in remarks {
+      if not remark.is_empty() { lines.append(wrapped("{indent}  ", remark)) }
     }
   }
 

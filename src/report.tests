@@ -1,5 +1,5 @@
 import ./inventory { Terms }
-import ./sample { by, furniture, household, lounge }
+import ./sample { by, furniture, household, lounge, valuables }
 import ./valuation { Facts }
 
 fn page_of(list: Inventory) -> Text { page(list, Estimate.of(list), duplicates.find(list)) }
@@ -89,4 +89,11 @@ test "the spreadsheet's columns add up to the totals" (
   expect column_total(sheet, "Loss") == estimate.losses(:rooms)[0]
   expect column_total(sheet, "Over limit") == estimate.over_limits()
   expect column_total(sheet, "Estimate") == estimate.total()
+}
+
+test "the page gives an item's age even where nothing comes off for it, and wraps long working" {
+  var list = household()
+  _ = list.add_item(by("Bo", "Clock", Facts { price: 90, age: 48 }), lounge, valuables)
+  expect has_lines(page_of(list), ["- Clock 90.00", "4y old, listed by Bo in Lounge"])
+  expect page_of(list).lines().all(line => line.char_count() <= page_width)
 }

@@ -66,6 +66,8 @@ fn App.act_on(edit self, purpose: Purpose, filled: Form) {
     :new_item(under) => @change("adding {filled.name()}", (edit list) => {
       // In the other view it waits at the top, until it's sorted there.
       id = list.add_item(filled.details(), list.places.top(), list.categories.top())
+
+      // allow(slow-guard): it's checked once for each change
       list.move_item(id, side, under)
       :item(id)
     })
@@ -75,11 +77,15 @@ fn App.act_on(edit self, purpose: Purpose, filled: Form) {
     })
     :new_heading(parent) => @change("adding {filled.name()}", (edit list) => {
       id = list.add_heading(side, parent, filled.name())
+
+      // allow(slow-guard): it's checked once for each change
       if side is :policy { list.set_terms(id, filled.terms()) }
       :heading(id)
     })
     :heading(id) => @change("editing {filled.name()}", (edit list) => {
       list.rename_heading(side, id, filled.name())
+
+      // allow(slow-guard): it's checked once for each change
       if side is :policy { list.set_terms(id, filled.terms()) }
       :heading(id)
     })

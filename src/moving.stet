@@ -59,6 +59,7 @@ fn App.move(edit self, entry: Entry, side: Side, target: HeadingId) {
   next = if side == @side { @next_unsorted() else entry } else { entry }
   @change("moving {name}", (edit list) => {
     match entry {
+      // allow(slow-guard): it's checked once for each change
       :item(id) => list.move_item(id, side, target)
       :heading(id) => list.move_heading(side, id, target)
     }

@@ -1,6 +1,6 @@
 // Types into the built program, PROGRAM, on a terminal of its own, and checks what it draws.
 //
-// Keep this to starting, a key or two and quitting. Test whole screens with a ui.Session.
+// It follows the walk-through in README.md.
 import exec
 import net
 import settings
@@ -25,13 +25,21 @@ fn main() {
     input_permit: exec.any_input(),
   }
 
-  // To pass arguments, write "{program} ARG" in place of `program`.
   :started(child) = exec.start(program, options) else panic("it didn't start")
   terminal = Exec.stream(child, :input) else panic("it has no terminal")
   var screen = tui.Pane.new(80, 24, 0)
   wait_for(terminal, edit screen, "Who is listing?")
-  terminal.add("Ann\r\t".bytes)
-  wait_for(terminal, edit screen, "Whole policy")
+  for (keys, expected) in [
+    ("Ann\rnBedroom\rnTop drawer\raGold ring\t1800\r", "Total loss 1,800.00"),
+    ("wBo\raRing\t1500\r", "1 possible duplicate"),
+    ("d2y", "Removed Ring."),
+    ("\tnJewelry\t1000\r/ring\rmjew\r", "Over limits 800.00   Claim estimate 1,000.00"),
+    ("s", "Saved estimate.txt"),
+  ] {
+    terminal.add(keys.bytes)
+    wait_for(terminal, edit screen, expected)
+  }
+
   terminal.add("q".bytes)
 
   // Read to the end, since it can't end while the terminal's buffer is full.

@@ -1,0 +1,98 @@
+#!/usr/bin/env python3
+"""Opens a list of 10,000 items in the built program, $PROGRAM, changes it and saves the estimate.
+
+The totals are checked against exact fractions that are worked out here.
+"""
+import csv
+import fcntl
+import json
+import math
+import os
+import pty
+import random
+import signal
+import struct
+import subprocess
+import termios
+import time
+from fractions import Fraction
+
+ITEMS, ROOMS, SHELVES, CATEGORIES = 10_000, 40, 24, 30
+rng = random.Random(1)
+signal.alarm(120)
+
+
+def outline(top, outer_count, inner_count):
+    headings = [(0, top)]
+    for outer in range(outer_count):
+        headings.append((1, f"Outer {outer}"))
+        headings += [(2, f"Inner {outer}.{inner}") for inner in range(inner_count)]
+    return [{"id": at + 1, "depth": depth, "name": name} for at, (depth, name) in enumerate(headings)]
+
+
+places, categories = outline("Home", ROOMS, SHELVES), outline("Whole policy", CATEGORIES, 1)
+limits = {heading["id"]: [16_000_000, 420_000, 205_000][heading["depth"]] for heading in categories}
+terms = [[id, {"limit": limit, "each_item": {"yearly_allowance": 7, "max_allowance": 80}}]
+         for id, limit in limits.items()]
+
+# Names that share so few words make the most work for the search for duplicates.
+words = ["book", "shirt", "plate", "cushion", "lamp", "toy", "blue", "small", "wooden", "old"]
+items = [{
+    "id": id,
+    "details": {
+        "name": " ".join(rng.sample(words, 2)) + f" {id}",
+        "listed_by": rng.choice(["Ann", "Bo", "Cy"]),
+        "facts": {"quantity": rng.randint(1, 9), "price": rng.randint(1, 999), "age": rng.randint(0, 200)},
+    },
+    "place": rng.choice(places)["id"],
+    "category": rng.choice(categories)["id"],
+} for id in range(1, ITEMS + 1)]
+
+os.mkdir("claim")
+with open("claim/inventory.json", "w") as file:
+    json.dump({"places": {"headings": places}, "categories": {"headings": categories},
+               "terms": terms, "items": items}, file)
+
+started = time.time()
+keyboard, terminal = pty.openpty()
+fcntl.ioctl(terminal, termios.TIOCSWINSZ, struct.pack("4H", 24, 120, 0, 0))
+program = subprocess.Popen([os.environ["PROGRAM"]], stdin=terminal, stdout=terminal, stderr=terminal)
+os.close(terminal)
+screen = b""
+while b"listing?" not in screen:
+    screen += os.read(keyboard, 65536)
+opened = time.time()
+
+# Add an item, move another to a new room, keep a pair of suspects, and save the estimate.
+os.write(keyboard, b"Di\raPiano\t5000\r/ 7777,\rmInner 3.4\rdk\x1bb\t\tsq")
+try:
+    while chunk := os.read(keyboard, 65536):
+        screen += chunk
+except OSError:
+    pass  # On Linux, this is how a read says that the program has closed the terminal.
+assert program.wait() == 0 and b"panic" not in screen
+print(f"opened in {opened - started:.1f} s, and did the rest in {time.time() - opened:.1f} s")
+
+with open("claim/inventory.json") as file:
+    saved = json.load(file)
+assert len(saved["items"]) == ITEMS + 1 and len(saved["told_apart"]) == 1
+assert places[saved["items"][7776]["place"] - 1]["name"] == "Inner 3.4"
+
+losses = {id: 0 for id in limits}
+losses[1] = 5000 * 100
+for item in items:
+    facts = item["details"]["facts"]
+    kept = 1 - min(Fraction(7 * facts["age"], 1200), Fraction(80, 100))
+    losses[item["category"]] += math.floor(facts["price"] * 100 * facts["quantity"] * kept + Fraction(1, 2))
+
+
+def allowed(id, inner):
+    return min(losses[id] + inner, limits[id] * 100)
+
+
+estimate = allowed(1, sum(allowed(id, allowed(id + 1, 0)) for id in range(2, len(categories), 2)))
+with open("claim/estimate.csv", encoding="utf-8-sig", newline="") as file:
+    rows = list(csv.DictReader(file))
+assert sum(1 for row in rows if row["Loss"]) == ITEMS + 1
+assert sum(Fraction(row["Loss"] or 0) for row in rows) * 100 == sum(losses.values())
+assert sum(Fraction(row["Estimate"]) for row in rows) * 100 == estimate

@@ -19,3 +19,22 @@
 5. Nothing we listed is removed without asking us, even if it looks like a duplicate.
 6. What we typed isn't lost: it's saved as we go, we're told if it can't be, and a list that can't be
    read is never written over.
+
+## Other rules
+- An amount has two decimal places and no currency, and is at most 999,999,999.99. A comma can only
+  set off thousands. A quantity is at most 999,999 and an age 1,000 years, so a year of purchase
+  isn't taken for an age. An age such as 1.2 years is rounded to the nearest month.
+- A blank price counts as 0.00, and a blank age takes nothing off. An item that isn't in a category
+  yet counts under the top line's terms alone. The policy view and the estimate point these out.
+- A blank limit is no limit, and a limit of 0 allows nothing.
+- Two items are possible duplicates if they share two thirds of the words in the shorter name, in
+  whatever rooms. Case, accents, plurals, a few English synonyms and a slip in a long word don't
+  matter. If one named person listed both, they also need the same words and the same place.
+- Possible duplicates both count until one is removed. "Keep both" is remembered, even after a rename.
+- Removing a place or a category keeps what was inside it, which goes to the one around it.
+- Undo goes back 50 changes, within one sitting. It doesn't ask first, but says what it undid.
+- The estimate's files are written only on `s`, over the earlier ones. If `estimate.txt` no longer
+  matches the list, the program says so as it ends.
+- Only one copy of the program can have a folder open. A change that something else makes to
+  `inventory.json` meanwhile, such as a syncing service, is written over by the next save.
+- If the list still can't be saved as the program ends, it's printed, and the exit code is 1.

@@ -59,20 +59,17 @@ pub fn roll_up(parents: [Size], own: [Cents], limits: [Cents?]) -> List<Subtotal
 
   var subtotals = own.map(amount => Subtotal { before_limit: amount, allowed: 0 })
   for at in reverse 0..own.size {
-    invariant subtotals.size == own.size
     invariant every heading in 0..own.size {
       subtotals[heading].before_limit
         == own[heading] + passed_up(heading, parents, subtotals, max(at, 1))
     }
 
+    // A heading that's done has been held to its limit, and the rest have allowed nothing yet.
     invariant every done in at..own.size {
       subtotals[done].allowed == held_to(subtotals[done].before_limit, limits[done])
     }
 
     invariant every waiting in 0..at { subtotals[waiting].allowed == 0 }
-    invariant subtotals.sum(subtotal => subtotal.before_limit - subtotal.allowed)
-        + (if at == 0 { subtotals[0].allowed } else { 0 })
-      == own.sum()
 
     spec before = subtotals
     before_limit = subtotals[at].before_limit

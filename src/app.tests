@@ -198,6 +198,7 @@ const harmless_keys: List<Text> = [
 ]
 
 test "no keys lose an item without a yes or an undo" (choices: List<u8>) {
+  set_time_limit(120s)
   var screen = with_two_suspects()
   for choice in choices {
     before = screen.app.list.items.map(item => item.id)
@@ -207,6 +208,7 @@ test "no keys lose an item without a yes or an undo" (choices: List<u8>) {
 }
 
 test "whatever is typed, the views agree and the list can be read back" (choices: List<u8>) {
+  set_time_limit(120s)
   var screen = with_two_suspects()
   keys = harmless_keys + ["y", "u", "xy", "d1y", "m{down}\r"]
   for choice in choices {

@@ -4,6 +4,7 @@
 import cli
 import io
 import screen_io { ScreenIo }
+import tasks
 import terminal
 import extra/term_ui as ui
 import ./app { App }
@@ -24,7 +25,9 @@ const time_to_stop = 5s
 const time_between_tries = 2s
 
 fn save_list(path: Path, edit app: App) {
-  folder.save(path, app.list)
+  // A panic here has to count as a failed save. Otherwise the screen's loop would take back the key
+  // that made the change.
+  tasks.isolated(() => folder.save(path, app.list))
   app.saving = :saved
 }
 
@@ -37,7 +40,7 @@ fn autosave(path: Path, edit app: App) {
   }
 
   if is_due {
-    save_list(path, edit app) catch e { app.saving = :failed("{e.unquoted()}") }
+    save_list(path, edit app) catch e { app.saving = :failed("{e}") }
   }
 }
 

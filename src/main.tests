@@ -172,3 +172,16 @@ test "a power cut or a failing disk never damages the list" with scenarios {
     expect names.size >= 1 and "Sofa Lamp Rug".starts_with(names.join(" "))
   })
 }
+
+test "a panic while saving doesn't take back what was typed" with scenarios {
+  scenarios.run(main, autostart: false, () => {
+    first = open()
+    press(first, "aSofa\t1200\r", "Total loss 1,200.00")
+    simulate(replay: "task_panic(Disk.publish, 1)", () => {
+      first.type_text("aLamp\raRug\r")
+      wait(3s)
+    })
+
+    expect saved_names() == ["Sofa", "Lamp", "Rug"]
+  })
+}

@@ -56,8 +56,7 @@ The list itself is saved in `inventory.json` after every change.
   more than its limit. The claim estimate and the amounts over the limits add up to the total loss.
 - Age never makes an item worth less than nothing or more than new.
 - The only operation on the list that drops an item is removing it, and the interface does that only
-  after `y` at its question. Undo isn't covered: it puts back an earlier list, so it can take back an
-  item that was just added.
+  after `y` at its question. That undo and redo also ask is only tested.
 - The list is never saved unless it was first read without error, or there wasn't one yet.
 
 ## What's only tested

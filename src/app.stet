@@ -17,6 +17,8 @@ pub type Dialog =
   | picker(Goal, Picker)
   // If a review of the duplicates led here, it carries on afterward from that position.
   | removal(entry: Entry, review_at: Size?)
+  // An undo or a redo that would take an item off the list.
+  | retrace(Direction)
   | review(at: Size)
   | help
   | quit_unsaved

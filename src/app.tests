@@ -119,15 +119,46 @@ test "a change can be undone and redone, from either view" {
   screen.press("jjxy\tu")
   expect screen.shows("Undid removing Sofa.") and screen.selected_name() == "Sofa"
   expect screen.app.list.items == household().items and screen.app.saving is :due
-  screen.press("r")
+  screen.press("ry")
   expect screen.shows("Total loss 3,960.00")
   screen.press("uaLamp\rr")
   expect screen.shows("nothing to redo") and screen.app.list.items.size == 6
 }
 
+test "undo asks before it takes back an item that was added" {
+  var screen = Driver(household())
+  screen.press("aPiano\t5000\ru")
+  expect screen.shows("Undo adding Piano?") and screen.shows("Piano, listed in Home, will go")
+  screen.press("uq\r" + each("n", escape))
+  expect screen.app.list.items.size == 6 and screen.app.dialog is none
+  expect not screen.session.has_quit()
+  screen.press("uy")
+  expect screen.shows("Undid adding Piano.") and screen.app.list.items == household().items
+  screen.press("r")
+  expect screen.shows("Redid adding Piano.") and screen.shows("Total loss 9,860.00")
+}
+
+test "redo asks before it removes an item again" {
+  var screen = Driver(household())
+  screen.press("jjxyur")
+  expect screen.shows("Redo removing Sofa?") and screen.shows("900.00 off")
+  screen.press("r\r" + each("n", escape))
+  expect screen.app.list.items == household().items and screen.app.dialog is none
+}
+
+test "undo and redo don't ask if every item stays" {
+  var screen = Driver(household())
+  screen.press(each("nAttic\r", "jje bed\r", "jjmbedroom\r", "jxy"))
+  changed = json.encode(screen.app.list.value)
+  screen.press("u")
+  expect json.encode(screen.app.list.value) == json.encode(household())
+  screen.press("r")
+  expect json.encode(screen.app.list.value) == changed and screen.app.dialog is none
+}
+
 test "undo goes back only so far" {
   var screen = Driver(Inventory.new())
-  screen.press("aCup\r".repeat(max_undo_steps + 2) + "u".repeat(max_undo_steps + 1))
+  screen.press("aCup\r".repeat(max_undo_steps + 2) + "uy".repeat(max_undo_steps) + "u")
   expect screen.shows("nothing to undo") and screen.app.list.items.size == 2
 }
 
@@ -166,7 +197,7 @@ test "a pair can be skipped, or kept for good" {
     .is_empty()
 }
 
-// These are all the keys that do anything, but for y and u, and some things to type in a form.
+// These are all the keys that do anything, but for y, and some things to type in a form.
 const harmless_keys: List<Text> = [
   "a",
   "n",
@@ -183,6 +214,7 @@ const harmless_keys: List<Text> = [
   "l",
   "b",
   "w",
+  "u",
   "r",
   "/",
   "1",
@@ -197,9 +229,12 @@ const harmless_keys: List<Text> = [
   "Ring\t90\r",
 ]
 
-test "no keys lose an item without a yes or an undo" (choices: List<u8>) {
+test "no keys lose an item without a yes" (choices: List<u8>) {
   set_time_limit(120s)
   var screen = with_two_suspects()
+
+  // Now the next undo and the next redo would each take an item away.
+  screen.press("/towels\rxyu")
   for choice in choices {
     before = screen.app.list.items.map(item => item.id)
     screen.press(harmless_keys[choice % harmless_keys.size])
@@ -210,7 +245,7 @@ test "no keys lose an item without a yes or an undo" (choices: List<u8>) {
 test "whatever is typed, the views agree and the list can be read back" (choices: List<u8>) {
   set_time_limit(120s)
   var screen = with_two_suspects()
-  keys = harmless_keys + ["y", "u", "xy", "d1y", "m{down}\r"]
+  keys = harmless_keys + ["y", "uy", "ry", "xy", "d1y", "m{down}\r"]
   for choice in choices {
     screen.press(keys[choice % keys.size])
     expect screen.app.estimate.value == Estimate.of(screen.app.list)

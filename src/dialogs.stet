@@ -2,7 +2,7 @@
 import extra/term_ui as ui
 import extra/tui { Style }
 import ./age
-import ./app { App }
+import ./app { App, Direction }
 import ./explain
 import ./form { Form }
 import ./inventory { ItemId }
@@ -15,6 +15,7 @@ pub fn show(edit app: App) {
     :form(_, filled) => show_form(edit app, filled)
     :picker(_, open) => show_picker(edit app, open.title)
     :removal(entry, _) => show_removal(edit app, entry)
+    :retrace(direction) => show_retrace(edit app, direction)
     :review(at) => show_review(edit app, at)
     :help => show_help(edit app)
     :quit_unsaved => show_quit_unsaved(edit app)
@@ -89,16 +90,26 @@ fn show_picker(edit app: App, title: Str) {
 
 fn show_removal(edit app: App, entry: Entry) {
   dialog(edit app, "removal", "Remove {entry.name(app.list, app.side)}?", (edit current) => {
-    if is_removal_confirmed(removal_warning(current, entry)) { return current.confirm_removal() }
+    if is_removal_confirmed(current, [entry]) { return current.confirm_removal() }
+    if ui.is_pressed(:char('n')) { current.close_dialog() }
+  })
+}
+
+fn show_retrace(edit app: App, direction: Direction) {
+  dialog(edit app, "retrace", "{direction.title} {app.next_action(direction)}?", (edit current) => {
+    if is_removal_confirmed(current, current.dropped_by(direction)) {
+      return current.confirm_retrace(direction)
+    }
+
     if ui.is_pressed(:char('n')) { current.close_dialog() }
   })
 }
 
 // Only y says yes. Enter doesn't, since it's so often pressed once too many.
-pub fn is_removal_confirmed(warning: Str) -> Bool {
+pub fn is_removal_confirmed(app: App, entries: [Entry]) -> Bool {
   claim if result { ui.is_pressed(key: :char('y')) returned true }
 
-  ui.text(warning)
+  for entry in entries { ui.text(removal_warning(app, entry)) }
   keys.show([("y", "remove"), ("n", "keep")])
   ui.is_pressed(:char('y'))
 }

@@ -4,6 +4,11 @@ part of app
 // Each step holds a whole list, so the oldest are let go.
 const max_undo_steps = 50
 
+pub table Direction | title: Str {
+  undo              | "Undo"
+  redo              | "Redo"
+}
+
 // The list and the selection on the other side of a change. `action` is worded to follow "Undid".
 type Step { action: Text, list: Frozen<Inventory>, side: Side, entry: Entry }
 
@@ -17,21 +22,56 @@ fn App.remember(edit self, action: Str) {
   @undone.clear()
 }
 
-pub fn App.undo(edit self) {
-  step = @past.pop() else return @notice.add("There's nothing to undo.")
-  @undone.push(@as_step(step.action))
-  @restore(step)
-  @notice = "Undid {step.action}. Press r to redo it."
+fn App.next_step(self, direction: Direction) -> read Step? {
+  match direction {
+    :undo => @past.last()
+    :redo => @undone.last()
+  }
 }
 
-pub fn App.redo(edit self) {
-  step = @undone.pop() else return @notice.add("There's nothing to redo.")
-  @past.push(@as_step(step.action))
-  @restore(step)
-  @notice = "Redid {step.action}."
+// The change that would be undone or redone next.
+pub fn App.next_action(self, direction: Direction) -> Str {
+  (@next_step(direction) else panic("there's a step that way")).action
 }
 
-fn App.restore(edit self, step: Step) {
+// The items that the next undo or redo would take off the list.
+pub fn App.dropped_by(self, direction: Direction) -> List<Entry> {
+  step = @next_step(direction) else return []
+  kept = Set.of(step.list.items.map(item => item.id))
+  @list.items.filter(item => not kept.has(item.id)).map(item => Entry.item(item.id))
+}
+
+// Undoes or redoes a change, but asks first if an item would go, since quitting would make that
+// final.
+pub fn App.retrace(edit self, direction: Direction) {
+  if @next_step(direction) is none { return @notice.add("There's nothing to {direction.name}.") }
+  if @dropped_by(direction).is_empty() {
+    @take_step(direction)
+  } else {
+    @dialog = :retrace(direction)
+  }
+}
+
+pub fn App.confirm_retrace(edit self, direction: Direction) {
+  @take_step(direction)
+  @dialog = none
+}
+
+fn App.take_step(edit self, direction: Direction) {
+  step = copy (@next_step(direction) else panic("there's a step that way"))
+  match direction {
+    :undo => {
+      _ = @past.pop()
+      @undone.push(@as_step(step.action))
+      @notice = "Undid {step.action}. Press r to redo it."
+    }
+    :redo => {
+      _ = @undone.pop()
+      @past.push(@as_step(step.action))
+      @notice = "Redid {step.action}."
+    }
+  }
+
   @side = step.side
   @show_list(step.list, step.entry)
 }

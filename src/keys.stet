@@ -14,7 +14,7 @@ pub const all: List<(Text, Text)> = [
   ("m", "Move it within this view"),
   ("c  p", "Give an item a category, or a place, from either view"),
   ("x  Del", "Remove, after asking"),
-  ("u  r", "Undo or redo"),
+  ("u  r", "Undo or redo, after asking if an item would go"),
   ("/", "Find"),
   ("b", "Go to the next limit that bites"),
   ("d", "Look through the possible duplicates"),

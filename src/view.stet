@@ -137,8 +137,8 @@ fn handle_keys(edit app: App) {
   if ui.is_pressed(:char('/')) { app.begin_find() }
   if ui.is_pressed(:char('x')) or ui.is_pressed(:delete) { app.ask_to_remove() }
   if ui.is_pressed(:char('d')) { app.begin_review() }
-  if ui.is_pressed(:char('u')) { app.undo() }
-  if ui.is_pressed(:char('r')) { app.redo() }
+  if ui.is_pressed(:char('u')) { app.retrace(:undo) }
+  if ui.is_pressed(:char('r')) { app.retrace(:redo) }
   if ui.is_pressed(:char('s')) { app.wants_estimate_saved = true }
   if ui.is_pressed(:char('?')) { app.dialog = :help }
   if ui.is_pressed(:char('w')) { app.ask_who() }

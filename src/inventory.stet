@@ -69,6 +69,20 @@ pub spec fn differs_only_in_rooms(before: Inventory, after: Inventory) -> Bool {
     }
 }
 
+// The places, the categories and the policy's terms are as they were.
+pub spec fn differs_only_in_items(before: Inventory, after: Inventory) -> Bool {
+  before.places == after.places
+    and before.categories == after.categories
+    and identical(before.terms, after.terms)
+}
+
+// Only the item with this id can have changed, and each item is where it was in the list.
+pub spec fn differs_only_in_item(before: Inventory, after: Inventory, id: ItemId) -> Bool {
+  differs_only_in_items(before, after)
+    and before.items.size == after.items.size
+    and every at, item in before.items { item.id == id or after.items[at] == item }
+}
+
 pub fn Inventory.new() -> Inventory {
   Inventory { places: Outline.new("Home"), categories: Outline.new("Whole policy") }
 }
@@ -98,6 +112,7 @@ pub fn Inventory.add_item(
 ) -> ItemId {
   require @places.has(place), @categories.has(category)
   claim @items == old @items + [Item { id: result, details, place, category }]
+  claim differs_only_in_items(old self, self)
 
   var id = ItemId(@items.size + 1)
   while @items.any(item => item.id == id) { id += 1 }
@@ -106,24 +121,35 @@ pub fn Inventory.add_item(
 }
 
 pub fn Inventory.set_details(edit self, id: ItemId, take details: Details) {
+  claim differs_only_in_item(old self, self, id)
+  claim @item(id) == Item { ..(old self).item(id), details }
+
   @items[@position(id)].details = details
 }
 
 pub fn Inventory.move_item(edit self, id: ItemId, side: Side, heading: HeadingId) {
   require @outline(side).has(heading)
   claim if side is :rooms { differs_only_in_rooms(old self, self) }
+  claim differs_only_in_item(old self, self, id)
+  claim @item(id) == match side {
+    :rooms => Item { ..(old self).item(id), place: heading }
+    :policy => Item { ..(old self).item(id), category: heading }
+  }
 
   @items[@position(id)].put_under(side, heading)
 }
 
 pub fn Inventory.remove_item(edit self, id: ItemId) {
   claim @items == (old @items).without((old self).position(id))
+  claim differs_only_in_items(old self, self)
 
   _ = @items.remove(@position(id))
   @told_apart.retain(pair => pair.0 != id and pair.1 != id)
 }
 
 pub fn Inventory.tell_apart(edit self, a: ItemId, b: ItemId) {
+  claim @items == old @items and differs_only_in_items(old self, self)
+
   _ = @told_apart.add((min(a, b), max(a, b)))
 }
 
@@ -132,6 +158,9 @@ pub fn Inventory.are_told_apart(self, a: ItemId, b: ItemId) -> Bool {
 }
 
 pub fn Inventory.add_heading(edit self, side: Side, parent: HeadingId, name: Str) -> HeadingId {
+  claim @items == old @items and identical(@terms, old @terms)
+  claim if side is :rooms { differs_only_in_rooms(old self, self) }
+
   match side {
     :rooms => @places.add(parent, name)
     :policy => @categories.add(parent, name)
@@ -139,6 +168,9 @@ pub fn Inventory.add_heading(edit self, side: Side, parent: HeadingId, name: Str
 }
 
 pub fn Inventory.rename_heading(edit self, side: Side, id: HeadingId, name: Str) {
+  claim @items == old @items and identical(@terms, old @terms)
+  claim if side is :rooms { differs_only_in_rooms(old self, self) }
+
   match side {
     :rooms => @places.rename(id, name)
     :policy => @categories.rename(id, name)
@@ -146,6 +178,7 @@ pub fn Inventory.rename_heading(edit self, side: Side, id: HeadingId, name: Str)
 }
 
 pub fn Inventory.move_heading(edit self, side: Side, id: HeadingId, parent: HeadingId) {
+  claim @items == old @items and identical(@terms, old @terms)
   claim if side is :rooms { differs_only_in_rooms(old self, self) }
 
   match side {
@@ -159,6 +192,18 @@ pub fn Inventory.move_heading(edit self, side: Side, id: HeadingId, parent: Head
 // What was inside the heading goes to the one around it.
 pub fn Inventory.remove_heading(edit self, side: Side, id: HeadingId) {
   claim if side is :rooms { differs_only_in_rooms(old self, self) }
+  claim every at, item in old @items {
+    @items[at].details == item.details
+      and @items[at].heading(side.other()) == item.heading(side.other())
+      and @items[at].heading(side)
+        == if item.heading(side) == id {
+          (old self).outline(side).around(id)
+        } else {
+          item.heading(side)
+        }
+  }
+
+  claim every other: HeadingId { other == id or @terms.get(other) == (old @terms).get(other) }
 
   parent = match side {
     :rooms => @places.remove(id)
@@ -174,6 +219,10 @@ pub fn Inventory.remove_heading(edit self, side: Side, id: HeadingId) {
 
 pub fn Inventory.set_terms(edit self, category: HeadingId, terms: Terms) {
   require @categories.has(category)
+  claim @items == old @items and @categories == old @categories
+  claim every each: HeadingId {
+    @terms.get(each) == if each == category { some(terms) } else { (old @terms).get(each) }
+  }
 
   @terms[category] = terms
 }

@@ -117,7 +117,7 @@ pub fn Outline.rename(edit self, id: HeadingId, name: Str) {
 // Removes a heading, and leaves what was inside it to its parent, which it returns.
 pub fn Outline.remove(edit self, id: HeadingId) -> HeadingId {
   require id != @top()
-  claim @has(result)
+  claim @has(result) and result == (old self).around(id)
   claim every other: HeadingId { @has(other) == ((old self).has(other) and other != id) }
 
   at = @position(id)

@@ -19,6 +19,15 @@ pub data Estimate { coverage: Coverage, place_losses: List<Cents> }
 // All that an item's estimate depends on. Its place is left out on purpose.
 data Filed { facts: Facts, category: HeadingId }
 
+// What was entered for the category at this position, leaving out what it inherits.
+spec fn own_item_terms(categories: Outline, terms: Map<HeadingId, Terms>, at: Int) -> ItemTerms {
+  if categories.headings.get(at) is some(category) and terms.get(category.id) is some(own) {
+    own.each_item
+  } else {
+    ItemTerms {}
+  }
+}
+
 pub fn Estimate.of(list: Inventory) -> Estimate {
   claim result.coverage == cover(list.categories, list.terms, filed_items(list))
 
@@ -26,6 +35,26 @@ pub fn Estimate.of(list: Inventory) -> Estimate {
   claim result.coverage.items.size == list.items.size
   claim result.place_losses[0] == result.coverage.items.sum(item => item.loss)
   claim result.coverage.category_losses[0] == result.place_losses[0]
+
+  // Each article is held to the limit per item of its own category, and of every one around it.
+  claim every at, item in list.items {
+    every outer in 0..list.categories.headings.size {
+      if list.categories.encloses(outer, list.categories.position(item.category))
+          and own_item_terms(list.categories, list.terms, outer).item_limit is some(limit) {
+        result.coverage.items[at].estimate <= limit.units * item.details.facts.quantity
+      }
+    }
+  }
+
+  // Nothing else comes off an item's loss.
+  claim every at, item in list.items {
+    result.coverage.items[at].estimate == result.coverage.items[at].loss
+      or any outer in 0..list.categories.headings.size {
+        list.categories.encloses(outer, list.categories.position(item.category))
+          and own_item_terms(list.categories, list.terms, outer).item_limit is some(limit)
+          and result.coverage.items[at].estimate == limit.units * item.details.facts.quantity
+      }
+  }
 
   coverage = cover(list.categories, list.terms, filed_items(list))
   homes = list.items.map(item => list.places.position(item.place))
@@ -48,6 +77,7 @@ fn cover(categories: Outline, terms: Map<HeadingId, Terms>, filed: [Filed]) -> C
   claim result.category_losses[0] == result.items.sum(item => item.loss)
 
   // Each item is valued on the terms of its own category.
+  claim result.item_terms == inherit(categories, terms)
   claim result.item_terms.size == categories.headings.size
   claim every at, item in filed {
     result.items[at]
@@ -83,7 +113,7 @@ fn cover(categories: Outline, terms: Map<HeadingId, Terms>, filed: [Filed]) -> C
 
   parents = categories.parents()
   own_terms = categories.headings.map(category => terms.get(category.id) else Terms {})
-  item_terms = inherit(parents, own_terms)
+  item_terms = inherit(categories, terms)
   homes = homes_of(filed, categories)
   items = List.filled_by(filed.size, at => valuation.value(filed[at].facts, item_terms[homes[at]]))
 
@@ -107,16 +137,43 @@ fn homes_of(filed: [Filed], categories: Outline) -> List<Size> {
 
 fn estimates_of(items: [Valuation]) -> List<Cents> { items.map(item => Cents(item.estimate)) }
 
-fn inherit(parents: [Size], own_terms: [Terms]) -> List<ItemTerms> {
-  claim result.size == own_terms.size
+// Returns the terms that apply in each category.
+fn inherit(categories: Outline, terms: Map<HeadingId, Terms>) -> List<ItemTerms> {
+  claim result.size == categories.headings.size
+  claim every at in 0..result.size { has_lowest_limit(categories, terms, at, result[at]) }
 
   var inherited = List<ItemTerms>()
-  for at, terms in own_terms {
-    outer = if at == 0 { ItemTerms {} } else { inherited[parents[at]] }
-    inherited.push(terms.each_item.inside(outer))
+  for at, category in categories.headings {
+    invariant inherited.size == at
+    invariant every done in 0..at { has_lowest_limit(categories, terms, done, inherited[done]) }
+
+    outer = if at == 0 { ItemTerms {} } else { inherited[categories.parent(at)] }
+    own = terms.get(category.id) else Terms {}
+    proof if at > 0 { categories.enclosed_through_parent(at) }
+    inherited.push(own.each_item.inside(outer))
   }
 
   inherited
+}
+
+// Whether `applied` has the lowest limit per item of the categories that enclose the one at
+// `inner`.
+spec fn has_lowest_limit(
+  categories: Outline,
+  terms: Map<HeadingId, Terms>,
+  inner: Int,
+  applied: ItemTerms,
+) -> Bool {
+  (every outer in 0..categories.headings.size {
+    if categories.encloses(outer, inner)
+        and own_item_terms(categories, terms, outer).item_limit is some(limit) {
+      applied.item_limit is some(used) and used <= limit
+    }
+  })
+    and (applied.item_limit is none or any outer in 0..categories.headings.size {
+      categories.encloses(outer, inner)
+        and own_item_terms(categories, terms, outer).item_limit == applied.item_limit
+    })
 }
 
 fn losses_by_heading(outline: Outline, homes: [Size], items: [Valuation]) -> List<Cents> {

@@ -50,6 +50,18 @@ pub fn Outline.parent(self, at: Size) -> Size {
     else panic("the top is less deep than any other heading")
 }
 
+// Whether the heading at `outer` is the one at `inner`, or is around it at any depth.
+pub spec fn Outline.encloses(self, outer: Int, inner: Int) -> Bool {
+  0 <= outer <= inner < @headings.size
+    and every at in outer + 1..inner + 1 { @headings[at].depth > @headings[outer].depth }
+}
+
+// The headings around one are its parent, and those around its parent.
+pub proof fn Outline.enclosed_through_parent(self, at: Size) {
+  require 0 < at < @headings.size
+  claim every outer in 0..at { @encloses(outer, at) == @encloses(outer, @parent(at)) }
+}
+
 pub fn Outline.around(self, id: HeadingId) -> HeadingId { @headings[@parent(@position(id))].id }
 
 pub fn Outline.parents(self) -> List<Size> {

@@ -1,5 +1,5 @@
 // Works out every figure that the two views and the saved estimate show.
-import ./inventory { Inventory, Side, Terms, differs_only_in_rooms }
+import ./inventory { Inventory, ItemId, Side, Terms, differs_only_in_item, differs_only_in_rooms }
 import ./money { Cents, cents }
 import ./outline { HeadingId, Outline }
 import ./totals { Subtotal, directly_under, passed_up }
@@ -36,6 +36,14 @@ pub fn Estimate.of(list: Inventory) -> Estimate {
   claim result.place_losses[0] == result.coverage.items.sum(item => item.loss)
   claim result.coverage.category_losses[0] == result.place_losses[0]
 
+  // Each item is valued from its own facts, on the terms of its own category.
+  claim every at, item in list.items {
+    result.coverage.items[at] == valuation.value(
+      item.details.facts,
+      result.coverage.item_terms[list.categories.position(item.category)],
+    )
+  }
+
   // Each article is held to the limit per item of its own category, and of every one around it.
   claim every at, item in list.items {
     every outer in 0..list.categories.headings.size {
@@ -65,6 +73,14 @@ pub fn Estimate.of(list: Inventory) -> Estimate {
 pub proof fn rooms_are_ignored(before: Inventory, after: Inventory) {
   require differs_only_in_rooms(before, after)
   claim Estimate.of(before).coverage == Estimate.of(after).coverage
+}
+
+// Editing one item, or giving it a category, changes no other item's figures.
+pub proof fn other_items_are_unaffected(before: Inventory, after: Inventory, id: ItemId) {
+  require differs_only_in_item(before, after, id)
+  claim every at, item in before.items {
+    item.id == id or Estimate.of(before).coverage.items[at] == Estimate.of(after).coverage.items[at]
+  }
 }
 
 fn filed_items(list: Inventory) -> List<Filed> {
@@ -142,6 +158,15 @@ fn inherit(categories: Outline, terms: Map<HeadingId, Terms>) -> List<ItemTerms>
   claim result.size == categories.headings.size
   claim every at in 0..result.size { has_lowest_limit(categories, terms, at, result[at]) }
 
+  // Each percentage comes from the nearest category that gives one.
+  claim every at in 0..result.size {
+    fills_blanks(
+      result[at],
+      own_item_terms(categories, terms, at),
+      if at == 0 { ItemTerms {} } else { result[categories.parent(at)] },
+    )
+  }
+
   var inherited = List<ItemTerms>()
   for at, category in categories.headings {
     invariant inherited.size == at
@@ -154,6 +179,11 @@ fn inherit(categories: Outline, terms: Map<HeadingId, Terms>) -> List<ItemTerms>
   }
 
   inherited
+}
+
+spec fn fills_blanks(applied: ItemTerms, own: ItemTerms, outer: ItemTerms) -> Bool {
+  applied.yearly_allowance == (own.yearly_allowance else outer.yearly_allowance)
+    and applied.max_allowance == (own.max_allowance else outer.max_allowance)
 }
 
 // Whether `applied` has the lowest limit per item of the categories that enclose the one at

@@ -73,6 +73,14 @@ fn share_for_age(facts: Facts, terms: ItemTerms) -> Int {
   min(yearly.units * months, most.units * 12)
 }
 
+// What age takes off, in twelfths of a hundredth of a percent. This is for the claims, and is kept
+// apart from the code so that one slip can't change both.
+spec fn twelfths_off(facts: Facts, terms: ItemTerms) -> Int {
+  yearly = (facts.yearly_allowance else terms.yearly_allowance)?.units else 0
+  most = terms.max_allowance?.units else 10_000
+  min(yearly * (facts.age else 0), most * 12)
+}
+
 pub fn value(facts: Facts, terms: ItemTerms) -> Valuation {
   claim result.cost_new == if facts.price is some(price) { price.units * facts.quantity } else { 0 }
 
@@ -85,6 +93,12 @@ pub fn value(facts: Facts, terms: ItemTerms) -> Valuation {
   claim if terms.max_allowance is some(most) {
     (result.cost_new - result.loss) * 10_000 < result.cost_new * most.units + 5_000
   }
+
+  // The allowance builds up by the month, and the loss is the nearest cent, rounding half a cent
+  // up.
+  claim -60_000
+    < result.loss * 120_000 - result.cost_new * (120_000 - twelfths_off(facts, terms))
+    <= 60_000
 
   claim result.estimate
     == if terms.item_limit is some(limit) {

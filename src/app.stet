@@ -42,6 +42,14 @@ pub type App {
   // The relative who is at the keyboard, or "" if they haven't said.
   pub readonly lister: Text = "",
 }
+  // The figures, the possible duplicates and the rows are always those of the current list.
+  claim @estimate.value == Estimate.of(@list)
+  claim @suspects.value == duplicates.find(@list)
+  claim @rows.value == rows.of(@list, @side, folded_in(@folded, @side))
+
+fn folded_in(folded: Map<Side, Set<HeadingId>>, side: Side) -> Set<HeadingId> {
+  folded.get(side) else Set()
+}
 
 pub fn App.new(take list: Inventory) -> App {
   App {
@@ -58,15 +66,18 @@ fn App.change<E>(edit self, action: Str, change: fn(edit Inventory) -> Entry fai
   var list = copy @list.value
   entry = change(edit list)
   @remember(action)
-  @show_list(Frozen.of(list), entry)
+  @show_list(Frozen.of(list), @side, entry)
 }
 
-fn App.show_list(edit self, take list: Frozen<Inventory>, entry: Entry) {
+fn App.show_list(edit self, take list: Frozen<Inventory>, side: Side, entry: Entry) {
+  claim identical(@list, list)
+
   @estimate = Frozen.of(Estimate.of(list))
   @suspects = Frozen.of(duplicates.find(list))
+  (@rows, @selected) = lay_out(list, side, edit @folded.get_or_insert(side, Set()), entry)
   @list = list
+  @side = side
   @saving = :due
-  @go_to(entry)
 }
 
 pub fn App.row(self) -> Row { @rows[@selected] }
@@ -82,28 +93,49 @@ pub fn App.step(edit self, by: Int) {
 }
 
 // The heading that an entry is, or that it's directly under in this view.
-fn App.heading_of(self, entry: Entry) -> HeadingId {
+fn heading_of(list: Inventory, side: Side, entry: Entry) -> HeadingId {
   match entry {
     :heading(id) => id
-    :item(id) => @list.item(id).heading(@side)
+    :item(id) => list.item(id).heading(side)
   }
 }
 
-// Lays the rows out again and selects this entry, unfolding whatever hides it.
-pub fn App.go_to(edit self, entry: Entry) {
-  outline = @list.outline(@side)
-  around = outline.trail(@heading_of(entry)).map(at => outline.headings[at].id)
-  edit folded = @folded.get_or_insert(@side, Set())
+fn App.selected_heading(self) -> HeadingId { heading_of(@list, @side, @row().entry) }
+
+// Returns a view's rows and this entry's position in them, unfolding whatever hides it.
+fn lay_out(
+  list: Inventory,
+  side: Side,
+  edit folded: Set<HeadingId>,
+  entry: Entry,
+) -> (Frozen<List<Row>>, Size) {
+  claim result.0.value == rows.of(list, side, folded)
+
+  outline = list.outline(side)
+  around = outline.trail(heading_of(list, side, entry)).map(at => outline.headings[at].id)
   folded.retain(id => outline.has(id) and (entry == :heading(id) or not around.has(id)))
-  @rows = Frozen.of(rows.of(@list, @side, folded))
-  @selected = @rows.find_where(row => row.entry == entry) else panic("nothing hides the entry")
+  shown = rows.of(list, side, folded)
+  selected = shown.find_where(row => row.entry == entry) else panic("nothing hides the entry")
+  (Frozen.of(shown), selected)
+}
+
+// Shows this view with this entry selected.
+fn App.go_to(edit self, side: Side, entry: Entry) {
+  (@rows, @selected) = lay_out(@list, side, edit @folded.get_or_insert(side, Set()), entry)
+  @side = side
 }
 
 // A selected item stays selected, which shows where it is in the other outline.
 pub fn App.switch_view(edit self) {
   entry = @row().entry
-  @side = @side.other()
-  @go_to(if entry is :item(_) { entry } else { :heading(@list.outline(@side).top()) })
+  side = @side.other()
+  @go_to(side, if entry is :item(_) { entry } else { :heading(@list.outline(side).top()) })
+}
+
+fn App.set_folded(edit self, id: HeadingId, is_folded: Bool) {
+  edit folded = @folded.get_or_insert(@side, Set())
+  _ = if is_folded { folded.add(id) } else { folded.swap_remove(id) }
+  (@rows, @selected) = lay_out(@list, @side, edit folded, :heading(id))
 }
 
 pub fn App.is_folded(self, id: HeadingId) -> Bool {
@@ -115,17 +147,14 @@ pub fn App.fold(edit self) {
   row = @row()
   has_contents = @rows.get(@selected + 1) is some(next) and next.depth > row.depth
   if row.entry is :heading(id) and has_contents and row.depth > 0 {
-    _ = @folded.get_or_insert(@side, Set()).add(id)
-    @go_to(row.entry)
+    @set_folded(id, true)
   } else if @rows[..@selected].find_last_where(above => above.depth < row.depth) is some(parent) {
     @selected = parent
   }
 }
 
 pub fn App.unfold(edit self) {
-  :heading(id) = @row().entry else return
-  _ = @folded.get_or_insert(@side, Set()).swap_remove(id)
-  @go_to(:heading(id))
+  if @row().entry is :heading(id) { @set_folded(id, false) }
 }
 
 // Whether this row of the policy view is cut by a limit of its own, and not just by inner ones.
@@ -143,6 +172,5 @@ pub fn App.go_to_next_bite(edit self) {
   split = start.map(at => at + 1) else 0
   next = (everything[split..] + everything[..split]).first_where(row => @limit_bites(row))?.entry
     else return @notice.add("No limit bites.")
-  @side = :policy
-  @go_to(next)
+  @go_to(:policy, next)
 }

@@ -12,7 +12,7 @@ pub type Purpose =
 pub fn App.ask_who(edit self) { @dialog = :form(:lister, form.for_lister()) }
 
 pub fn App.begin_item(edit self) {
-  under = @heading_of(@row().entry)
+  under = @selected_heading()
   details = Details { name: "", listed_by: @lister, facts: Facts {} }
   @dialog = :form(
     :new_item(under),
@@ -20,10 +20,10 @@ pub fn App.begin_item(edit self) {
   )
 }
 
-pub fn App.begin_heading_inside(edit self) { @begin_heading(@heading_of(@row().entry)) }
+pub fn App.begin_heading_inside(edit self) { @begin_heading(@selected_heading()) }
 
 pub fn App.begin_heading_beside(edit self) {
-  @begin_heading(@list.outline(@side).around(@heading_of(@row().entry)))
+  @begin_heading(@list.outline(@side).around(@selected_heading()))
 }
 
 fn App.begin_heading(edit self, parent: HeadingId) {

@@ -72,6 +72,5 @@ fn App.take_step(edit self, direction: Direction) {
     }
   }
 
-  @side = step.side
-  @show_list(step.list, step.entry)
+  @show_list(step.list, step.side, step.entry)
 }

@@ -48,13 +48,16 @@ pub fn App.pick(edit self) {
   chosen = open.chosen() else return
   @dialog = none
   match (goal, chosen) {
-    (:find, _) => @go_to(chosen)
+    (:find, _) => @go_to(@side, chosen)
     (:move(entry, side), :heading(target)) => @move(entry, side, target)
     (:move(_, _), :item(_)) => panic("only headings are offered for a move")
   }
 }
 
 fn App.move(edit self, entry: Entry, side: Side, target: HeadingId) {
+  // So by `estimate.rooms_are_ignored`, a move between rooms changes no estimate.
+  claim if side is :rooms { inventory.differs_only_in_rooms(old @list, @list) }
+
   name = Text(entry.name(@list, @side))
   next = if side == @side { @next_unsorted() else entry } else { entry }
   @change("moving {name}", (edit list) => {

@@ -14,7 +14,7 @@ pub fn App.confirm_removal(edit self) {
   some(:removal(entry, _)) = copy @dialog else panic("a removal is being asked about")
   side = @side
   name = Text(entry.name(@list, side))
-  @go_to(entry)
+  @go_to(side, entry)
 
   // The top heading is always above it.
   above = @rows[@selected - 1].entry

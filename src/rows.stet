@@ -7,9 +7,19 @@ pub type Entry = heading(HeadingId) | item(ItemId)
 // `at` is the entry's position among its outline's headings, or among the items.
 pub data Row { entry: Entry, at: Size, depth: Size }
 
+pub spec fn Row.points_at_its_entry(self, list: Inventory, side: Side) -> Bool {
+  match @entry {
+    :heading(id) => list.outline(side).headings.get(@at)?.id == id
+    :item(id) => list.items.get(@at)?.id == id
+  }
+}
+
 // Each heading is followed by the headings inside it, and then by its own items. So the items that
 // haven't been sorted yet come last, and don't push the categories off the screen.
 pub fn of(list: Inventory, side: Side, folded: Set<HeadingId> = Set()) -> List<Row> {
+  // A row's figures are looked up by `at`, so they're those of its own entry.
+  claim every row in result { row.points_at_its_entry(list, side) }
+
   var items_under = Map<HeadingId, List<Size>>()
   for at, item in list.items { items_under.get_or_insert(item.heading(side), []).push(at) }
 

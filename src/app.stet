@@ -36,7 +36,7 @@ pub type App {
   undone: List<Step> = [],
   // A message that's shown until the next key.
   pub notice: Text = "",
-  pub saving: Saving = :saved,
+  pub readonly saving: Saving = :saved,
   pub wants_estimate_saved: Bool = false,
   pub dialog: Dialog? = none,
   // The relative who is at the keyboard, or "" if they haven't said.
@@ -46,6 +46,11 @@ pub type App {
   claim @estimate.value == Estimate.of(@list)
   claim @suspects.value == duplicates.find(@list)
   claim @rows.value == rows.of(@list, @side, folded_in(@folded, @side))
+
+  // Whatever changes the list leaves it marked as not saved, and only a save takes that mark off.
+  claim every method except [mark_saved] {
+    if @saving is :saved { old @saving is :saved and identical(@list, old @list) }
+  }
 
 fn folded_in(folded: Map<Side, Set<HeadingId>>, side: Side) -> Set<HeadingId> {
   folded.get(side) else Set()
@@ -79,6 +84,10 @@ fn App.show_list(edit self, take list: Frozen<Inventory>, side: Side, entry: Ent
   @side = side
   @saving = :due
 }
+
+pub fn App.mark_saved(edit self) { @saving = :saved }
+
+pub fn App.mark_failed(edit self, reason: Str) { @saving = :failed(reason) }
 
 pub fn App.row(self) -> Row { @rows[@selected] }
 

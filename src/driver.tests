@@ -36,3 +36,26 @@ pub fn Driver.shows(self, text: Str) -> Bool {
 }
 
 pub fn Driver.selected_name(self) -> Str { @app.row().name(@app.list, @app.side) }
+
+// Whole commands, for drawn tests that have to get further than single keys do.
+pub table Command | keys: Str {
+  next_row        | "j"
+  three_rows_on   | "jjj"
+  other_view      | "\t"
+  fold            | "h"
+  add_item        | "aCouch\t1000\t3\r"
+  add_heading     | "nMore\t700\r"
+  rename          | "e too\r"
+  move            | "m\x1b[B\r"
+  categorize      | "c\x1b[B\r"
+  remove          | "xy"
+  remove_suspect  | "d1y"
+  keep_suspects   | "dk"
+  undo            | "uy"
+  redo            | "ry"
+}
+
+pub type Commands = List<Command> where it.size <= 12
+
+// Esc closes whatever is left open where the command doesn't apply.
+pub fn Command.typed(self) -> Text { @keys + escape }

@@ -25,6 +25,11 @@ pub fn lock(folder: Path) -> io.Lock {
 
 // Only a missing file starts a new list, since the next save would replace one that's damaged.
 pub fn load(folder: Path) -> Inventory {
+  claim if succeeds {
+    io.read failed io.Error { reason: :missing, .. }
+      or any json.decode_saved<Inventory> returned decoded { identical(result, decoded) }
+  }
+
   path: Path = "{folder}/{list_name}"
   saved = io.read(path) catch e {
     if e.reason is :missing { return Inventory.new() }
@@ -38,7 +43,13 @@ pub fn load(folder: Path) -> Inventory {
 
 pub fn encode(list: Inventory) -> Text { json.pretty(json.encode(list)) + "\n" }
 
-pub fn save(folder: Path, list: Inventory) { io.save("{folder}/{list_name}", encode(list)) }
+pub fn save(folder: Path, list: Inventory) {
+  claim if succeeds {
+    any io.save(_, contents, _) returned _ { contents == encode(list).bytes }
+  }
+
+  io.save("{folder}/{list_name}", encode(list))
+}
 
 // The page goes last, so that if it's up to date, the spreadsheet is too.
 pub fn save_estimate(folder: Path, page: Str, sheet: Str) {

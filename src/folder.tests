@@ -35,3 +35,10 @@ test "a file that's empty or cut short is refused" {
   write(encode(household()).first_bytes(each(0, 100)))
   expect load("claim") fails Unusable { .. }
 }
+
+test "a file that's there but can't be read isn't taken for a new list" {
+  _lock = lock("claim")
+  save("claim", household())
+  Fs.denied = ["claim/inventory.json"]
+  expect load("claim") fails Unusable { .. }
+}

@@ -24,15 +24,25 @@ const time_to_stop = 5s
 
 const time_between_tries = 2s
 
+// The list is marked as saved only once that very list has been written.
+claim never uses App.mark_saved except [save_list]
+
 fn save_list(path: Path, edit app: App) {
+  claim before App.mark_saved(marked) {
+    any folder.save(_, written) returned _ { identical(written, marked.list.value) }
+  }
+
   // A panic here has to count as a failed save. Otherwise the screen's loop would take back the key
   // that made the change.
   tasks.isolated(() => folder.save(path, app.list))
-  app.saving = :saved
+  app.mark_saved()
 }
 
 // The family can carry on while a save is failing, and it's tried again until it works.
 fn autosave(path: Path, edit app: App) {
+  claim app.saving is not :due
+  claim if old app.saving is :due { save_list called }
+
   is_due = match app.saving {
     :saved => false
     :due => true
@@ -40,7 +50,7 @@ fn autosave(path: Path, edit app: App) {
   }
 
   if is_due {
-    save_list(path, edit app) catch e { app.saving = :failed("{e}") }
+    save_list(path, edit app) catch e { app.mark_failed("{e}") }
   }
 }
 
@@ -67,17 +77,24 @@ fn warn_of_stale_estimate(path: Path, app: App) {
   }
 }
 
+fn show_and_save(path: Path, edit app: App) {
+  // Before the next key is read, the list has been saved or is marked as failing to be.
+  claim app.saving is not :due
+
+  view.show(edit app)
+  autosave(path, edit app)
+  if replace(edit app.wants_estimate_saved, false) { app.notice = save_estimate(path, app) }
+}
+
 // Takes over the terminal, runs the view until it ends, and then puts the terminal back.
 fn run_on_screen(path: Path, edit app: App) -> ui.Ending {
+  claim never uses view.show except [show_and_save]
+
   // Esc and a quick letter are two keys, since nothing here uses Alt.
   options = ui.Options { uses_alt: false }
   (ending, received) = terminal.full_screen(time_to_stop, screen => with ScreenIo = screen.io() {
     ui.run(edit app, options, (edit draft, edit provider) => with ui.View = edit provider {
-      view.show(edit draft)
-      autosave(path, edit draft)
-      if replace(edit draft.wants_estimate_saved, false) {
-        draft.notice = save_estimate(path, draft)
-      }
+      show_and_save(path, edit draft)
     })
   })
 
@@ -89,6 +106,7 @@ fn run_on_screen(path: Path, edit app: App) -> ui.Ending {
 fn run(path: Path) -> ui.Ending {
   // A list that couldn't be read is never written over.
   claim before folder.save(_, _) { folder.load returned _ }
+  claim if succeeds { save_or_print returned _ }
 
   _lock = folder.lock(path)
   var app = App.new(folder.load(path))
@@ -104,6 +122,11 @@ fn run(path: Path) -> ui.Ending {
 }
 
 fn save_or_print(path: Path, edit app: App) {
+  claim if succeeds { app.saving is :saved }
+  claim if fails {
+    any Console.print(text) returned _ { text == folder.encode(app.list) }
+  }
+
   if app.saving is :saved { return }
   save_list(path, edit app) catch e {
     Console.print(folder.encode(app.list))

@@ -5,6 +5,7 @@ import server/scenarios {
   start_command, write_file,
 }
 import json
+import ./driver { Command, Commands, Driver }
 import ./inventory { Inventory }
 import ./sample { household }
 
@@ -97,6 +98,57 @@ fn saved_names() -> List<Text> {
   json.decode_saved<Inventory>(saved).items.map(item => item.details.name)
 }
 
+// Starts the program on the sample household, and a twin that shows what its list should be.
+fn open_with_twin() -> (HostProcess, Driver) {
+  write_file(list_file, folder.encode(household()))
+  var twin = Driver(household())
+  program = open()
+  press(program, "wCy\r", "Listing: Cy")
+  twin.press("wCy\r")
+  (program, twin)
+}
+
+fn expect_saved_after(command: Command, program: HostProcess, edit twin: Driver) {
+  program.type_text(command.typed())
+  twin.press(command.typed())
+  wait(1s)
+  expect read_file(list_file) == folder.encode(twin.app.list)
+}
+
+test "every kind of change is saved at once, down to the last undo and the last redo"
+    with scenarios {
+  scenarios.run(main, autostart: false, () => {
+    var (program, twin) = open_with_twin()
+    changes: List<Command> = [
+      :add_heading,
+      :rename,
+      :move,
+      :add_item,
+      :rename,
+      :categorize,
+      :move,
+      :remove_suspect,
+      :add_item,
+      :add_item,
+      :keep_suspects,
+      :remove,
+    ]
+    for command in changes + changes.map(_ => Command.undo) + changes.map(_ => Command.redo) {
+      before = read_file(list_file)
+      expect_saved_after(command, program, edit twin)
+      expect read_file(list_file) != before
+    }
+  })
+}
+
+test "whatever is done, the file holds the list that's on the screen" (commands: Commands)
+    with scenarios {
+  scenarios.run(main, autostart: false, () => {
+    var (program, twin) = open_with_twin()
+    for command in commands { expect_saved_after(command, program, edit twin) }
+  })
+}
+
 test "what was typed outlasts a kill" with scenarios {
   scenarios.run(main, autostart: false, () => {
     first = open()
@@ -130,6 +182,16 @@ test "a list that can't be saved is printed at the end" with scenarios {
     press(program, "aSofa\r", "Not saved")
     program.type_text("qy")
     expect program.wait_for_exit(5s) == 1 and program.terminal_output().contains(`"name": "Sofa"`)
+  })
+}
+
+test "Ctrl-C or a signal also prints a list that can't be saved" with scenarios {
+  scenarios.run(main, autostart: false, () => {
+    program = open()
+    set_disk_fault(:full)
+    press(program, "aSofa\r", "Not saved")
+    if each(true, false) { program.type_text("\x03") } else { program.signal(:term) }
+    expect program.wait_for_exit(5s) != 0 and program.terminal_output().contains(`"name": "Sofa"`)
   })
 }
 

@@ -52,6 +52,16 @@ pub type App {
     if @saving is :saved { old @saving is :saved and identical(@list, old @list) }
   }
 
+  // Only a confirmed removal, undo or redo can drop an item. The other three are their helpers.
+  claim every method except [confirm_removal, confirm_retrace, change, show_list, take_step] {
+    keeps_all_but([], old @list, @list)
+  }
+
+// Whether every item that was on the list still is, apart from these.
+pub spec fn keeps_all_but(dropped: [Entry], before: Inventory, after: Inventory) -> Bool {
+  every item in before.items { after.has_item(item.id) or dropped.has(:item(item.id)) }
+}
+
 fn folded_in(folded: Map<Side, Set<HeadingId>>, side: Side) -> Set<HeadingId> {
   folded.get(side) else Set()
 }

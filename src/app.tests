@@ -1,5 +1,6 @@
 import json
-import ./driver { Driver, down, escape, right }
+import ./driver { Commands, Driver, down, escape, right }
+import ./explain
 import ./sample { by, home, household, sofa, whole_policy }
 
 const clear = "\x15"
@@ -185,6 +186,72 @@ test "a duplicate is removed only after it's chosen and confirmed" {
   screen.press("1y")
   expect screen.shows("(1 of 1)") and screen.shows("Total loss 5,010.00")
   expect not screen.app.list.items.any(item => item.id == sofa)
+}
+
+fn with_three_suspects() -> Driver {
+  var screen = with_two_suspects()
+  screen.press("aPainting\t70\r/home\r")
+  screen
+}
+
+fn item_names(screen: Driver) -> List<Text> { screen.app.list.items.map(item => item.details.name) }
+
+test "in any pair, a number removes the item that's shown beside it, and no other" {
+  (skips, number, name) = each(
+    (0, 1, "Sofa"),
+    (0, 2, "Couch"),
+    (1, 1, "Gold ring"),
+    (1, 2, "Ring"),
+    (2, 1, "Oil painting"),
+    (2, 2, "Painting"),
+  )
+  var screen = with_three_suspects()
+  others = item_names(screen).filter(other => other != name)
+  screen.press("d" + right.repeat(skips))
+  expect screen.shows("({skips + 1} of 3)") and screen.shows("{number} {name}")
+  screen.press("{number}")
+  expect screen.shows("Remove {name}?") and screen.shows("{name}, listed by")
+  screen.press("y")
+  expect item_names(screen) == others
+}
+
+test "k keeps the pair that's shown, and leaves the others to be looked at" {
+  skips = each(0..3)
+  var screen = with_three_suspects()
+  var others = copy screen.app.suspects.value
+  _ = others.remove(skips)
+  screen.press("d{right.repeat(skips)}k")
+  expect screen.app.suspects.value == others and screen.app.list.items.size == 8
+}
+
+test "x removes the selected item and no other, in either view" {
+  name = each("Sofa", "Gold ring", "Earrings", "Oil painting", "Towels")
+  var screen = Driver(household())
+  others = item_names(screen).filter(other => other != name)
+  screen.press(each("", "\t") + "/{name}\rx")
+  expect screen.shows("Remove {name}?")
+  screen.press("y")
+  expect item_names(screen) == others
+}
+
+test "whatever is done, an item goes only at a yes to a question that names it" (
+  commands: Commands,
+) {
+  var screen = with_three_suspects()
+  for command in commands {
+    (keys, answer) = command.typed().cut('y')
+    before = copy screen.app.list.value
+    screen.press(keys)
+    expect before.items.all(item => screen.app.list.items.any(kept => kept.id == item.id))
+    rest = answer else continue
+    asking = copy screen
+    screen.press("y{rest}")
+    for item in before.items {
+      is_named =
+        asking.shows("{explain.name_and_count(item.details)}, listed by {item.details.listed_by}")
+      expect is_named or screen.app.list.items.any(kept => kept.id == item.id)
+    }
+  }
 }
 
 test "a pair can be skipped, or kept for good" {

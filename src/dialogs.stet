@@ -2,15 +2,25 @@
 import extra/term_ui as ui
 import extra/tui { Style }
 import ./age
-import ./app { App, Direction }
+import ./app { App, Direction, keeps_all_but }
 import ./explain
 import ./form { Form }
-import ./inventory { ItemId }
+import ./inventory { Inventory, ItemId }
 import ./keys
 import ./money
 import ./rows { Entry }
 
+// Whether each item that has left the list was named in a question that got a yes.
+pub spec fn drops_only_confirmed(before: Inventory, after: Inventory) -> Bool {
+  every item in before.items {
+    after.has_item(item.id)
+      or any is_removal_confirmed(_, asked) returned true { asked.has(:item(item.id)) }
+  }
+}
+
 pub fn show(edit app: App) {
+  claim drops_only_confirmed((old app).list, app.list)
+
   match app.dialog else return {
     :form(_, filled) => show_form(edit app, filled)
     :picker(_, open) => show_picker(edit app, open.title)
@@ -31,6 +41,8 @@ fn dialog(edit app: App, name: Str, title: Str, contents: fn(edit App)) {
 }
 
 fn show_form(edit app: App, filled: Form) {
+  claim keeps_all_but([], (old app).list, app.list)
+
   dialog(edit app, "form", filled.title, (edit current) => {
     some(:form(_, open)) = edit current.dialog else return
     is_sent = form_fields(edit open)
@@ -69,6 +81,8 @@ fn form_fields(edit filled: Form) -> Bool {
 }
 
 fn show_picker(edit app: App, title: Str) {
+  claim keeps_all_but([], (old app).list, app.list)
+
   dialog(edit app, "picker", title, (edit current) => {
     some(:picker(_, open)) = edit current.dialog else return
     is_sent = ui.text_input("query", edit open.query, placeholder: "Type to narrow the list")
@@ -89,13 +103,17 @@ fn show_picker(edit app: App, title: Str) {
 }
 
 fn show_removal(edit app: App, entry: Entry) {
+  claim drops_only_confirmed((old app).list, app.list)
+
   dialog(edit app, "removal", "Remove {entry.name(app.list, app.side)}?", (edit current) => {
-    if is_removal_confirmed(current, [entry]) { return current.confirm_removal() }
+    if is_removal_confirmed(current, [entry]) { return current.confirm_removal(entry) }
     if ui.is_pressed(:char('n')) { current.close_dialog() }
   })
 }
 
 fn show_retrace(edit app: App, direction: Direction) {
+  claim drops_only_confirmed((old app).list, app.list)
+
   dialog(edit app, "retrace", "{direction.title} {app.next_action(direction)}?", (edit current) => {
     if is_removal_confirmed(current, current.dropped_by(direction)) {
       return current.confirm_retrace(direction)
@@ -131,6 +149,15 @@ fn removal_warning(app: App, entry: Entry) -> Text {
 }
 
 fn show_review(edit app: App, at: Size) {
+  claim keeps_all_but([], (old app).list, app.list)
+
+  // A number asks about the item that's shown beside it.
+  claim if (old app).dialog is some(:review(_)) and app.dialog is some(:removal(asked, _)) {
+    any suspect(_, number, shown) returned _ {
+      asked == :item(shown) and ui.is_pressed(key: :char(number)) returned true
+    }
+  }
+
   pair = app.suspects[at]
   title = "Is this one thing, listed twice? ({at + 1} of {app.suspects.size})"
   dialog(edit app, "review", title, (edit current) => {
@@ -163,6 +190,8 @@ fn suspect(app: App, number: Char, id: ItemId) {
 }
 
 fn show_help(edit app: App) {
+  claim keeps_all_but([], (old app).list, app.list)
+
   dialog(edit app, "help", "Keys", (edit current) => {
     for (key, action) in keys.all {
       ui.row(() => {
@@ -178,6 +207,8 @@ fn show_help(edit app: App) {
 }
 
 fn show_quit_unsaved(edit app: App) {
+  claim keeps_all_but([], (old app).list, app.list)
+
   dialog(edit app, "quit", "Quit anyway?", (edit current) => {
     ui.text("The latest changes aren't saved. If they still can't be, the list will be printed.")
     keys.show([("y", "quit"), ("n", "stay")])

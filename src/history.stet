@@ -36,6 +36,8 @@ pub fn App.next_action(self, direction: Direction) -> Str {
 
 // The items that the next undo or redo would take off the list.
 pub fn App.dropped_by(self, direction: Direction) -> List<Entry> {
+  claim if @next_step(direction) is some(next) { keeps_all_but(result, @list, next.list) }
+
   step = @next_step(direction) else return []
   kept = Set.of(step.list.items.map(item => item.id))
   @list.items.filter(item => not kept.has(item.id)).map(item => Entry.item(item.id))
@@ -53,11 +55,15 @@ pub fn App.retrace(edit self, direction: Direction) {
 }
 
 pub fn App.confirm_retrace(edit self, direction: Direction) {
+  claim keeps_all_but((old self).dropped_by(direction), old @list, @list)
+
   @take_step(direction)
   @dialog = none
 }
 
 fn App.take_step(edit self, direction: Direction) {
+  claim (old self).next_step(direction) is some(taken) and identical(@list, taken.list)
+
   step = copy (@next_step(direction) else panic("there's a step that way"))
   match direction {
     :undo => {

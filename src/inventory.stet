@@ -94,6 +94,8 @@ pub fn Inventory.outline(self, side: Side) -> read Outline {
   }
 }
 
+pub spec fn Inventory.has_item(self, id: ItemId) -> Bool { @items.any(item => item.id == id) }
+
 pub fn Inventory.position(self, id: ItemId) -> Size {
   claim result < @items.size and @items[result].id == id
 
@@ -141,6 +143,10 @@ pub fn Inventory.move_item(edit self, id: ItemId, side: Side, heading: HeadingId
 
 pub fn Inventory.remove_item(edit self, id: ItemId) {
   claim @items == (old @items).without((old self).position(id))
+  claim every other: ItemId {
+    @has_item(other) == ((old self).has_item(other) and other != id)
+  }
+
   claim differs_only_in_items(old self, self)
 
   _ = @items.remove(@position(id))

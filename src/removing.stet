@@ -2,6 +2,10 @@
 part of app
 
 pub fn App.ask_to_remove(edit self) {
+  claim if (old self).row().depth > 0 {
+    @dialog is some(:removal(asked, _)) and asked == (old self).row().entry
+  }
+
   row = @row()
   if row.depth == 0 {
     return @notice.add("{row.name(@list, @side)} holds everything, so it stays.")
@@ -10,8 +14,10 @@ pub fn App.ask_to_remove(edit self) {
   @dialog = :removal(row.entry, none)
 }
 
-pub fn App.confirm_removal(edit self) {
-  some(:removal(entry, _)) = copy @dialog else panic("a removal is being asked about")
+pub fn App.confirm_removal(edit self, entry: Entry) {
+  claim keeps_all_but([entry], old @list, @list)
+  claim if entry is :item(id) { not @list.has_item(id) }
+
   side = @side
   name = Text(entry.name(@list, side))
   @go_to(side, entry)

@@ -1,7 +1,7 @@
 // The main screen, and what each key does there.
 import extra/term_ui as ui
 import extra/tui { Run, Style }
-import ./app { App }
+import ./app { App, keeps_all_but }
 import ./dialogs
 import ./keys
 import ./inventory { Inventory, Side }
@@ -12,6 +12,9 @@ import ./outline_table
 pub fn show(edit app: App) {
   // No item is removed unless the family has just answered yes.
   claim before Inventory.remove_item(_, _) { last dialogs.is_removal_confirmed returned true }
+
+  // However an item leaves the list, undo and redo included, that yes was about that very item.
+  claim dialogs.drops_only_confirmed((old app).list, app.list)
 
   ui.intercept_keys(_ => {
     app.notice.clear()
@@ -121,6 +124,8 @@ fn status(app: App) {
 }
 
 fn handle_keys(edit app: App) {
+  claim keeps_all_but([], (old app).list, app.list)
+
   if ui.is_pressed(:tab) { app.switch_view() }
   if ui.is_pressed(:char('j')) { app.step(1) }
   if ui.is_pressed(:char('k')) { app.step(-1) }

@@ -1,0 +1,124 @@
+// A slow model, written from the README's words, and drawn lists to try it on. It finds its way
+// around an outline by the depths alone, and asks each question afresh.
+import ./inventory { Inventory, Item, Side, Terms }
+import ./money { Cents }
+import ./outline { HeadingId, Outline }
+import ./sample { by, household }
+import ./valuation { Facts }
+
+fn is_inside(outline: Outline, inner: HeadingId, outer: Size) -> Bool {
+  for at in outer..outline.headings.size {
+    if at > outer and outline.headings[at].depth <= outline.headings[outer].depth { break }
+    if outline.headings[at].id == inner { return true }
+  }
+
+  false
+}
+
+// The terms that apply to each item in a category. Percentages are in hundredths.
+pub data Applied { yearly: Int = 0, most: Int = 10_000, item_limit: Cents? = none }
+
+pub fn applied_in(list: Inventory, inner: HeadingId) -> Applied {
+  var applied = Applied {}, limits = List<Cents>()
+  for at, category in list.categories.headings {
+    if not is_inside(list.categories, inner, at) { continue }
+    terms = list.terms.get(category.id) else continue
+    if terms.each_item.yearly_allowance is some(percent) { applied.yearly = percent.units }
+    if terms.each_item.max_allowance is some(percent) { applied.most = percent.units }
+    if terms.each_item.item_limit is some(limit) { limits.push(Cents(limit.units)) }
+  }
+
+  Applied { ..applied, item_limit: limits.min() }
+}
+
+pub data Worth { cost_new: Cents, loss: Cents, estimate: Cents, terms: Applied }
+
+pub fn worth(list: Inventory, item: Item) -> Worth {
+  facts = item.details.facts
+  var terms = applied_in(list, item.category)
+  if facts.yearly_allowance is some(percent) { terms.yearly = percent.units }
+  cost_new = Cents(facts.price.map(price => price.units) else 0) * facts.quantity
+  off = cost_new * min(terms.yearly * (facts.age else 0), terms.most * 12)
+  loss = cost_new - off / 120_000 - if off % 120_000 > 60_000 { 1 } else { 0 }
+  estimate = if terms.item_limit is some(limit) { min(loss, limit * facts.quantity) } else { loss }
+  Worth { cost_new, loss, estimate, terms }
+}
+
+// Each of the rest is about the heading at this position.
+
+pub fn loss_under(list: Inventory, side: Side, at: Size) -> Cents {
+  list.items
+    .filter(item => is_inside(list.outline(side), item.heading(side), at))
+    .sum(item => worth(list, item).loss)
+}
+
+pub fn limit_of(list: Inventory, at: Size) -> Cents? {
+  list.terms.get(list.categories.headings[at].id)?.limit.map(limit => Cents(limit.units))
+}
+
+pub fn before_limit(list: Inventory, at: Size) -> Cents {
+  category = list.categories.headings[at]
+  var total = Cents(0)
+  for item in list.items {
+    if item.category == category.id { total += worth(list, item).estimate }
+  }
+
+  for inner_at, inner in list.categories.headings {
+    if inner.depth == category.depth + 1 and is_inside(list.categories, inner.id, at) {
+      total += allowed(list, inner_at)
+    }
+  }
+
+  total
+}
+
+pub fn allowed(list: Inventory, at: Size) -> Cents {
+  total = before_limit(list, at)
+  if limit_of(list, at) is some(limit) { min(total, limit) } else { total }
+}
+
+pub type Step =
+  | add_heading(Side, u8)
+  | remove_heading(Side, u8)
+  | move_heading(Side, u8, u8)
+  | set_terms(u8, Terms)
+  | add_item(Facts, u8, u8)
+  | move_item(u8, Side, u8)
+
+fn pick(list: Inventory, side: Side, choice: u8) -> HeadingId {
+  headings = list.outline(side).headings
+  headings[choice % headings.size].id
+}
+
+fn take_step(edit list: Inventory, step: Step, number: Int) {
+  match step {
+    :add_heading(side, parent) =>
+      _ = list.add_heading(side, pick(list, side, parent), "New{number}")
+    :remove_heading(side, choice) => {
+      id = pick(list, side, choice)
+      if id != list.outline(side).top() { list.remove_heading(side, id) }
+    }
+    :move_heading(side, choice, target) => {
+      (id, parent) = (pick(list, side, choice), pick(list, side, target))
+      if not list.outline(side).is_within(parent, id) { list.move_heading(side, id, parent) }
+    }
+    :set_terms(category, terms) => list.set_terms(pick(list, :policy, category), terms)
+    :add_item(facts, place, category) => {
+      _ = list.add_item(
+        by("Ann", "Thing{number}", facts),
+        pick(list, :rooms, place),
+        pick(list, :policy, category),
+      )
+    }
+    :move_item(choice, side, target) => {
+      list.move_item(list.items[choice % list.items.size].id, side, pick(list, side, target))
+    }
+  }
+}
+
+// Each item and heading has a name of its own, by which its line can be found.
+pub fn household_after(steps: [Step]) -> Inventory {
+  var list = household()
+  for number, step in steps { take_step(edit list, step, number) }
+  list
+}

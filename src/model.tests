@@ -44,8 +44,7 @@ pub fn worth(list: Inventory, item: Item) -> Worth {
   Worth { cost_new, loss, estimate, terms }
 }
 
-// Each of the rest is about the heading at this position.
-
+// Here and below, `at` is a heading's position in its outline.
 pub fn loss_under(list: Inventory, side: Side, at: Size) -> Cents {
   list.items
     .filter(item => is_inside(list.outline(side), item.heading(side), at))
@@ -75,6 +74,50 @@ pub fn before_limit(list: Inventory, at: Size) -> Cents {
 pub fn allowed(list: Inventory, at: Size) -> Cents {
   total = before_limit(list, at)
   if limit_of(list, at) is some(limit) { min(total, limit) } else { total }
+}
+
+// The amounts in the working behind an item's estimate, in order.
+pub fn item_working(list: Inventory, item: Item) -> List<Cents> {
+  facts = item.details.facts
+  price = facts.price else return [0]
+  own = worth(list, item)
+  var amounts: List<Cents> = if facts.quantity > 1 {
+    [price.units, own.cost_new]
+  } else {
+    [own.cost_new]
+  }
+
+  if own.terms.yearly > 0 and facts.age is not none {
+    amounts.append([own.cost_new - own.loss, own.loss])
+  }
+
+  if own.estimate < own.loss {
+    amounts.append([own.estimate, own.estimate / facts.quantity])
+  }
+
+  amounts
+}
+
+// The amounts in a category's terms, and then in the working behind what it allows.
+pub fn category_working(list: Inventory, at: Size) -> List<Cents> {
+  limits = [limit_of(list, at), applied_in(list, list.categories.headings[at].id).item_limit]
+  (loss, before, after) = (loss_under(list, :policy, at), before_limit(list, at), allowed(list, at))
+  var amounts = limits.filter_map(limit => limit) + [loss]
+  if before < loss { amounts.push(loss - before) }
+  if after < before { amounts.push(before - after) }
+  if after < loss { amounts.push(after) }
+  amounts
+}
+
+// Reads back the amounts of money in what was written, in order.
+pub fn amounts_in(text: Str) -> List<Cents> {
+  text.words().filter_map(word => {
+    (whole, some(cents)) =
+      word.trim_chars(ascii_set(",;")).replace(",", "").cut('.') else return none
+    if cents.size != 2 { return none }
+    size = Cents(try whole.trim_prefix("-").to_int()) * 100 + try cents.to_int()
+    if whole.starts_with("-") { -size } else { size }
+  })
 }
 
 pub type Step =
@@ -115,6 +158,9 @@ fn take_step(edit list: Inventory, step: Step, number: Int) {
     }
   }
 }
+
+// Few enough that every row fits on one tall screen.
+pub type Steps = List<Step> where it.size <= 25
 
 // Each item and heading has a name of its own, by which its line can be found.
 pub fn household_after(steps: [Step]) -> Inventory {

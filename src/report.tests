@@ -1,4 +1,5 @@
 import ./inventory { Terms }
+import ./model { Steps, amounts_in }
 import ./sample { by, furniture, household, lounge, valuables }
 import ./valuation { Facts }
 
@@ -96,4 +97,105 @@ test "the page gives an item's age even where nothing comes off for it, and wrap
   _ = list.add_item(by("Bo", "Clock", Facts { price: 90, age: 48 }), lounge, valuables)
   expect has_lines(page_of(list), ["- Clock 90.00", "4y old, listed by Bo in Lounge"])
   expect page_of(list).lines().all(line => line.char_count() <= page_width)
+}
+
+// The lines of the page from below this title's rule to the next title.
+fn section_of(text: Str, title: Str) -> Text {
+  (_, some(rest)) =
+    text.cut_text("{title}\n{"=".repeat(page_width)}\n") else panic("there's no {title}")
+  rest.cut_text("\n=").0
+}
+
+// The amounts in the one entry that starts with this label.
+fn amounts_at(entries: [Str], label: Str) -> List<Cents> {
+  found = entries.filter(entry => entry.trim().starts_with("{label} "))
+  expect found.size == 1
+  amounts_in(found[0])
+}
+
+test "the summary's figures agree with a slow model, and show every cent that comes off" (
+  steps: Steps,
+) {
+  list = model.household_after(steps)
+  lines = section_of(page_of(list), "CLAIM ESTIMATE").lines()
+  cost_new = list.items.sum(item => model.worth(list, item).cost_new)
+  loss = model.loss_under(list, :rooms, 0)
+  expect amounts_at(lines, "Cost new of {list.items.size}") == [cost_new]
+  expect amounts_at(lines, "Allowances for age") == [loss - cost_new]
+  expect amounts_at(lines, "Total loss") == [loss]
+  expect amounts_at(lines, "Claim estimate") == [model.allowed(list, 0)]
+
+  var cuts = List<(Text, Cents)>()
+  for item in list.items {
+    worth = model.worth(list, item)
+    cuts.push(("Over the item limit: {item.details.name}", worth.loss - worth.estimate))
+  }
+
+  for at, category in reverse list.categories.headings {
+    limit = model.limit_of(list, at) else continue
+    label = "Over the limit of {show(limit)}: {list.categories.path(category.id)}"
+    cuts.push((label, model.before_limit(list, at) - model.allowed(list, at)))
+  }
+
+  cuts.retain(cut => cut.1 > 0)
+  shown =
+    lines.filter(line => line.starts_with("  Over")).map(line => line.words().list().join(" "))
+  expect shown == cuts.map(((label, amount)) => "{label} -{show(amount)}")
+  expect loss - cuts.sum(cut => cut.1) == model.allowed(list, 0)
+}
+
+test "each category and item is on the page once, with the model's figures and working" (
+  steps: Steps,
+) {
+  list = model.household_after(steps)
+  text = section_of(page_of(list), "WITH WHAT CAN BE CLAIMED")
+  entries = text.split_text("\n\n").filter(entry => not entry.starts_with("LOSS BY ROOM"))
+  expect entries.size == list.categories.headings.size + list.items.size
+  for at, category in list.categories.headings {
+    expect amounts_at(entries, "[{category.name}]")
+      == [model.allowed(list, at)] + model.category_working(list, at)
+  }
+
+  for item in list.items {
+    expect amounts_at(entries, "- {item.details.name}")
+      == [model.worth(list, item).estimate] + model.item_working(list, item)
+  }
+}
+
+test "each place and item is in the list by room once, with the model's loss" (steps: Steps) {
+  list = model.household_after(steps)
+  lines = section_of(page_of(list), "BEFORE LIMITS").lines()
+  expect lines.size == list.places.headings.size + list.items.size
+  for at, place in list.places.headings {
+    expect amounts_at(lines, "[{place.name}]") == [model.loss_under(list, :rooms, at)]
+  }
+
+  for item in list.items {
+    expect amounts_at(lines, "- {item.details.name}") == [model.worth(list, item).loss]
+  }
+}
+
+test "each item has one row of the spreadsheet, with the model's figures" (steps: Steps) {
+  list = model.household_after(steps)
+  sheet = sheet_of(list)
+  for item in list.items {
+    found = sheet.filter(row => row[0] == item.details.name)
+    worth = model.worth(list, item)
+    expect found.size == 1
+    expect found[0][1..3] == [list.categories.path(item.category), list.places.path(item.place)]
+    expect amounts_in(found[0][8..13].join(" ")) == [
+      worth.cost_new,
+      worth.cost_new - worth.loss,
+      worth.loss,
+      worth.loss - worth.estimate,
+      worth.estimate,
+    ]
+  }
+}
+
+test "categories can be nested deeper than the page is wide" {
+  var list = household(), inner = valuables
+  for _ in 0..page_width / 2 { inner = list.add_heading(:policy, inner, "Inner") }
+  _ = list.add_item(by("Bo", "Clock", Facts { price: 90 }), lounge, inner)
+  expect has_lines(page_of(list), ["- Clock 90.00"])
 }

@@ -1,5 +1,8 @@
-import ./driver { Driver, down, escape, left, right }
+import ./driver { Commands, Driver, down, escape, left, right }
 import ./inventory { Inventory }
+import ./model { Steps, amounts_in }
+import ./money { Cents }
+import ./rows { Entry }
 import ./sample { household }
 
 test "both views show the same totals" {
@@ -76,4 +79,91 @@ test "the help fits on a standard screen" {
   expect keys.all.all(((_, action)) => screen.shows(action))
   screen.press(escape)
   expect screen.app.dialog is none
+}
+
+// The amounts that the slow model expects in an entry's row, and whether a limit of its own bites.
+fn expected_row(list: Inventory, side: Side, entry: Entry) -> (List<Cents>, Bool) {
+  match (side, entry) {
+    (:rooms, :heading(id)) => ([model.loss_under(list, :rooms, list.places.position(id))], false)
+    (:rooms, :item(id)) => {
+      worth = model.worth(list, list.item(id))
+      has_price = list.item(id).details.facts.price is not none
+      (if has_price { [worth.cost_new, worth.loss] } else { [worth.loss] }, false)
+    }
+    (:policy, :heading(id)) => {
+      at = list.categories.position(id)
+      allowed = model.allowed(list, at)
+      amounts = policy_cells(model.limit_of(list, at), model.loss_under(list, :policy, at), allowed)
+      (amounts, allowed < model.before_limit(list, at))
+    }
+    (:policy, :item(id)) => {
+      worth = model.worth(list, list.item(id))
+      is_cut = worth.estimate < worth.loss
+      (
+        policy_cells(
+          if is_cut { worth.terms.item_limit } else { none },
+          worth.loss,
+          worth.estimate,
+        ),
+        is_cut,
+      )
+    }
+  }
+}
+
+fn policy_cells(limit: Cents?, loss: Cents, estimate: Cents) -> List<Cents> {
+  var cells = List<Cents>()
+  if limit is some(amount) { cells.push(amount) }
+  cells.push(loss)
+  if estimate < loss { cells.push(loss - estimate) }
+  cells + [estimate]
+}
+
+// The amounts that the slow model expects below the table, when this entry is selected.
+fn expected_details(list: Inventory, side: Side, entry: Entry) -> List<Cents> {
+  match (side, entry) {
+    (_, :item(id)) => model.item_working(list, list.item(id))
+    (:rooms, :heading(id)) => [model.loss_under(list, :rooms, list.places.position(id))]
+    (:policy, :heading(id)) => model.category_working(list, list.categories.position(id))
+  }
+}
+
+fn expect_model_figures(screen: Driver) {
+  (list, side) = (screen.app.list, screen.app.side)
+  text = screen.frame.text()
+  lines = text.lines()
+  (loss, estimate) = (model.loss_under(list, :rooms, 0), model.allowed(list, 0))
+  expect amounts_in(lines[1]) == [loss, loss - estimate, estimate]
+
+  // The table's rows start on the fifth line, and the details take four of the last six.
+  for at, row in screen.app.rows.value {
+    line = lines[4 + at]
+    expect line.contains(row.entry.name(list, side))
+    expect (amounts_in(line), line.contains("limit bites")) == expected_row(list, side, row.entry)
+  }
+
+  details = lines[screen.frame.rows - 6..].first_items(4).join(" ")
+  expect amounts_in(details) == expected_details(list, side, screen.app.row().entry)
+}
+
+test "every figure in both views agrees with a slow model" (steps: Steps, choice: u8) {
+  list = model.household_after(steps)
+  var screen = Driver(list, (180, 48))
+  for side in Side.all {
+    expect screen.app.rows.size == list.outline(side).headings.size + list.items.size
+    screen.app.select(choice % screen.app.rows.size)
+    screen.press("")
+    expect_model_figures(screen)
+    screen.press("\t")
+  }
+}
+
+test "whatever is done, the figures on the screen are those of the current list" (
+  commands: Commands,
+) {
+  var screen = Driver(household(), (110, 34))
+  for command in commands {
+    screen.press(command.typed())
+    expect_model_figures(screen)
+  }
 }

@@ -8,6 +8,8 @@ import tasks
 import terminal
 import extra/term_ui as ui
 import ./app { App }
+import ./duplicates
+import ./estimate { Estimate }
 import ./folder { Unusable }
 import ./report
 import ./view
@@ -56,8 +58,17 @@ fn autosave(path: Path, edit app: App) {
 
 fn page_of(app: App) -> Text { report.page(app.list, app.estimate, app.suspects) }
 
+// The estimate's files are always written from the current list, with its figures and duplicates.
+claim never uses folder.save_estimate except [save_estimate]
+
 // Returns what to tell the family.
 fn save_estimate(path: Path, app: App) -> Text {
+  claim before folder.save_estimate(_, page, spreadsheet) {
+    page == report.page(app.list, Estimate.of(app.list), duplicates.find(app.list))
+      and spreadsheet
+        == report.spreadsheet(app.list, Estimate.of(app.list), duplicates.find(app.list))
+  }
+
   sheet = report.spreadsheet(app.list, app.estimate, app.suspects)
   folder.save_estimate(path, page_of(app), sheet) catch e {
     return "The estimate wasn't saved: {e.unquoted()}"

@@ -1,4 +1,5 @@
 // These tests run the real main on a simulated machine, with a terminal and a disk.
+import csv
 import extra/tui
 import server/scenarios {
   HostProcess, becomes_true, power_loss, read_file, wait, set_disk_fault, run_command,
@@ -208,6 +209,27 @@ test "s saves the estimate, and one that's out of date is pointed out" with scen
     press(second, "aLamp\t40\r", "1,240.00")
     quit(second)
     expect second.terminal_output().contains("no longer matches")
+  })
+}
+
+test "s writes both files from the list as it's saved" (commands: Commands) with scenarios {
+  scenarios.run(main, autostart: false, () => {
+    (program, _) = open_with_twin()
+    program.type_text("s" + commands.map(command => command.typed()).join(""))
+
+    // This leaves a possible duplicate, whatever came before.
+    program.type_text("aPiano\raPiano\rsq")
+    expect program.wait_for_exit(5s) == 0
+    expect not program.terminal_output().contains("no longer matches")
+
+    list = json.decode_saved<Inventory>(read_file(list_file) else "")
+    (figures, suspects) = (Estimate.of(list), duplicates.find(list))
+    page = read_file("claim/estimate.txt") else ""
+    sheet = read_file("claim/estimate.csv") else ""
+    expect page == report.page(list, figures, suspects) and page.contains("may be one thing")
+    expect sheet == report.spreadsheet(list, figures, suspects)
+    expect csv.rows(sheet, ',').count(row => row[0] == "Piano" and row[13].contains("duplicate"))
+      == 2
   })
 }
 

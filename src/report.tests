@@ -199,3 +199,22 @@ test "categories can be nested deeper than the page is wide" {
   _ = list.add_item(by("Bo", "Clock", Facts { price: 90 }), lounge, inner)
   expect has_lines(page_of(list), ["- Clock 90.00"])
 }
+
+test "the page and the spreadsheet point out each possible duplicate, and nothing else" (
+  steps: Steps,
+) {
+  var list = model.household_after(steps)
+  for name in ["Couch", "Ring", "Lamp"] {
+    _ = list.add_item(by("Cy", name), list.places.top(), list.categories.top())
+  }
+
+  marked = sheet_of(list).filter(row => row[13].contains("possible duplicate")).map(row => row[0])
+  named = section_of(page_of(list), "TO CHECK BEFORE CLAIMING")
+    .lines()
+    .filter_map(line => Text((try line.strip_prefix("    ")).cut(',').0))
+  suspects = duplicates.find(list)
+    .flat_map(pair => [pair.first, pair.second])
+    .map(id => list.item(id).details.name)
+  expect named == suspects and Set.of(marked) == Set.of(suspects)
+  expect marked.has("Couch") and marked.has("Ring") and not marked.has("Lamp")
+}

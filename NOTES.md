@@ -34,7 +34,7 @@
 - Removing a place or a category keeps what was inside it, which goes to the one around it.
 - Undo goes back 50 changes, within one sitting. An undo or a redo asks first if it would take an item
   off the list. Any other goes ahead, even if it takes back a place or a category, and says what it did.
-- The estimate's files are written only on `s`, over the earlier ones. If `estimate.txt` no longer
+- The estimate's files are written only on `s`, over the earlier ones. If either no longer
   matches the list, the program says so as it ends.
 - Only one copy of the program can have a folder open. A change that something else makes to
   `inventory.json` meanwhile, such as a syncing service, is written over by the next save.

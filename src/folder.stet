@@ -51,14 +51,18 @@ pub fn save(folder: Path, list: Inventory) {
   io.save("{folder}/{list_name}", encode(list))
 }
 
-// The page goes last, so that if it's up to date, the spreadsheet is too.
 pub fn save_estimate(folder: Path, page: Str, sheet: Str) {
   io.save("{folder}/{sheet_name}", sheet)
   io.save("{folder}/{page_name}", page)
 }
 
-// Whether a page was saved earlier that's no longer the same as this one.
-pub fn has_stale_estimate(folder: Path, page: Str) -> Bool {
-  saved = io.read("{folder}/{page_name}") catch io.Error { reason: :missing, .. } { return false }
-  saved != page.bytes
+// Whether either file was saved earlier and is no longer the same as this. A save that fails
+// halfway replaces just one of them, so neither can vouch for the other.
+pub fn has_stale_estimate(folder: Path, page: Str, sheet: Str) -> Bool {
+  is_stale("{folder}/{page_name}", page) or is_stale("{folder}/{sheet_name}", sheet)
+}
+
+fn is_stale(file: Path, current: Str) -> Bool {
+  saved = io.read(file) catch io.Error { reason: :missing, .. } { return false }
+  saved != current.bytes
 }

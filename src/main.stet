@@ -57,6 +57,7 @@ fn autosave(path: Path, edit app: App) {
 }
 
 fn page_of(app: App) -> Text { report.page(app.list, app.estimate, app.suspects) }
+fn sheet_of(app: App) -> Text { report.spreadsheet(app.list, app.estimate, app.suspects) }
 
 // The estimate's files are always written from the current list, with its figures and duplicates.
 claim never uses folder.save_estimate except [save_estimate]
@@ -69,8 +70,7 @@ fn save_estimate(path: Path, app: App) -> Text {
         == report.spreadsheet(app.list, Estimate.of(app.list), duplicates.find(app.list))
   }
 
-  sheet = report.spreadsheet(app.list, app.estimate, app.suspects)
-  folder.save_estimate(path, page_of(app), sheet) catch e {
+  folder.save_estimate(path, page_of(app), sheet_of(app)) catch e {
     return "The estimate wasn't saved: {e.unquoted()}"
   }
 
@@ -79,7 +79,7 @@ fn save_estimate(path: Path, app: App) -> Text {
 
 // An old estimate could be sent to the insurer by mistake.
 fn warn_of_stale_estimate(path: Path, app: App) {
-  is_stale = folder.has_stale_estimate(path, page_of(app)) catch e {
+  is_stale = folder.has_stale_estimate(path, page_of(app), sheet_of(app)) catch e {
     return io.print_error("Can't tell whether the saved estimate is up to date: {e.unquoted()}")
   }
 

@@ -2,7 +2,7 @@
 import csv
 import extra/tui
 import server/scenarios {
-  HostProcess, becomes_true, power_loss, read_file, wait, set_disk_fault, run_command,
+  HostProcess, becomes_true, main_host, power_loss, read_file, wait, set_disk_fault, run_command,
   start_command, write_file,
 }
 import json
@@ -230,6 +230,22 @@ test "s writes both files from the list as it's saved" (commands: Commands) with
     expect sheet == report.spreadsheet(list, figures, suspects)
     expect csv.rows(sheet, ',').count(row => row[0] == "Piano" and row[13].contains("duplicate"))
       == 2
+  })
+}
+
+test "a spreadsheet that's left from half a save is pointed out" with scenarios {
+  scenarios.run(main, autostart: false, () => {
+    program = open()
+    press(program, "aSofa\t1200\rs", "Saved estimate.txt")
+    main_host().edit_disk(disk => disk.denied = ["claim/estimate.txt"])
+    press(program, "aLamp\t40\rs", "The estimate wasn't saved")
+    main_host().edit_disk(disk => disk.denied = [])
+
+    // The page is right again, but the spreadsheet still claims for the lamp.
+    press(program, "uy", "Undid adding Lamp")
+    quit(program)
+    expect read_file("claim/estimate.csv") is some(sheet) and sheet.contains("Lamp")
+    expect program.terminal_output().contains("no longer matches")
   })
 }
 

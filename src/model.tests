@@ -1,10 +1,10 @@
 // A slow model, written from the README's words, and drawn lists to try it on. It finds its way
 // around an outline by the depths alone, and asks each question afresh.
 import ./inventory { Inventory, Item, Side, Terms }
-import ./money { Cents }
+import ./money { Amount, Cents }
 import ./outline { HeadingId, Outline }
 import ./sample { by, household }
-import ./valuation { Facts }
+import ./valuation { Facts, ItemTerms }
 
 fn is_inside(outline: Outline, inner: HeadingId, outer: Size) -> Bool {
   for at in outer..outline.headings.size {
@@ -127,11 +127,18 @@ pub type Step =
   | set_terms(u8, Terms)
   | add_item(Facts, u8, u8)
   | move_item(u8, Side, u8)
+  // An item in a new place and a new category, at the end of both outlines. Its price and its
+  // limits are on the sample's scale, so that limits often bite, one inside another.
+  | nest(price: u8, limit: u8?, item_limit: u8?)
 
 fn pick(list: Inventory, side: Side, choice: u8) -> HeadingId {
   headings = list.outline(side).headings
   headings[choice % headings.size].id
 }
+
+fn last_heading(outline: Outline) -> HeadingId { outline.headings[outline.headings.size - 1].id }
+
+fn tens(count: u8) -> Amount { Amount.units(Int(count) * 1000) }
 
 fn take_step(edit list: Inventory, step: Step, number: Int) {
   match step {
@@ -152,6 +159,14 @@ fn take_step(edit list: Inventory, step: Step, number: Int) {
         pick(list, :rooms, place),
         pick(list, :policy, category),
       )
+    }
+    :nest(price, limit, item_limit) => {
+      place = list.add_heading(:rooms, last_heading(list.places), "New{number}")
+      category = list.add_heading(:policy, last_heading(list.categories), "New{number}")
+      each_item = ItemTerms { item_limit: item_limit.map(count => tens(count)) }
+      list.set_terms(category, Terms { limit: limit.map(count => tens(count)), each_item })
+      facts = Facts { price: tens(price), quantity: 1 + number % 3 }
+      _ = list.add_item(by("Ann", "Thing{number}", facts), place, category)
     }
     :move_item(choice, side, target) => {
       list.move_item(list.items[choice % list.items.size].id, side, pick(list, side, target))

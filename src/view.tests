@@ -148,7 +148,7 @@ fn expect_model_figures(screen: Driver) {
 
 test "every figure in both views agrees with a slow model" (steps: Steps, choice: u8) {
   list = model.household_after(steps)
-  var screen = Driver(list, (180, 48))
+  var screen = Driver(list, (200, 72))
   for side in Side.all {
     expect screen.app.rows.size == list.outline(side).headings.size + list.items.size
     screen.app.select(choice % screen.app.rows.size)

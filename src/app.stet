@@ -2,7 +2,9 @@
 import ./duplicates { Pair }
 import ./estimate { Estimate }
 import ./form { Form }
-import ./inventory { Details, Inventory, ItemId, Side, Terms }
+import ./inventory {
+  Details, Inventory, ItemId, Side, Terms, differs_only_in_item, differs_only_in_rooms,
+}
 import ./outline { HeadingId }
 import ./picker { Choice, Picker }
 import ./rows { Entry, Row }

@@ -39,6 +39,16 @@ test "an edit is kept by Enter, and dropped by Esc" {
   expect screen.shows("Sofa, green Ann 2y 6m 1,200.00 900.00")
 }
 
+test "editing an item, or giving it a category, leaves the others as they were" {
+  at = each(0..5)
+  before = household().items
+  var screen = Driver(household())
+  screen.press("/{before[at].details.name}\r" + each("e\t{clear}77\r", "cfurniture\r"))
+  after = screen.app.list.items
+  expect after[..at] == before[..at] and after[at + 1..] == before[at + 1..]
+  expect screen.app.saving is :due and after[at].place == before[at].place
+}
+
 test "letters typed in a form aren't commands" {
   var screen = Driver(household())
   screen.press("aquilt and jacket\r")

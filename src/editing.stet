@@ -60,6 +60,13 @@ pub fn App.send_form(edit self) {
 }
 
 fn App.act_on(edit self, purpose: Purpose, filled: Form) {
+  claim if fails { identical(@list, old @list) }
+
+  // An item's form changes that item alone, to what was typed.
+  claim if succeeds and purpose is :item(id) {
+    differs_only_in_item(old @list, @list, id) and @list.item(id).details == filled.details()
+  }
+
   side = @side
   match purpose {
     :lister => @lister = filled.text(:lister)

@@ -56,7 +56,10 @@ pub fn App.pick(edit self) {
 
 fn App.move(edit self, entry: Entry, side: Side, target: HeadingId) {
   // So by `estimate.rooms_are_ignored`, a move between rooms changes no estimate.
-  claim if side is :rooms { inventory.differs_only_in_rooms(old @list, @list) }
+  claim if side is :rooms { differs_only_in_rooms(old @list, @list) }
+  claim if entry is :item(id) {
+    differs_only_in_item(old @list, @list, id) and @list.item(id).heading(side) == target
+  }
 
   name = Text(entry.name(@list, @side))
   next = if side == @side { @next_unsorted() else entry } else { entry }

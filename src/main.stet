@@ -99,7 +99,9 @@ fn show_and_save(path: Path, edit app: App) {
 
 // Takes over the terminal, runs the view until it ends, and then puts the terminal back.
 fn run_on_screen(path: Path, edit app: App) -> ui.Ending {
+  // Every key is followed by a save, and no key starts a new App, which would count as saved.
   claim never uses view.show except [show_and_save]
+  claim never uses App.new
 
   // Esc and a quick letter are two keys, since nothing here uses Alt.
   options = ui.Options { uses_alt: false }

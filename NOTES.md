@@ -9,6 +9,8 @@
   out among its items, since policies don't say which of them goes unpaid. It's shown on the category.
 - **Do relatives list things on separate computers?** They're taken to share one list, and to say who
   is typing. Two lists can't be merged.
+- **Should undo also ask before it takes back a place, a category or an edit?** Rule 5 is taken to be
+  about items, so it doesn't. Redo brings those back, but only until the program ends.
 
 ## Rules that must always hold
 1. Each thing we list counts once, and both views show the same total loss, to the cent.

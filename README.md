@@ -48,21 +48,54 @@ The list itself is saved in `inventory.json` after every change.
 
 ## What's proved
 
+The figures:
+
 - Each item is in the list once, in one place and one category, and both outlines add up to the same
   total loss, which is the sum of the items' losses.
-- Moving an item or a place to another room, or removing a place, changes no item's estimate and no
-  category's figures.
+- An item's loss is worked out exactly as step 2 says. Age never makes it worth less than nothing or
+  more than new.
+- Each article is held to the lowest limit per item of its own category and of all those around it,
+  and nothing else comes off an item's loss.
 - Each category's limit is applied to what its inner limits let through, and no category is allowed
   more than its limit. The claim estimate and the amounts over the limits add up to the total loss.
-- Age never makes an item worth less than nothing or more than new.
-- The only operation on the list that drops an item is removing it, and the interface does that only
-  after `y` at its question. That undo and redo also ask is only tested.
+- Moving an item or a place to another room, or adding, renaming or removing a place, changes no
+  item's estimate and no category's figures.
+- Editing an item, or giving it a place or a category, leaves the other items and their figures as
+  they were.
+- The figures, the possible duplicates and the rows that the screen is drawn from are always those of
+  the current list, even after an undo. Drawing them is only tested.
+
+Removing:
+
+- An item leaves the list only when `y` is pressed at a question about that very item. That covers
+  undo and redo too. The question's wording is only tested.
+- `x` asks about the selected row, and `1` or `2` in the review asks about the item that was drawn
+  with that number.
+
+Saving:
+
+- Any change to the list marks it as not saved, and the mark comes off only once that very list has
+  been written. A save is tried straight after the key that made the change. Showing a failed save,
+  and trying it again, are only tested.
+- When you quit, the list has been saved, or else it's printed.
 - The list is never saved unless it was first read without error, or there wasn't one yet.
+- Both files of the estimate are made from the current list, with its own figures and possible
+  duplicates. What goes on each of their lines is only tested.
+
+The proofs say nothing about a call that panics, as a bug could make one do. They stop at the calls
+that read a key and that read or write a file, and don't cover which file is named.
 
 ## What's only tested
 
-The exact allowance for age, the terms that a category inherits and the subtotals of each room are
-tested against a slow model. Reading what's typed, spotting duplicates, the screens, the saved
-estimate, undo, and saving through a full disk or a power cut are tested too, and so is a list of
-10,000 items. A list that's read from a file is checked at run time, and refused if it breaks the
-first rule above.
+- On drawn lists, a slow model checks the subtotal of each room and category, the amounts in each row
+  of both views and in the working below them, and the amounts that are worked out for `estimate.txt`
+  and `estimate.csv`. The tests also check that each item appears there once.
+- The whole program is run on drawn commands, to check that `inventory.json` holds the current list
+  after each one, and that `s` writes the estimate of that list.
+- Reading what's typed, spotting duplicates, moving and removing headings with their contents, what
+  undo and redo put back, the warning that an estimate is out of date, and saving through a full disk
+  or a power cut are tested too, and so is a list of 10,000 items.
+
+## What's checked at run time
+
+A list that's read from a file is refused if an item is in it twice, or has no place or category.

@@ -69,8 +69,8 @@ Removing:
 
 - An item leaves the list only when `y` is pressed at a question about that very item. That covers
   undo and redo too. The question's wording is only tested.
-- `x` asks about the selected row, and `1` or `2` in the review asks about the item that was drawn
-  with that number.
+- In the review of duplicates, `1` or `2` asks about no item but the one that was drawn with that
+  number. That `x` asks about the selected row is only tested.
 
 Saving:
 

@@ -52,6 +52,14 @@ pub fn save(folder: Path, list: Inventory) {
 }
 
 pub fn save_estimate(folder: Path, page: Str, sheet: Str) {
+  claim if succeeds {
+    any io.save(_, contents, _) returned _ { contents == page.bytes }
+  }
+
+  claim if succeeds {
+    any io.save(_, contents, _) returned _ { contents == sheet.bytes }
+  }
+
   io.save("{folder}/{sheet_name}", sheet)
   io.save("{folder}/{page_name}", page)
 }

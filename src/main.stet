@@ -119,7 +119,10 @@ fn run_on_screen(path: Path, edit app: App) -> ui.Ending {
 fn run(path: Path) -> ui.Ending {
   // A list that couldn't be read is never written over.
   claim before folder.save(_, _) { folder.load returned _ }
-  claim if succeeds { save_or_print returned _ }
+
+  // However the screen ends, the list is then saved or printed.
+  claim after run_on_screen(_, _) returned _ { save_or_print called }
+  claim after run_on_screen(_, _) failed _ { save_or_print called }
 
   _lock = folder.lock(path)
   var app = App.new(folder.load(path))

@@ -26,6 +26,18 @@ test "two relatives name one thing in their own ways, in any room" {
     == 1
 }
 
+test "a slip or a plural doesn't hide a thing that two relatives listed" {
+  (first, second) = each(
+    ("Refrigerator", "Refridgerator"),
+    ("Television", "Televison"),
+    ("Mattress", "Mattres"),
+    ("Bookshelf", "Bookshelves"),
+    ("Camera lens", "Camera lenses"),
+    ("Axe", "Axes"),
+  )
+  expect names(household().with_item("Ann", first).with_item("Bo", second)) == ["{first}/{second}"]
+}
+
 test "things that only share a word aren't suspected" {
   expect names(household().with_item("Bo", each("Gold watch", "Key ring", "Lamp"))) == []
 }

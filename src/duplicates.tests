@@ -38,6 +38,87 @@ test "a slip or a plural doesn't hide a thing that two relatives listed" {
   expect names(household().with_item("Ann", first).with_item("Bo", second)) == ["{first}/{second}"]
 }
 
+// Commas separate the things, and each of a thing's names is in the singular and the plural. They
+// cover the ways that English forms a plural, and the endings that could be mistaken for one.
+const household_words = """
+  sofa/sofas couch/couches settee/settees, tv/tvs television/televisions telly/tellies,
+  fridge/fridges refrigerator/refrigerators, bike/bikes bicycle/bicycles,
+  vacuum/vacuums hoover/hoovers, computer/computers pc/pcs,
+  phone/phones cellphone/cellphones smartphone/smartphones,
+  sweater/sweaters jumper/jumpers pullover/pullovers,
+  glass/glasses spectacle/spectacles eyeglass/eyeglasses,
+  photo/photos photograph/photographs, curtain/curtains drape/drapes,
+  mattress/mattresses, dress/dresses, dresser/dressers, demitasse/demitasses,
+  lens/lenses, atlas/atlases, thermos/thermoses, bus/buses,
+  vase/vases, hose/hoses, suitcase/suitcases, blouse/blouses, necklace/necklaces,
+  box/boxes, axe/axes, watch/watches, brioche/brioches, dish/dishes,
+  tomato/tomatoes, piano/pianos, shoe/shoes, hoe/hoes,
+  battery/batteries, tie/ties, toy/toys, ski/skis, mouse/mice,
+  shelf/shelves, bookshelf/bookshelves, knife/knives, penknife/penknives,
+  scarf/scarves, headscarf/headscarves, leaf/leaves, stove/stoves, safe/safes,
+  cap/caps, cape/capes, suit/suits, suite/suites, shirt/shirts, skirt/skirts,
+  chair/chairs, chain/chains
+  """
+
+const things: List<Text> = household_words.split(',').map(thing => Text(thing))
+
+fn names_of(thing: Str) -> List<Text> { thing.replace("/", " ").words().map(name => Text(name)) }
+
+// Every way to drop, add, mistype or swap a letter after the first.
+fn slips_in(word: Str) -> List<Text> {
+  var slips = List<Text>()
+  for at in 1..word.size {
+    (before, letter, after) = (word[..at], word[at..at + 1], word[at + 1..])
+    slips.append([before + after, "{before}{letter}{letter}{after}"])
+    for wrong in ["e", "q", "s"] {
+      slips.append(["{before}{wrong}{after}", "{before}{wrong}{letter}{after}"])
+    }
+
+    slips.push("{before}{after.first_bytes(1)}{letter}{after[min(1, after.size)..]}")
+  }
+
+  slips
+}
+
+// Returns the pair if it isn't pointed out, when Ann lists the first name and `lister` the second.
+fn missed(first: Str, lister: Str, second: Str) -> Text? {
+  top = Inventory.new().places.top()
+  list = Inventory.new().with_item("Ann", first, top).with_item(lister, second, top)
+  if find(list).is_empty() { "{first}/{second}" } else { none }
+}
+
+test "any two names for one thing are suspected, in the singular or the plural" {
+  lister = each("Bo", "Ann")
+  for thing in things {
+    for first in names_of(thing) {
+      expect names_of(thing).filter_map(second => missed(first, lister, second)) == []
+    }
+  }
+}
+
+test "a slip in a long name is forgiven, whichever name the other relative used" {
+  every_name = things.flat_map(thing => names_of(thing))
+  for thing in things {
+    singulars = thing.words().map(name => name.cut('/').0)
+    var slips = singulars.filter(name => name.size >= 6).flat_map(name => slips_in(name))
+
+    // Nobody could tell that "dresses" was meant to be "dresser".
+    slips.retain(slip => not every_name.has(slip))
+    for first in names_of(thing) {
+      expect slips.filter_map(slip => missed(first, "Bo", slip)) == []
+    }
+  }
+}
+
+test "no two different things are suspected" {
+  for at, thing in things {
+    others = things[..at].flat_map(other => names_of(other))
+    for first in names_of(thing) {
+      expect others.filter(second => missed(first, "Bo", second) is none) == []
+    }
+  }
+}
+
 test "things that only share a word aren't suspected" {
   expect names(household().with_item("Bo", each("Gold watch", "Key ring", "Lamp"))) == []
 }

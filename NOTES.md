@@ -31,7 +31,9 @@
 - A blank limit is no limit, and a limit of 0 allows nothing.
 - Two items are possible duplicates if they share two thirds of the words in the shorter name, in
   whatever rooms. Case, accents, plurals, a few English synonyms and a slip in a long word don't
-  matter. If one named person listed both, they also need the same words and the same place.
+  matter. A word is long at six letters from a to z, not counting a final s or a plural's ending,
+  and its first letter has to be right. If one named person listed both, they need to share every
+  word, and the place.
 - Possible duplicates both count until one is removed. "Keep both" is remembered, even after a rename.
 - Removing a place or a category keeps what was inside it, which goes to the one around it.
 - Undo goes back 50 changes, within one sitting. An undo or a redo asks first if it would take an item

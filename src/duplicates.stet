@@ -51,7 +51,7 @@ fn compare(a: Profile, b: Profile, shared: Int, is_same_place: Bool) -> Likeness
   (shorter, longer) = (min(a.words.size, b.words.size), max(a.words.size, b.words.size))
   if shared * 3 < shorter * 2 { return none }
   is_one_person = a.lister is not none and a.lister == b.lister
-  if is_one_person and not (is_same_place and a.words == b.words) { return none }
+  if is_one_person and not (is_same_place and shared == longer) { return none }
   (min(shared, shorter) * 100 / longer, is_same_place)
 }
 

@@ -177,8 +177,11 @@ test "the index misses no item that comparing every pair would flag" (
 
 fn is_like(a: inventory.Item, b: inventory.Item) -> Bool {
   (ours, theirs) = (words.of(a.details.name), words.of(b.details.name))
-  if a.details.listed_by == b.details.listed_by { return a.place == b.place and ours == theirs }
   spellings = theirs.flat_map(word => words.spellings(word))
   shared = ours.count(word => words.spellings(word).any(spelling => spellings.has(spelling)))
+  if a.details.listed_by == b.details.listed_by {
+    return a.place == b.place and shared == max(ours.size, theirs.size)
+  }
+
   shared * 3 >= min(ours.size, theirs.size) * 2
 }

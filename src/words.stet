@@ -5,22 +5,37 @@ const fillers: List<Text> = [
   "a", "an", "and", "the", "of", "for", "with", "my", "our", "set", "pair",
 ]
 
-table usual_word(word: Str) -> Str? {
-  "couch" or "settee"         => "sofa"
-  "television" or "telly"     => "tv"
-  "refrigerator"              => "fridge"
-  "bicycle"                   => "bike"
-  "hoover"                    => "vacuum"
-  "pc"                        => "computer"
-  "cellphone" or "smartphone" => "phone"
-  "jumper" or "pullover"      => "sweater"
-  "spectacle" or "eyeglass"   => "glass"
-  "photograph"                => "photo"
-  "drape"                     => "curtain"
-  "knive"                     => "knife"
-  "shelve"                    => "shelf"
-  "scarve"                    => "scarf"
-  else                        => none
+// Each word on the right stands for the one on the left.
+const synonyms: List<(Text, List<Text>)> = [
+  ("sofa", ["couch", "settee"]),
+  ("tv", ["television", "telly"]),
+  ("fridge", ["refrigerator"]),
+  ("bike", ["bicycle"]),
+  ("vacuum", ["hoover"]),
+  ("computer", ["pc"]),
+  ("phone", ["cellphone", "smartphone"]),
+  ("sweater", ["jumper", "pullover"]),
+  ("glass", ["spectacle", "eyeglass"]),
+  ("photo", ["photograph"]),
+  ("curtain", ["drape"]),
+  ("mouse", ["mice"]),
+]
+
+// The endings of a plural and of its singular, which also suit a word such as "bookshelves".
+const irregular_endings: List<(Text, Text)> = [
+  ("knives", "knife"),
+  ("shelves", "shelf"),
+  ("scarves", "scarf"),
+  ("leaves", "leaf"),
+  ("atoes", "ato"),
+]
+
+fn usual_word(word: Str) -> Text {
+  for (usual, others) in synonyms {
+    if others.has(word) { return usual }
+  }
+
+  word
 }
 
 // The words are sorted, and each is there once. A name with no other words is its own word.
@@ -35,7 +50,7 @@ pub fn of(name: Str) -> List<Text> {
   var words = List<Text>()
   for typed in unicode.words(bare) {
     word = singular(typed)
-    if not fillers.has(word) { words.push(usual_word(word) else word) }
+    if not fillers.has(word) { words.push(usual_word(word)) }
   }
 
   if words.is_empty() { return [unicode.name_key(name)] }
@@ -44,8 +59,13 @@ pub fn of(name: Str) -> List<Text> {
   words
 }
 
-// This needn't be a real word, as long as a singular and its plural give the same one.
+// This needn't be a real word, as long as a singular and its plural give the same one. Where the
+// ending leaves that in doubt, `readings` makes up for it.
 fn singular(word: Str) -> Text {
+  for (many, one) in irregular_endings {
+    if word.strip_suffix(many) is some(start) { return start + one }
+  }
+
   if word.size <= 2 or word.ends_with("ss") { return word }
   if ["sses", "xes", "ches", "shes"].any(ending => word.ends_with(ending)) {
     return word.trim_suffix("es")
@@ -55,14 +75,53 @@ fn singular(word: Str) -> Text {
   if stem.strip_suffix("ie") is some(start) { start + "y" } else { stem }
 }
 
-// Returns a word, and what's left of it without each letter but the first. Two words that have one
-// of these in common are about a slip of the finger apart. Short words and model numbers have to
-// match exactly, since one letter there makes another thing.
-pub fn spellings(word: Str) -> List<Text> {
+// Returns a word from `of`, and the other words that may have been meant by it.
+fn readings(word: Str) -> List<Text> {
   var found: List<Text> = [word]
-  if 6 <= word.size <= 30 and word.bytes.all(byte => byte.is_letter()) {
-    for at in 1..word.size { _ = found.push_unique(word[..at] + word[at + 1..]) }
+
+  // A misspelled synonym isn't replaced, so it resembles the synonym and not the usual word.
+  for (usual, others) in synonyms {
+    if usual == word { found.extend(others) }
+  }
+
+  // "Lenses" ends as "vases" does, and "axes" as "boxes" does, so they're read both ways.
+  if ["se", "xe", "che", "she"].any(ending => word.ends_with(ending)) {
+    found.push(singular(word.trim_suffix("e")))
+  }
+
+  // These put back what `singular` may have taken, for a slip to be compared with.
+  if is_long(word) {
+    if word.strip_suffix("y") is some(start) { found.push(start + "ie") }
+    if ["ss", "x", "ch", "sh"].any(ending => word.ends_with(ending)) { found.push(word + "e") }
   }
 
   found
+}
+
+// Returns the ways to spell a word from `of`. Two words that have one in common are the same, or
+// are about a slip of the finger apart.
+pub fn spellings(word: Str) -> List<Text> {
+  var found = List<Text>()
+  for reading in readings(word) {
+    _ = found.push_unique(reading)
+
+    // A slip can leave what looks like a plural, as in "mattres".
+    for shorter in without_a_letter(reading) {
+      _ = found.push_unique(shorter)
+      _ = found.push_unique(singular(shorter))
+    }
+  }
+
+  found
+}
+
+// Short words and model numbers have to match exactly, since one letter there makes another thing.
+fn is_long(word: Str) -> Bool {
+  6 <= word.size <= 30 and word.bytes.all(byte => byte.is_letter())
+}
+
+// Returns what's left of a long word without each letter but the first.
+fn without_a_letter(word: Str) -> List<Text> {
+  if not is_long(word) { return [] }
+  List.filled_by(word.size - 1, at => word[..at + 1] + word[at + 2..])
 }

@@ -285,3 +285,13 @@ test "a panic while saving doesn't take back what was typed" with scenarios {
     expect saved_names() == ["Sofa", "Lamp", "Rug"]
   })
 }
+
+test "a failing save doesn't hide that the estimate wasn't saved" with scenarios {
+  scenarios.run(main, autostart: false, () => {
+    program = open()
+    set_disk_fault(:full)
+    press(program, "aSofa\t1200\r", "Not saved")
+    press(program, "s", "The estimate wasn't saved")
+    expect shows(program, "Not saved")
+  })
+}

@@ -1,4 +1,4 @@
-import ./driver { Commands, Driver, down, escape, left, right }
+import ./driver { Command, Commands, Driver, down, escape, left, right }
 import ./inventory { Inventory }
 import ./model { Steps, amounts_in }
 import ./money { Cents }
@@ -165,5 +165,21 @@ test "whatever is done, the figures on the screen are those of the current list"
   for command in commands {
     screen.press(command.typed())
     expect_model_figures(screen)
+  }
+}
+
+test "whatever is done, the screen has the latest message, and says if the list isn't saved" (
+  commands: List<(Command, Bool)>,
+) {
+  var screen = Driver(household(), (120, 24))
+  for (command, is_disk_full) in commands.first_items(8) {
+    // A message lasts only until the next key, so look after each one.
+    for key in command.typed().replace(down, "").chars {
+      screen.press("{key}")
+      if is_disk_full { screen.app.mark_failed("no room") } else { screen.app.mark_saved() }
+      screen.press("")
+      expect screen.shows(screen.app.notice)
+      expect screen.shows("Not saved, still trying: no room") == is_disk_full
+    }
   }
 }

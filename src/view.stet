@@ -30,6 +30,7 @@ pub fn show(edit app: App) {
     ui.separator()
     ui.column(height: :fixed(4), () => outline_table.show_details(app))
     ui.column(height: :fixed(2), () => status(app))
+    warnings(app)
   })
 
   handle_keys(edit app)
@@ -99,11 +100,14 @@ fn first_step(app: App) -> Str? {
   }
 }
 
-fn status(app: App) {
+// These outlast the next key, so they have lines of their own and leave room for the notice.
+fn warnings(app: App) {
   if app.saving is :failed(reason) {
-    return ui.text("Not saved, still trying: {reason}", style: Style { color: :red, bold: true })
+    ui.text("Not saved, still trying: {reason}", style: Style { color: :red, bold: true })
   }
+}
 
+fn status(app: App) {
   if not app.notice.is_empty() { return ui.text(app.notice, style: Style { color: :cyan }) }
   keys.show([
     ("a", "add item"),

@@ -295,3 +295,16 @@ test "a failing save doesn't hide that the estimate wasn't saved" with scenarios
     expect shows(program, "Not saved")
   })
 }
+
+test "an estimate that's out of date is pointed out even if the list can't be saved"
+    with scenarios {
+  scenarios.run(main, autostart: false, () => {
+    program = open()
+    press(program, "aSofa\t1200\rs", "Saved estimate.txt")
+    set_disk_fault(:full)
+    press(program, "aLamp\t40\r", "Not saved")
+    program.type_text(each("qy", "\x03"))
+    expect program.wait_for_exit(5s) == 1 and program.terminal_output().contains(`"name": "Lamp"`)
+    expect program.terminal_output().contains("no longer matches")
+  })
+}

@@ -124,6 +124,10 @@ fn run(path: Path) -> ui.Ending {
   claim after run_on_screen(_, _) returned _ { save_or_print called }
   claim after run_on_screen(_, _) failed _ { save_or_print called }
 
+  // Whether or not that works, the saved estimate is then compared with the list.
+  claim after save_or_print(_, _) returned _ { warn_of_stale_estimate called }
+  claim after save_or_print(_, _) failed _ { warn_of_stale_estimate called }
+
   _lock = folder.lock(path)
   var app = App.new(folder.load(path))
   app.ask_who()

@@ -132,13 +132,22 @@ fn run(path: Path) -> ui.Ending {
   var app = App.new(folder.load(path))
   app.ask_who()
   ending = run_on_screen(path, edit app) catch e {
-    save_or_print(path, edit app)
+    finish(path, edit app)
     fail Unusable { message: "can't use the terminal: {e}" }
   }
 
-  save_or_print(path, edit app)
-  warn_of_stale_estimate(path, app)
+  finish(path, edit app)
   ending
+}
+
+// The warning comes last, since a list that's printed would push it off the screen.
+fn finish(path: Path, edit app: App) {
+  save_or_print(path, edit app) catch e {
+    warn_of_stale_estimate(path, app)
+    fail e
+  }
+
+  warn_of_stale_estimate(path, app)
 }
 
 fn save_or_print(path: Path, edit app: App) {

@@ -2,13 +2,13 @@
 import csv
 import extra/tui
 import server/scenarios {
-  HostProcess, becomes_true, main_host, power_loss, read_file, wait, set_disk_fault, run_command,
-  start_command, write_file,
+  HostProcess, becomes_true, count_files_containing, remove_file, main_host, power_loss, read_file,
+  wait, set_disk_fault, run_command, start_command, write_file,
 }
 import json
 import ./driver { Command, Commands, Driver }
 import ./inventory { Inventory }
-import ./sample { household }
+import ./sample { by, home, household, whole_policy }
 
 const list_file = "claim/inventory.json"
 
@@ -306,5 +306,37 @@ test "an estimate that's out of date is pointed out even if the list can't be sa
     program.type_text(each("qy", "\x03"))
     expect program.wait_for_exit(5s) == 1 and program.terminal_output().contains(`"name": "Lamp"`)
     expect program.terminal_output().contains("no longer matches")
+  })
+}
+
+// The sample household, as it would come from a relative's computer with one more thing in it.
+fn synced_list(name: Str) -> Text {
+  var list = household()
+  _ = list.add_item(by("Di", name), home, whole_policy)
+  folder.encode(list)
+}
+
+test "a list that a syncing service brings isn't lost at the next save" with scenarios {
+  scenarios.run(main, autostart: false, () => {
+    (program, _) = open_with_twin()
+    write_file(list_file, synced_list("Piano"))
+    press(program, "aLamp\t40\r", "Total loss 4,900.00")
+    quit(program)
+    expect count_files_containing("Piano") == 1 and saved_names().has("Lamp")
+  })
+}
+
+test "what was typed isn't lost if its file is replaced or removed before quitting" with scenarios {
+  scenarios.run(main, autostart: false, () => {
+    (program, _) = open_with_twin()
+    press(program, "aLamp\t40\r", "Total loss 4,900.00")
+    if each(true, false) {
+      write_file(list_file, synced_list("Piano"))
+    } else {
+      remove_file(list_file)
+    }
+
+    quit(program)
+    expect saved_names().has("Lamp")
   })
 }

@@ -340,3 +340,49 @@ test "what was typed isn't lost if its file is replaced or removed before quitti
     expect saved_names().has("Lamp")
   })
 }
+
+// What can happen in a sitting. A sync brings a list, or a file that isn't one.
+type Event = add_item | sync(is_readable: Bool) | remove_file | fill_disk | free_disk | pause
+type Events = List<Event> where it.size <= 10
+
+test "whatever else happens to the file, no version of the list is lost or kept twice" (
+  events: Events,
+) with scenarios {
+  scenarios.run(main, autostart: false, () => {
+    var (program, twin) = open_with_twin()
+    var synced = List<Text>()
+    for at, event in events {
+      // The program isn't to blame for a version that the service itself takes away.
+      if event is :sync(_) | :remove_file and read_file(list_file) is some(replaced) {
+        synced.retain(name => not replaced.contains(name) or count_files_containing(name) > 1)
+      }
+
+      match event {
+        :add_item => {
+          program.type_text("aLamp\r")
+          twin.press("aLamp\r")
+        }
+        :sync(is_readable) => {
+          name = "Piano {at} of Di"
+          write_file(list_file, if is_readable { synced_list(name) } else { name })
+          synced.push(name)
+        }
+        :remove_file => if read_file(list_file) is not none { remove_file(list_file) }
+        :fill_disk => set_disk_fault(:full, optional: true)
+        :free_disk => set_disk_fault(:ok)
+        :pause => wait(5s)
+      }
+
+      wait(1s)
+    }
+
+    set_disk_fault(:ok)
+    program.type_text("qy")
+    expect program.wait_for_exit(5s) == 0
+    for name in synced { expect count_files_containing(name) == 1 }
+    if events.has(:add_item) {
+      expect read_file(list_file) == folder.encode(twin.app.list)
+      expect count_files_containing("Lamp") == 1
+    }
+  })
+}

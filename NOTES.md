@@ -40,6 +40,8 @@
   off the list. Any other goes ahead, even if it takes back a place or a category, and says what it did.
 - The estimate's files are written only on `s`, over the earlier ones. If either no longer
   matches the list, the program says so as it ends.
-- Only one copy of the program can have a folder open. A change that something else makes to
-  `inventory.json` meanwhile, such as a syncing service, is written over by the next save.
+- Only one copy of the program on a computer can have a folder open. If something else changes
+  `inventory.json` meanwhile, such as a syncing service, the next save first copies that version to
+  `set-aside-1`, or the next free number. The program says so until it ends, and again as it ends.
+- If the list was changed in this sitting and its file no longer holds it, it's saved again at the end.
 - If the list still can't be saved as the program ends, it's printed, and the exit code is 1.

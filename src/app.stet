@@ -1,6 +1,7 @@
 // The state of the interface, and what the family can do to it. Nothing here draws or saves.
 import ./duplicates { Pair }
 import ./estimate { Estimate }
+import ./folder { Known }
 import ./form { Form }
 import ./inventory {
   Details, Inventory, ItemId, Side, Terms, differs_only_in_item, differs_only_in_rooms,
@@ -39,6 +40,9 @@ pub type App {
   // A message that's shown until the next key.
   pub notice: Text = "",
   pub readonly saving: Saving = :saved,
+  pub known_versions: Known,
+  // The folders that hold versions of the list that something else wrote during this sitting.
+  pub set_aside: List<Text> = [],
   pub wants_estimate_saved: Bool = false,
   pub dialog: Dialog? = none,
   // The relative who is at the keyboard, or "" if they haven't said.
@@ -73,6 +77,7 @@ pub fn App.new(take list: Inventory) -> App {
     estimate: Frozen.of(Estimate.of(list)),
     suspects: Frozen.of(duplicates.find(list)),
     rows: Frozen.of(rows.of(list, :rooms)),
+    known_versions: Known(list),
     list: Frozen.of(list),
   }
 }

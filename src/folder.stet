@@ -43,6 +43,64 @@ pub fn load(folder: Path) -> Inventory {
 
 pub fn encode(list: Inventory) -> Text { json.pretty(json.encode(list)) + "\n" }
 
+// Whether the file is known to hold this list. One that can't be read isn't.
+pub fn holds(folder: Path, list: Inventory) -> Bool {
+  claim if result {
+    any io.read returned saved { saved == encode(list).bytes }
+  }
+
+  saved = io.read("{folder}/{list_name}") catch _ { return false }
+  saved == encode(list).bytes
+}
+
+// The contents of the list's file that can be written over with nothing lost, since this sitting
+// read them, wrote them or has set them aside.
+pub type Known { versions: Frozen<List<List<u8>>> }
+
+pub fn Known.new(list: Inventory) -> Known {
+  Known { versions: Frozen.of([encode(list).into_bytes()]) }
+}
+
+// A list that's only laid out differently, as with other line endings, is the same version.
+fn Known.has(self, saved: [u8]) -> Bool {
+  if @versions.any(version => version == saved) { return true }
+  list = json.decode_saved<Inventory>(saved) catch _ { return false }
+  tidied = encode(list)
+  @versions.any(version => version == tidied.bytes)
+}
+
+// Gets ready to save `next`. The lock doesn't keep out a syncing service or an editor, so a version
+// that one of those wrote is first copied to a folder of its own. Returns what's known from now on,
+// whether or not the save works, and the name of any such folder.
+pub fn make_way(folder: Path, known: Known, next: Inventory) -> (Known, Text?) {
+  claim if succeeds {
+    io.read failed io.Error { reason: :missing, .. } or any io.read returned found {
+      known.has(found) or any io.save(_, kept, _) returned _ { kept == found }
+    }
+  }
+
+  saved = io.read("{folder}/{list_name}") catch io.Error { reason: :missing, .. } {
+    return (Known(next), none)
+  }
+
+  kept_in = if known.has(saved) { none } else { some(set_aside(folder, saved)) }
+  (Known { versions: Frozen.of([saved, encode(next).into_bytes()]) }, kept_in)
+}
+
+// If a try fails after making its copy, the next uses the same folder, so copies don't pile up.
+fn set_aside(folder: Path, contents: [u8]) -> Text {
+  claim if succeeds {
+    any io.save(_, kept, _) returned _ { kept == contents }
+  }
+
+  var number = 1
+  while holds_other("{folder}/set-aside-{number}/{list_name}", contents) { number += 1 }
+  name = "set-aside-{number}"
+  io.make_folders("{folder}/{name}")
+  io.save("{folder}/{name}/{list_name}", contents)
+  name
+}
+
 pub fn save(folder: Path, list: Inventory) {
   claim if succeeds {
     any io.save(_, contents, _) returned _ { contents == encode(list).bytes }
@@ -67,10 +125,11 @@ pub fn save_estimate(folder: Path, page: Str, sheet: Str) {
 // Whether either file was saved earlier and is no longer the same as this. A save that fails
 // halfway replaces just one of them, so neither can vouch for the other.
 pub fn has_stale_estimate(folder: Path, page: Str, sheet: Str) -> Bool {
-  is_stale("{folder}/{page_name}", page) or is_stale("{folder}/{sheet_name}", sheet)
+  holds_other("{folder}/{page_name}", page) or holds_other("{folder}/{sheet_name}", sheet)
 }
 
-fn is_stale(file: Path, current: Str) -> Bool {
+// Whether the file is there, with something other than this in it.
+fn holds_other(file: Path, contents: [u8]) -> Bool {
   saved = io.read(file) catch io.Error { reason: :missing, .. } { return false }
-  saved != current.bytes
+  saved != contents
 }

@@ -22,6 +22,9 @@ fn App.remember(edit self, action: Str) {
   @undone.clear()
 }
 
+// Whether the list has been changed in this sitting, even if that was undone.
+pub fn App.has_changed(self) -> Bool { not (@past.is_empty() and @undone.is_empty()) }
+
 fn App.next_step(self, direction: Direction) -> read Step? {
   match direction {
     :undo => @past.last()

@@ -28,14 +28,21 @@ const time_between_tries = 2s
 
 // The list is marked as saved only once that very list has been written.
 claim never uses App.mark_saved except [save_list]
+claim never uses folder.save except [save_list]
 
 fn save_list(path: Path, edit app: App) {
   claim before App.mark_saved(marked) {
     any folder.save(_, written) returned _ { identical(written, marked.list.value) }
   }
 
+  // What something else wrote to the file is set aside before it's written over.
+  claim before folder.save(_, _) { folder.make_way returned _ }
+
   // A panic here has to count as a failed save. Otherwise the screen's loop would take back the key
   // that made the change.
+  (known, kept_in) = tasks.isolated(() => folder.make_way(path, app.known_versions, app.list))
+  app.known_versions = known
+  if kept_in is some(name) { _ = app.set_aside.push_unique(name) }
   tasks.isolated(() => folder.save(path, app.list))
   app.mark_saved()
 }
@@ -140,11 +147,22 @@ fn run(path: Path) -> ui.Ending {
   ending
 }
 
-// The warning comes last, since a list that's printed would push it off the screen.
+// The warnings come last, since a list that's printed would push them off the screen.
 fn finish(path: Path, edit app: App) {
   save_or_print(path, edit app) catch e {
-    warn_of_stale_estimate(path, app)
+    warn(path, app)
     fail e
+  }
+
+  warn(path, app)
+}
+
+fn warn(path: Path, app: App) {
+  for name in app.set_aside {
+    other: Path = "{path}/{name}"
+    io.print_error(
+      "Something else changed the saved list. To see that version, open the folder {other.display()}"
+    )
   }
 
   warn_of_stale_estimate(path, app)
@@ -156,7 +174,13 @@ fn save_or_print(path: Path, edit app: App) {
     any Console.print(text) returned _ { text == folder.encode(app.list) }
   }
 
-  if app.saving is :saved { return }
+  // What was saved earlier in this sitting may have been replaced or removed since.
+  claim if succeeds and (old app).has_changed() {
+    save_list returned _
+      or any folder.holds(_, held) returned true { identical(held, app.list.value) }
+  }
+
+  if app.saving is :saved and (not app.has_changed() or folder.holds(path, app.list)) { return }
   save_list(path, edit app) catch e {
     Console.print(folder.encode(app.list))
     fail Unusable {

@@ -321,8 +321,47 @@ test "a list that a syncing service brings isn't lost at the next save" with sce
     (program, _) = open_with_twin()
     write_file(list_file, synced_list("Piano"))
     press(program, "aLamp\t40\r", "Total loss 4,900.00")
+    press(program, "\t", "Whole policy")
+    expect shows(program, "That version is now in set-aside-1.")
     quit(program)
     expect count_files_containing("Piano") == 1 and saved_names().has("Lamp")
+    expect program.terminal_output().contains("open the folder claim/set-aside-1")
+    expect shows(open("claim/set-aside-1"), "Piano")
+  })
+}
+
+test "a sitting that changes nothing leaves a newer list where it is" with scenarios {
+  scenarios.run(main, autostart: false, () => {
+    (program, _) = open_with_twin()
+    write_file(list_file, synced_list("Piano"))
+    quit(program)
+    expect saved_names().has("Piano") and count_files_containing("Sofa") == 1
+  })
+}
+
+test "the same list in another layout isn't set aside" with scenarios {
+  scenarios.run(main, autostart: false, () => {
+    write_file(list_file, json.encode(household()))
+    program = open()
+    press(program, "aLamp\t40\r", "Total loss 4,900.00")
+    write_file(list_file, (read_file(list_file) else "").replace("\n", "\r\n"))
+    quit(program)
+    expect count_files_containing("Sofa") == 1
+  })
+}
+
+test "a power cut or a failing disk never loses a list that's being set aside" with scenarios {
+  scenarios.run(main, autostart: false, () => {
+    (program, _) = open_with_twin()
+    write_file(list_file, synced_list("Piano"))
+    simulate(() => {
+      program.type_text("aLamp\r")
+      wait(3s)
+    })
+
+    power_loss()
+    files: List<Text> = [list_file, "claim/set-aside-1/inventory.json"]
+    expect files.any(file => read_file(file) == synced_list("Piano"))
   })
 }
 

@@ -102,6 +102,13 @@ fn first_step(app: App) -> Str? {
 
 // These outlast the next key, so they have lines of their own and leave room for the notice.
 fn warnings(app: App) {
+  if app.set_aside.last() is some(name) {
+    ui.text("Something else changed the saved list. That version is now in {name}.", style: Style {
+      color: :yellow,
+      bold: true,
+    })
+  }
+
   if app.saving is :failed(reason) {
     ui.text("Not saved, still trying: {reason}", style: Style { color: :red, bold: true })
   }

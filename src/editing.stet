@@ -67,6 +67,11 @@ fn App.act_on(edit self, purpose: Purpose, filled: Form) {
     differs_only_in_item(old @list, @list, id) and @list.item(id).details == filled.details()
   }
 
+  // So by `estimate.rooms_are_ignored`, adding or renaming a place changes no estimate.
+  claim if old @side is :rooms and purpose is :new_heading(_) | :heading(_) {
+    differs_only_in_rooms(old @list, @list)
+  }
+
   side = @side
   match purpose {
     :lister => @lister = filled.text(:lister)

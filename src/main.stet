@@ -127,6 +127,11 @@ fn run(path: Path) -> ui.Ending {
   // A list that couldn't be read is never written over.
   claim before folder.save(_, _) { folder.load returned _ }
 
+  // Nor is one that could: the family carries on from that very list.
+  claim before run_on_screen(_, started) {
+    any folder.load returned loaded { identical(started.list.value, loaded) }
+  }
+
   // However the screen ends, the list is then saved or printed.
   claim after run_on_screen(_, _) returned _ { save_or_print called }
   claim after run_on_screen(_, _) failed _ { save_or_print called }

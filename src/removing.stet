@@ -18,6 +18,9 @@ pub fn App.confirm_removal(edit self, entry: Entry) {
   claim keeps_all_but([entry], old @list, @list)
   claim if entry is :item(id) { not @list.has_item(id) }
 
+  // So by `estimate.rooms_are_ignored`, removing a place changes no estimate.
+  claim if old @side is :rooms and entry is :heading(_) { differs_only_in_rooms(old @list, @list) }
+
   side = @side
   name = Text(entry.name(@list, side))
   @go_to(side, entry)

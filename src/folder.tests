@@ -1,4 +1,6 @@
 import system { FakeDisk }
+import ./inventory { Details }
+import ./model { Steps }
 import ./sample { household }
 
 with Fs, Disk, FileInfo, FileControl = FakeDisk.new()
@@ -10,6 +12,17 @@ test "a list reads back as it was saved" {
   expect load("claim").items.is_empty()
   save("claim", household())
   expect encode(load("claim")) == encode(household())
+}
+
+test "any list reads back with all that was entered" (steps: Steps, details: Details, name: Text) {
+  var list = model.household_after(steps)
+  place = list.add_heading(:rooms, list.places.top(), name)
+  id = list.add_item(details, place, list.categories.top())
+  list.tell_apart(id, list.items[0].id)
+
+  _lock = lock("claim")
+  save("claim", list)
+  expect load("claim") == list
 }
 
 test "a file that would make an item count twice, or not at all, is refused" {

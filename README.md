@@ -32,7 +32,9 @@ Press `?` for all the keys. In a form, Tab goes to the next field and Enter fini
 5. Select the ring, press `m` and choose Jewelry. The limit bites by 800.00.
 6. Press `s` to save `estimate.txt` for printing and `estimate.csv` for a spreadsheet, and `q` to quit.
 
-The list itself is saved in `inventory.json` after every change.
+The list itself is saved in `inventory.json` after every change. If something else, such as a syncing
+service, changes that file while the program is open, its version is kept in a folder such as
+`claim/set-aside-1`. Name that folder when you start the program, to see what's in it.
 
 ## How the estimate is worked out
 
@@ -77,13 +79,18 @@ Saving:
 - Any change to the list marks it as not saved, and the mark comes off only once that very list has
   been written. A save is tried straight after the key that made the change. Showing a failed save,
   and trying it again, are only tested.
-- When you quit, the list has been saved, or else it's printed.
-- The list is never saved unless it was first read without error, or there wasn't one yet.
+- When you quit, the list has been saved, or else it's printed. If you changed it, that's so even if
+  its file has since been replaced or removed. Telling that you changed it is only tested.
+- The list is never saved unless it was first read without error, or there wasn't one yet, and you
+  carry on from the very list that was read.
+- Before each save, a version in the file that the program doesn't recognize is copied elsewhere.
+  Which versions it recognizes, and that the copy replaces no other, are only tested.
 - Both files of the estimate are made from the current list, with its own figures and possible
   duplicates. What goes on each of their lines is only tested.
 
 The proofs say nothing about a call that panics, as a bug could make one do. They stop at the calls
-that read a key and that read or write a file, and don't cover which file is named.
+that read a key and that read or write a file, and don't cover which file is named. That a saved list
+reads back with all that was entered is only tested.
 
 ## What's only tested
 
@@ -91,7 +98,8 @@ that read a key and that read or write a file, and don't cover which file is nam
   of both views and in the working below them, and the amounts that are worked out for `estimate.txt`
   and `estimate.csv`. The tests also check that each item appears there once.
 - The whole program is run on drawn commands, to check that `inventory.json` holds the current list
-  after each one, and that `s` writes the estimate of that list.
+  after each one, and that `s` writes the estimate of that list. It's also run while something else
+  replaces or removes that file, to check that no version is lost.
 - Reading what's typed, spotting duplicates, moving and removing headings with their contents, what
   undo and redo put back, the warning that an estimate is out of date, and saving through a full disk
   or a power cut are tested too, and so is a list of 10,000 items.

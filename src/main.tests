@@ -425,3 +425,74 @@ test "whatever else happens to the file, no version of the list is lost or kept 
     }
   })
 }
+
+const page_file = "claim/estimate.txt"
+const sheet_file = "claim/estimate.csv"
+
+// Adds a line to a file by hand, and returns all that's then in it.
+fn add_line(file: Str, line: Str) -> Text {
+  edited = "{read_file(file) else ""}{line}\n"
+  write_file(file, edited)
+  edited
+}
+
+fn edited_copies() -> List<Text> {
+  files = main_host().edit_disk(disk => disk.files.keys())
+  files.filter(file => file.contains("estimate-edited")).sorted()
+}
+
+test "s keeps a spreadsheet that was edited, each time under the next number" with scenarios {
+  scenarios.run(main, autostart: false, () => {
+    first = open()
+    press(first, "aSofa\t900\rs", "Saved estimate.txt")
+    quit(first)
+    with_receipt = add_line(sheet_file, "Receipt in the blue folder")
+
+    second = open()
+    press(second, "aLamp\t50\rs", "estimate-edited-1.csv")
+    expect csv.rows(read_file(sheet_file) else "", ',')[1..].map(row => row[0]) == ["Sofa", "Lamp"]
+    expect edited_copies() == ["claim/estimate-edited-1.csv"]
+
+    with_photo = add_line(sheet_file, "Photo on Bo's phone")
+    press(second, "s", "estimate-edited-2.csv")
+    expect read_file("claim/estimate-edited-1.csv") == with_receipt
+    expect read_file("claim/estimate-edited-2.csv") == with_photo
+  })
+}
+
+test "an estimate that's as the program wrote it is replaced with no copy" with scenarios {
+  scenarios.run(main, autostart: false, () => {
+    first = open()
+    press(first, "aSofa\t900\rsaLamp\t50\r", "Total loss 950.00")
+    quit(first)
+
+    second = open()
+    press(second, "aRug\t200\rss", "Saved estimate.txt")
+    quit(second)
+    lines = (read_file(page_file) else "").lines().map(line => line.words().list().join(" "))
+    expect lines.has("Claim estimate 1,150.00") and edited_copies() == []
+  })
+}
+
+test "an edited file isn't replaced if the disk refuses its copy" with scenarios {
+  scenarios.run(main, autostart: false, () => {
+    program = open()
+    press(program, "aSofa\t900\rs", "Saved estimate.txt")
+    edited = add_line(page_file, "Ask about the curtains")
+    main_host().edit_disk(disk => disk.denied = ["claim/estimate-edited-1.txt"])
+    press(program, "aLamp\t50\rs", "estimate.txt wasn't replaced")
+    expect read_file(page_file) == edited and edited_copies() == []
+    expect read_file(sheet_file) is some(sheet) and sheet.contains("Lamp")
+  })
+}
+
+test "an estimate that the program has no record of is kept" with scenarios {
+  scenarios.run(main, autostart: false, () => {
+    list = household()
+    page = report.page(list, Estimate.of(list), [])
+    write_file(list_file, folder.encode(list))
+    write_file(page_file, page)
+    press(open(), "aLamp\t50\rs", "estimate-edited-1.txt")
+    expect read_file("claim/estimate-edited-1.txt") == page
+  })
+}

@@ -2,8 +2,8 @@
 import csv
 import extra/tui
 import server/scenarios {
-  HostProcess, becomes_true, count_files_containing, remove_file, main_host, power_loss, read_file,
-  wait, set_disk_fault, run_command, start_command, write_file,
+  HostProcess, becomes_true, count_files_containing, read_file_bytes, remove_file, main_host,
+  power_loss, read_file, wait, set_disk_fault, run_command, start_command, write_file,
 }
 import json
 import ./driver { Command, Commands, Driver }
@@ -12,10 +12,11 @@ import ./sample { by, home, household, whole_policy }
 
 const list_file = "claim/inventory.json"
 
+// The text may wrap from one line to the next.
 fn shows(program: HostProcess, text: Str) -> Bool {
   var pane = tui.Pane.new(80, 24, 0)
   _ = pane.push(program.terminal_output().bytes)
-  pane.frame(0).text().contains(text)
+  pane.frame(0).text().words().list().join(" ").contains(text)
 }
 
 // Types the keys, and waits for the screen to show the text.
@@ -494,5 +495,79 @@ test "an estimate that the program has no record of is kept" with scenarios {
     write_file(page_file, page)
     press(open(), "aLamp\t50\rs", "estimate-edited-1.txt")
     expect read_file("claim/estimate-edited-1.txt") == page
+  })
+}
+
+table Saved | kind: Str {
+  page      | "txt"
+  sheet     | "csv"
+}
+
+fn Saved.file(self) -> Text { "claim/estimate.{@kind}" }
+
+fn Saved.next_copy(self, copies: Map<Text, List<u8>>) -> Text {
+  "claim/estimate-edited-{copies.keys().count(file => file.ends_with(@kind)) + 1}.{@kind}"
+}
+
+// What can happen between one s and the next. A fault lasts for that s alone.
+type Mishap =
+  | edit_by_hand(Saved, List<u8>)
+  | delete(Saved)
+  | deny_file(Saved)
+  | deny_copy(Saved)
+  | add_item
+  | restart
+
+type Round = List<Mishap> where it.size <= 3
+type Rounds = List<Round> where it.size <= 5
+
+test "whatever happens between saves, s copies each edit once, and nothing else" (rounds: Rounds)
+    with scenarios {
+  scenarios.run(main, autostart: false, () => {
+    var program = open(), edits = Map<Saved, List<u8>>(), copies = Map<Text, List<u8>>()
+    for round in rounds {
+      var denied = List<Text>()
+      for mishap in round {
+        match mishap {
+          :edit_by_hand(saved, note) => {
+            edits[saved] = concat([read_file_bytes(saved.file()) else [], note, "\n"])
+            write_file(saved.file(), edits[saved])
+          }
+          :delete(saved) => {
+            _ = edits.swap_remove(saved)
+            if read_file_bytes(saved.file()) is not none { remove_file(saved.file()) }
+          }
+          :deny_file(saved) => denied.push(saved.file())
+          :deny_copy(saved) => denied.push(saved.next_copy(copies))
+          :add_item => press(program, "aLamp\t50\r", "Lamp")
+          :restart => {
+            quit(program)
+            program = open()
+          }
+        }
+      }
+
+      main_host().edit_disk(disk => disk.denied = denied)
+      program.type_text("s")
+      wait(1s)
+      main_host().edit_disk(disk => disk.denied = [])
+      for saved in Saved.all {
+        copy_file = saved.next_copy(copies)
+        is_refused = denied.has(saved.file()) or (edits.has(saved) and denied.has(copy_file))
+        expect shows(program, "estimate.{saved.kind} wasn't replaced") == is_refused
+        if not is_refused and edits.swap_remove(saved) is some(edited) {
+          copies[copy_file] = edited
+          expect shows(program, copy_file.trim_prefix("claim/"))
+        }
+
+        if edits.get(saved) is some(edited) { expect read_file_bytes(saved.file()) == edited }
+        if not is_refused {
+          expect (read_file(saved.file()) else "").contains("Lamp") == not saved_names().is_empty()
+        }
+      }
+
+      expect edited_copies() == copies.keys().sorted()
+      for file, edited in copies { expect read_file_bytes(file) == edited }
+    }
   })
 }

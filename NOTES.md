@@ -12,6 +12,7 @@ None.
 5. Nothing we listed is removed without asking us, even if it looks like a duplicate.
 6. What we typed isn't lost: it's saved as we go, we're told if it can't be, and a list that can't be
    read is never written over.
+7. What we wrote into a saved estimate is never lost by saving it again.
 
 ## Other rules
 - An amount has two decimal places and no currency, and is at most 999,999,999.99. A comma can only
@@ -35,6 +36,12 @@ None.
   what it did.
 - The estimate's files are written only on `s`, over the earlier ones. If either no longer
   matches the list, the program says so as it ends.
+- An estimate's file counts as edited unless it's just what the program last wrote there. It tells by
+  a checksum in a hidden file beside it, and if that's missing or can't be read, it keeps a copy. The
+  copies of each file are numbered apart, and none is ever replaced or removed.
+- If one of the estimate's files can't be read, copied or written, or changes while `s` is at work,
+  it stays as it is and `s` says so. The other is still saved. Only a change in the instant before
+  the new file takes its place goes unnoticed.
 - Only one copy of the program on a computer can have a folder open. If something else changes
   `inventory.json` meanwhile, such as a syncing service, the next save first copies that version to
   `set-aside-1`, or the next free number. The program says so until it ends, and again as it ends.

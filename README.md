@@ -36,6 +36,10 @@ The list itself is saved in `inventory.json` after every change. If something el
 service, changes that file while the program is open, its version is kept in a folder such as
 `claim/set-aside-1`. Name that folder when you start the program, to see what's in it.
 
+You can add your own notes to `estimate.txt` or `estimate.csv`. Before `s` replaces a file that you've
+edited, it keeps it as `estimate-edited-1.txt` or `estimate-edited-1.csv`, or under the next free
+number, and names that copy on the screen.
+
 ## How the estimate is worked out
 
 1. An item's **cost new** is its price times how many there were.
@@ -87,6 +91,9 @@ Saving:
   Which versions it recognizes, and that the copy replaces no other, are only tested.
 - Both files of the estimate are made from the current list, with its own figures and possible
   duplicates. What goes on each of their lines is only tested.
+- `s` writes over a file of the estimate only if it still holds what was just read from it, and that
+  was recognized as the program's own or has been copied. Recognizing it, and naming the copy, are
+  only tested.
 
 The proofs say nothing about a call that panics, as a bug could make one do. They stop at the calls
 that read a key and that read or write a file, and don't cover which file is named. That a saved list
@@ -99,7 +106,8 @@ reads back with all that was entered is only tested.
   and `estimate.csv`. The tests also check that each item appears there once.
 - The whole program is run on drawn commands, to check that `inventory.json` holds the current list
   after each one, and that `s` writes the estimate of that list. It's also run while something else
-  replaces or removes that file, to check that no version is lost.
+  replaces or removes that file, to check that no version is lost, and while the estimate's files are
+  edited, removed or refused by the disk, to check that each edit is copied once and nothing else is.
 - Reading what's typed, spotting duplicates, moving and removing headings with their contents, what
   undo and redo put back, the warning that an estimate is out of date, and saving through a full disk
   or a power cut are tested too, and so is a list of 10,000 items.

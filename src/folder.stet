@@ -1,11 +1,17 @@
 // The folder that holds one claim's files.
+import codec
 import io
 import json
+import sha256
 import ./inventory { Inventory }
 
 pub const list_name = "inventory.json"
-pub const page_name = "estimate.txt"
-pub const sheet_name = "estimate.csv"
+
+// The two files of the estimate.
+pub table Document | file_name: Str | extension: Str {
+  page             | "estimate.txt" | "txt"
+  sheet            | "estimate.csv" | "csv"
+}
 
 pub data Unusable { message: LogLine }
 
@@ -109,23 +115,108 @@ pub fn save(folder: Path, list: Inventory) {
   io.save("{folder}/{list_name}", encode(list))
 }
 
-pub fn save_estimate(folder: Path, page: Str, sheet: Str) {
-  claim if succeeds {
-    any io.save(_, contents, _) returned _ { contents == page.bytes }
+// What came of saving one file of the estimate. `kept_as` names the copy of what it held before,
+// and `problem` says why it wasn't replaced.
+pub data Outcome { document: Document, kept_as: Text? = none, problem: Text? = none }
+
+// Each file is saved whether or not the other can be.
+pub fn save_estimate(folder: Path, page: Str, sheet: Str) -> List<Outcome> {
+  claim any save_document(_, document, contents) returned outcome {
+    document is :page and contents == page and result.has(outcome)
   }
 
-  claim if succeeds {
-    any io.save(_, contents, _) returned _ { contents == sheet.bytes }
+  claim any save_document(_, document, contents) returned outcome {
+    document is :sheet and contents == sheet and result.has(outcome)
   }
 
-  io.save("{folder}/{sheet_name}", sheet)
-  io.save("{folder}/{page_name}", page)
+  claim never uses files except [save_document]
+
+  [save_document(folder, :page, page), save_document(folder, :sheet, sheet)]
+}
+
+fn save_document(folder: Path, document: Document, contents: Str) -> Outcome {
+  claim if result.problem is none {
+    any write_over(_, _, written) returned _ { written == contents }
+  }
+
+  // Nothing is written over unless it's as the program wrote it, or has been copied.
+  claim before write_over(_, replaced, _) {
+    if replaced is some(found) {
+      (any is_as_written(_, _, checked) returned true { checked == found })
+        or any io.save_new(_, kept, _) returned _ { kept == found }
+    }
+  }
+
+  claim never uses files except [files.read, keep_edited, write_over, note_as_written]
+
+  file: Path = "{folder}/{document.file_name}"
+  var outcome = Outcome { document }
+  found = read_if_there(file) catch e {
+    return Outcome { document, problem: "it can't be read ({e.reason})" }
+  }
+
+  if found is some(saved) and not is_as_written(folder, document, saved) {
+    outcome.kept_as = keep_edited(folder, document, saved) catch e {
+      return Outcome { document, problem: "a copy of it can't be kept ({e.reason})" }
+    }
+  }
+
+  write_over(file, found, contents) catch e { return Outcome { ..outcome, problem: "{e.reason}" } }
+  note_as_written(folder, document, contents)
+  outcome
+}
+
+fn read_if_there(file: Path) -> List<u8>? {
+  some(io.read(file) catch io.Error { reason: :missing, .. } { return none })
+}
+
+// Returns the name of the copy, which never replaces another.
+fn keep_edited(folder: Path, document: Document, contents: [u8]) -> Text {
+  var number = 0
+  loop {
+    number += 1
+    name = "estimate-edited-{number}.{document.extension}"
+    io.save_new("{folder}/{name}", contents) catch io.Error { reason: :exists, .. } { continue }
+    return name
+  }
+}
+
+// Fails if the file no longer holds what was `found` in it, since that later edit has no copy.
+fn write_over(file: Path, found: [u8]?, contents: Str) {
+  claim if succeeds { io.update returned _ }
+
+  io.update(file, now => {
+    claim if succeeds { now == found and result == contents.bytes }
+
+    if now != found { fail io.error(file, :changed) }
+    copy contents.bytes
+  })
+}
+
+// A hidden file has the checksum of what the program last wrote. Earlier versions don't count,
+// since deleting a row by hand can make one of those.
+fn checksum_file(folder: Path, document: Document) -> Path {
+  "{folder}/.{document.file_name}.sha256"
+}
+
+fn checksum(contents: [u8]) -> Text { codec.hex(sha256.sha256(contents)) }
+
+// Where it can't tell, the answer is no, which only costs a copy.
+fn is_as_written(folder: Path, document: Document, contents: [u8]) -> Bool {
+  noted = io.read(checksum_file(folder, document)) catch _ { return false }
+  noted == checksum(contents).bytes
+}
+
+// If this fails, the estimate has still been saved, and the next save keeps a copy of it.
+fn note_as_written(folder: Path, document: Document, contents: Str) {
+  io.save(checksum_file(folder, document), checksum(contents)) catch _ {}
 }
 
 // Whether either file was saved earlier and is no longer the same as this. A save that fails
 // halfway replaces just one of them, so neither can vouch for the other.
 pub fn has_stale_estimate(folder: Path, page: Str, sheet: Str) -> Bool {
-  holds_other("{folder}/{page_name}", page) or holds_other("{folder}/{sheet_name}", sheet)
+  holds_other("{folder}/{Document.page.file_name}", page)
+    or holds_other("{folder}/{Document.sheet.file_name}", sheet)
 }
 
 // Whether the file is there, with something other than this in it.

@@ -10,7 +10,7 @@ import extra/term_ui as ui
 import ./app { App }
 import ./duplicates
 import ./estimate { Estimate }
-import ./folder { Unusable }
+import ./folder { Outcome, Unusable }
 import ./report
 import ./view
 
@@ -77,11 +77,25 @@ fn save_estimate(path: Path, app: App) -> Text {
         == report.spreadsheet(app.list, Estimate.of(app.list), duplicates.find(app.list))
   }
 
-  folder.save_estimate(path, page_of(app), sheet_of(app)) catch e {
-    return "The estimate wasn't saved: {e.unquoted()}"
+  describe(folder.save_estimate(path, page_of(app), sheet_of(app)), path)
+}
+
+// The folder comes last, so that a long path can't push a copy's name off the screen.
+fn describe(outcomes: [Outcome], path: Path) -> Text {
+  copies = outcomes.filter_map(outcome => outcome.kept_as).join(" and ")
+  kept = if copies.is_empty() { "" } else { "Kept what was there as {copies}. " }
+  problems = outcomes.filter_map(
+    outcome => outcome.problem.map(
+      problem => "{outcome.document.file_name} wasn't replaced: {problem}."
+    )
+  )
+  if problems.is_empty() {
+    names = outcomes.map(outcome => Text(outcome.document.file_name)).join(" and ")
+    return "{kept}Saved {names} in {path.display()}"
   }
 
-  "Saved {folder.page_name} and {folder.sheet_name} in {path.display()}"
+  extent = if problems.size < outcomes.size { " in full" } else { "" }
+  "{kept}The estimate wasn't saved{extent}. {problems.join(" ")}"
 }
 
 // An old estimate could be sent to the insurer by mistake.

@@ -6,15 +6,17 @@ import server/scenarios {
   power_loss, read_file, wait, set_disk_fault, run_command, start_command, write_file,
 }
 import json
+import system
 import ./driver { Command, Commands, Driver }
+import ./folder { Document }
 import ./inventory { Inventory }
 import ./sample { by, home, household, whole_policy }
 
 const list_file = "claim/inventory.json"
 
 // The text may wrap from one line to the next.
-fn shows(program: HostProcess, text: Str) -> Bool {
-  var pane = tui.Pane.new(80, 24, 0)
+fn shows(program: HostProcess, text: Str, columns: tui.Dimension = 80) -> Bool {
+  var pane = tui.Pane.new(columns, 24, 0)
   _ = pane.push(program.terminal_output().bytes)
   pane.frame(0).text().words().list().join(" ").contains(text)
 }
@@ -498,23 +500,81 @@ test "an estimate that the program has no record of is kept" with scenarios {
   })
 }
 
-table Saved | kind: Str {
-  page      | "txt"
-  sheet     | "csv"
+test "an edit that happens to leave an earlier estimate is kept too" with scenarios {
+  scenarios.run(main, autostart: false, () => {
+    program = open()
+    press(program, "aSofa\t900\rs", "Saved estimate.txt")
+    without_lamp = read_file(sheet_file) else ""
+    press(program, "aLamp\t50\rs", "Total loss 950.00")
+    write_file(sheet_file, without_lamp)
+    press(program, "s", "estimate-edited-1.csv")
+    expect read_file("claim/estimate-edited-1.csv") == without_lamp
+  })
 }
 
-fn Saved.file(self) -> Text { "claim/estimate.{@kind}" }
+test "an edit that arrives while the copy is being made isn't written over" with scenarios {
+  scenarios.run(main, autostart: false, () => {
+    program = open()
+    press(program, "aSofa\t900\rs", "Saved estimate.txt")
+    _ = add_line(page_file, "Ask about the curtains")
+    set_disk_fault(:slow(2s))
+    program.type_text("s")
+    wait(1s)
+    edited = add_line(page_file, "And the blinds")
+    set_disk_fault(:ok)
+    press(program, "", "estimate.txt wasn't replaced")
+    expect read_file(page_file) == edited and shows(program, "estimate-edited-1.txt")
+  })
+}
 
-fn Saved.next_copy(self, copies: Map<Text, List<u8>>) -> Text {
-  "claim/estimate-edited-{copies.keys().count(file => file.ends_with(@kind)) + 1}.{@kind}"
+test "a power cut or a failing disk never loses an edited estimate" with scenarios {
+  scenarios.run(main, autostart: false, () => {
+    program = open()
+    press(program, "aSofa\t900\rs", "Saved estimate.txt")
+    edited = add_line(sheet_file, "Receipt in the blue folder")
+    simulate(() => {
+      program.type_text("ss")
+      wait(3s)
+    })
+
+    power_loss()
+    expect read_file(sheet_file) == edited or read_file("claim/estimate-edited-1.csv") == edited
+  })
+}
+
+test "a narrow window has all that s has to say" with scenarios {
+  scenarios.run(main, autostart: false, () => {
+    for file in [page_file, sheet_file] { write_file(file, "Notes") }
+    program = open()
+    program.resize(60, 24)
+    set_disk_fault(:full)
+    program.type_text("s")
+    wait(1s)
+    reason = "a copy of it can't be kept ({system.FsError.full})."
+    expect shows(program, "estimate.csv wasn't replaced: {reason}", 60)
+    set_disk_fault(:ok)
+    program.type_text("s")
+    wait(1s)
+    expect shows(
+      program,
+      "estimate-edited-1.txt and estimate-edited-1.csv. Saved estimate.txt and estimate.csv in claim",
+      60,
+    )
+  })
+}
+
+fn Document.file(self) -> Text { "claim/{@file_name}" }
+
+fn Document.next_copy(self, copies: Map<Text, List<u8>>) -> Text {
+  "claim/estimate-edited-{copies.keys().count(file => file.ends_with(@extension)) + 1}.{@extension}"
 }
 
 // What can happen between one s and the next. A fault lasts for that s alone.
 type Mishap =
-  | edit_by_hand(Saved, List<u8>)
-  | delete(Saved)
-  | deny_file(Saved)
-  | deny_copy(Saved)
+  | edit_by_hand(Document, List<u8>)
+  | delete(Document)
+  | deny_file(Document)
+  | deny_copy(Document)
   | add_item
   | restart
 
@@ -524,21 +584,21 @@ type Rounds = List<Round> where it.size <= 5
 test "whatever happens between saves, s copies each edit once, and nothing else" (rounds: Rounds)
     with scenarios {
   scenarios.run(main, autostart: false, () => {
-    var program = open(), edits = Map<Saved, List<u8>>(), copies = Map<Text, List<u8>>()
+    var program = open(), edits = Map<Document, List<u8>>(), copies = Map<Text, List<u8>>()
     for round in rounds {
       var denied = List<Text>()
       for mishap in round {
         match mishap {
-          :edit_by_hand(saved, note) => {
-            edits[saved] = concat([read_file_bytes(saved.file()) else [], note, "\n"])
-            write_file(saved.file(), edits[saved])
+          :edit_by_hand(document, note) => {
+            edits[document] = concat([read_file_bytes(document.file()) else [], note, "\n"])
+            write_file(document.file(), edits[document])
           }
-          :delete(saved) => {
-            _ = edits.swap_remove(saved)
-            if read_file_bytes(saved.file()) is not none { remove_file(saved.file()) }
+          :delete(document) => {
+            _ = edits.swap_remove(document)
+            if read_file_bytes(document.file()) is not none { remove_file(document.file()) }
           }
-          :deny_file(saved) => denied.push(saved.file())
-          :deny_copy(saved) => denied.push(saved.next_copy(copies))
+          :deny_file(document) => denied.push(document.file())
+          :deny_copy(document) => denied.push(document.next_copy(copies))
           :add_item => press(program, "aLamp\t50\r", "Lamp")
           :restart => {
             quit(program)
@@ -551,18 +611,19 @@ test "whatever happens between saves, s copies each edit once, and nothing else"
       program.type_text("s")
       wait(1s)
       main_host().edit_disk(disk => disk.denied = [])
-      for saved in Saved.all {
-        copy_file = saved.next_copy(copies)
-        is_refused = denied.has(saved.file()) or (edits.has(saved) and denied.has(copy_file))
-        expect shows(program, "estimate.{saved.kind} wasn't replaced") == is_refused
-        if not is_refused and edits.swap_remove(saved) is some(edited) {
+      for document in Document.all {
+        copy_file = document.next_copy(copies)
+        is_refused = denied.has(document.file()) or (edits.has(document) and denied.has(copy_file))
+        expect shows(program, "{document.file_name} wasn't replaced") == is_refused
+        if not is_refused and edits.swap_remove(document) is some(edited) {
           copies[copy_file] = edited
           expect shows(program, copy_file.trim_prefix("claim/"))
         }
 
-        if edits.get(saved) is some(edited) { expect read_file_bytes(saved.file()) == edited }
+        if edits.get(document) is some(edited) { expect read_file_bytes(document.file()) == edited }
         if not is_refused {
-          expect (read_file(saved.file()) else "").contains("Lamp") == not saved_names().is_empty()
+          expect (read_file(document.file()) else "").contains("Lamp")
+            == not saved_names().is_empty()
         }
       }
 

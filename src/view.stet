@@ -8,6 +8,9 @@ import ./inventory { Inventory, Side }
 import ./money
 import ./outline_table
 
+// Enough for all that s can have to say, in a narrow window.
+const max_notice_rows = 5
+
 // This runs again after every key or timer, so the state changes only inside a handler.
 pub fn show(edit app: App) {
   // No item is removed unless the family has just answered yes.
@@ -29,12 +32,20 @@ pub fn show(edit app: App) {
     if first_step(app) is some(advice) { ui.text(advice, style: Style { color: :cyan }) }
     ui.separator()
     ui.column(height: :fixed(4), () => outline_table.show_details(app))
-    ui.column(height: :fixed(2), () => status(app))
+    at_least(2, () => ui.column(height: :at_most(max_notice_rows), () => status(app)))
     warnings(app)
   })
 
   handle_keys(edit app)
   dialogs.show(edit app)
+}
+
+// A column that has this many rows, or more if what's in it needs them.
+fn at_least(rows: Size, contents: fn()) {
+  ui.row(() => {
+    ui.column(width: :fixed(0), height: :fixed(rows), () => {})
+    ui.column(width: :fill, contents)
+  })
 }
 
 table tab_title(side: Side) -> Str {

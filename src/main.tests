@@ -632,3 +632,24 @@ test "whatever happens between saves, s copies each edit once, and nothing else"
     }
   })
 }
+
+test "a pair that was kept can be reopened after a restart" with scenarios {
+  scenarios.run(main, autostart: false, () => {
+    first = open()
+    press(first, "aSofa\t900\rwBo\raCouch\t950\rdk", "No possible duplicates")
+    quit(first)
+
+    second = open()
+    press(second, "D", "listed by Ann")
+    expect shows(second, "listed by Bo")
+    press(second, "o", "Sofa duplicate?")
+    expect shows(second, "Couch duplicate?") and shows(second, "Total loss 1,850.00")
+    expect duplicates.find(json.decode_saved<Inventory>(read_file(list_file) else "")).size == 1
+    press(second, "d", "Is this one thing, listed twice? (1 of 1)")
+
+    press(second, "\x1bu", "Undid")
+    expect not shows(second, "duplicate?")
+    press(second, "D", "listed by Bo")
+    press(second, "\x1b/couch\rxyD", "no pair to show")
+  })
+}

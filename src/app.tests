@@ -274,6 +274,67 @@ test "a pair can be skipped, or kept for good" {
     .is_empty()
 }
 
+// The pairs of listed items that the family has kept, found by trying every two.
+fn answered_pairs(list: Inventory) -> List<(ItemId, ItemId)> {
+  var pairs = List<(ItemId, ItemId)>()
+  for at, second in list.items {
+    for first in list.items[..at] {
+      if list.are_told_apart(first.id, second.id) { pairs.push((first.id, second.id)) }
+    }
+  }
+
+  pairs
+}
+
+// The items whose names have a line of their own in the open dialog.
+fn items_in_dialog(screen: Driver) -> List<ItemId> {
+  screen.app.list.items
+    .filter(item => screen.shows("│ {explain.name_and_count(item.details)} │"))
+    .map(item => item.id)
+}
+
+// What can come between an answer and second thoughts about it.
+type Detour = keep_another(skips: u8) | remove(item: u8) | rename(item: u8) | undo | restart
+type Detours = List<Detour> where it.size <= 6
+
+test "whatever was done since, each kept pair can be reopened, and nothing else changes" (
+  detours: Detours,
+  skips: u8,
+) {
+  var screen = with_three_suspects()
+  screen.press("wDi\raSettee\rdkk{escape}")
+  for at, detour in detours {
+    names = item_names(screen)
+    match detour {
+      :keep_another(count) => screen.press("d{right.repeat(count % 3)}k{escape}")
+      :remove(item) => screen.press("/{names[item % names.size]},\rxy")
+      :rename(item) => screen.press("/{names[item % names.size]},\re{clear}Thing{at}\r")
+      :undo => screen.press("uy")
+      :restart => screen = Driver(json.decode_saved<Inventory>(json.encode(screen.app.list.value)))
+    }
+  }
+
+  before = copy screen.app
+  answered = answered_pairs(before.list)
+  var remaining = copy answered
+  screen.press("D")
+  while not remaining.is_empty() {
+    screen.press(right.repeat(skips % 4))
+    shown = items_in_dialog(screen)
+    expect shown.size == 2 and remaining.has((shown[0], shown[1]))
+    remaining.retain(pair => pair != (shown[0], shown[1]))
+    screen.app.mark_saved()
+    screen.press("o")
+    expect answered_pairs(screen.app.list) == remaining and screen.app.saving is :due
+    expect screen.app.list.items == before.list.items and screen.app.estimate == before.estimate
+  }
+
+  screen.press("D")
+  expect screen.app.dialog is none and screen.shows("no pair to show")
+  screen.press("u".repeat(answered.size))
+  expect screen.app.list == before.list
+}
+
 // These are all the keys that do anything, but for y, and some things to type in a form.
 const harmless_keys: List<Text> = [
   "a",

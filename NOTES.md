@@ -13,6 +13,7 @@ None.
 6. What we typed isn't lost: it's saved as we go, we're told if it can't be, and a list that can't be
    read is never written over.
 7. What we wrote into a saved estimate is never lost by saving it again.
+8. Any "Keep both" can be taken back while both items are listed, and doing so removes nothing.
 
 ## Other rules
 - An amount has two decimal places and no currency, and is at most 999,999,999.99. A comma can only
@@ -29,7 +30,9 @@ None.
   matter. A word is long at six letters from a to z, not counting a final s or a plural's ending,
   and its first letter has to be right. If one named person listed both, they need to share every
   word, and the place.
-- Possible duplicates both count until one is removed. "Keep both" is remembered, even after a rename.
+- Possible duplicates both count until one is removed. "Keep both" is remembered, even after a rename,
+  until the pair is reopened or one of the two is removed. A reopened pair is judged as if it had
+  never been answered, so it's marked only if it's still a possible duplicate.
 - Removing a place or a category keeps what was inside it, which goes to the one around it.
 - Undo goes back 50 changes, within one sitting. An undo or a redo asks first if it would take an
   item off the list. Any other goes ahead, even if it takes back a place or a category, and says

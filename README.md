@@ -36,6 +36,9 @@ The list itself is saved in `inventory.json` after every change. If something el
 service, changes that file while the program is open, its version is kept in a folder such as
 `claim/set-aside-1`. Name that folder when you start the program, to see what's in it.
 
+If you chose "Keep both" by mistake, press `D` to go through the pairs that you kept, and `o` to reopen
+the one on the screen.
+
 You can add your own notes to `estimate.txt` or `estimate.csv`. Before `s` replaces a file that you've
 edited, it keeps it as `estimate-edited-1.txt` or `estimate-edited-1.csv`, or under the next free
 number, and names that copy on the screen.
@@ -77,6 +80,9 @@ Removing:
   undo and redo too. The question's wording is only tested.
 - In the review of duplicates, `1` or `2` asks about no item but the one that was drawn with that
   number. That `x` asks about the selected row is only tested.
+- The pairs that `D` goes through are just those that were kept and whose items are both listed.
+  Reopening one takes the answer back, and changes no item and no figure. That `o` reopens the pair
+  on the screen, and no other, is only tested.
 
 Saving:
 

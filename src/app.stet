@@ -4,7 +4,8 @@ import ./estimate { Estimate }
 import ./folder { Known }
 import ./form { Form }
 import ./inventory {
-  Details, Inventory, ItemId, Side, Terms, differs_only_in_item, differs_only_in_rooms,
+  Details, Inventory, ItemId, Side, Terms, differs_only_in_item, differs_only_in_items,
+  differs_only_in_rooms,
 }
 import ./outline { HeadingId }
 import ./picker { Choice, Picker }
@@ -23,6 +24,7 @@ pub type Dialog =
   // An undo or a redo that would take an item off the list.
   | retrace(Direction)
   | review(at: Size)
+  | review_kept(at: Size)
   | help
   | quit_unsaved
 

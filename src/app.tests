@@ -1,5 +1,5 @@
 import json
-import ./driver { Commands, Driver, down, escape, right }
+import ./driver { Commands, Driver, down, escape, left, right }
 import ./explain
 import ./sample { by, home, household, sofa, whole_policy }
 
@@ -274,6 +274,31 @@ test "a pair can be skipped, or kept for good" {
     .is_empty()
 }
 
+test "D starts at the selected item's pair, and goes round" {
+  var screen = with_three_suspects()
+  screen.press("dkkk/oil\rD")
+  expect screen.shows("(3 of 3)") and screen.shows("│ Oil painting │")
+  screen.press(right)
+  expect screen.shows("(1 of 3)") and screen.shows("│ Sofa │")
+  screen.press(left)
+  expect screen.shows("(3 of 3)")
+}
+
+test "a reopened pair is judged by the names that it has now" {
+  var screen = with_two_suspects()
+  screen.press("dkk/couch\re{clear}Bench\rDo")
+  expect screen.shows("Reopened Sofa and Bench.") and screen.app.suspects.is_empty()
+  screen.press("{escape}e{clear}Settee\r")
+  expect screen.shows("Settee duplicate?")
+}
+
+test "D leaves out a pair in the file that isn't two listed items" {
+  saved = json.encode(household()).trim_suffix("}").trim_suffix(`,"told_apart":[]`)
+  var screen = Driver(json.decode_saved<Inventory>(saved + `,"told_apart":[[1,9],[2,2]]}`))
+  screen.press("D")
+  expect screen.shows("no pair to show")
+}
+
 // The pairs of listed items that the family has kept, found by trying every two.
 fn answered_pairs(list: Inventory) -> List<(ItemId, ItemId)> {
   var pairs = List<(ItemId, ItemId)>()
@@ -346,6 +371,8 @@ const harmless_keys: List<Text> = [
   "p",
   "x",
   "d",
+  "D",
+  "o",
   "k",
   "j",
   "h",

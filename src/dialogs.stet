@@ -27,6 +27,7 @@ pub fn show(edit app: App) {
     :removal(entry, _) => show_removal(edit app, entry)
     :retrace(direction) => show_retrace(edit app, direction)
     :review(at) => show_review(edit app, at)
+    :review_kept(at) => show_review_kept(edit app, at)
     :help => show_help(edit app)
     :quit_unsaved => show_quit_unsaved(edit app)
   }
@@ -172,21 +173,47 @@ fn show_review(edit app: App, at: Size) {
 }
 
 fn suspect(app: App, number: Char, id: ItemId) {
+  ui.row(gap: 2, () => {
+    ui.label("{number}", style: keys.key_style)
+    item_summary(app, id)
+  })
+
+  ui.separator()
+}
+
+fn item_summary(app: App, id: ItemId) {
   item = app.list.item(id)
   facts = item.details.facts
   price = facts.price.map(each => "{money.show_amount(each)} new") else "no price"
   how_old = facts.age.map(months => "{age.show(months)} old") else "no age"
-  ui.row(gap: 2, () => {
-    ui.label("{number}", style: keys.key_style)
-    ui.column(width: :fill, () => {
-      ui.label(explain.name_and_count(item.details), style: Style { bold: true })
-      ui.label(explain.origin(app.list, item))
-      ui.label("{price}, {how_old}, under {explain.category_of(app.list, item)}")
-      ui.label(item.details.note)
-    })
+  ui.column(width: :fill, () => {
+    ui.label(explain.name_and_count(item.details), style: Style { bold: true })
+    ui.label(explain.origin(app.list, item))
+    ui.label("{price}, {how_old}, under {explain.category_of(app.list, item)}")
+    ui.label(item.details.note)
   })
+}
 
-  ui.separator()
+fn show_review_kept(edit app: App, at: Size) {
+  claim keeps_all_but([], (old app).list, app.list)
+
+  pairs = app.list.kept_pairs()
+  (first, second) = pairs[at]
+  dialog(edit app, "kept", "You kept both of these ({at + 1} of {pairs.size})", (edit current) => {
+    for id in [first, second] {
+      item_summary(current, id)
+      ui.separator()
+    }
+
+    keys.show([("o", "reopen"), ("←→", "skip"), ("Esc", "close")])
+    if ui.is_pressed(:char('o')) {
+      current.reopen(first, second)
+      current.review_kept(at)
+    }
+
+    if ui.is_pressed(:right) { current.review_kept(at + 1) }
+    if ui.is_pressed(:left) { current.review_kept(at - 1) }
+  })
 }
 
 fn show_help(edit app: App) {

@@ -51,6 +51,7 @@ pub table Command | keys: Str {
   remove          | "xy"
   remove_suspect  | "d1y"
   keep_suspects   | "dk"
+  reopen          | "Do"
   undo            | "uy"
   redo            | "ry"
 }

@@ -1,5 +1,8 @@
 // Works out every figure that the two views and the saved estimate show.
-import ./inventory { Inventory, ItemId, Side, Terms, differs_only_in_item, differs_only_in_rooms }
+import ./inventory {
+  Inventory, ItemId, Side, Terms, differs_only_in_item, differs_only_in_items,
+  differs_only_in_rooms,
+}
 import ./money { Cents, cents }
 import ./outline { HeadingId, Outline }
 import ./totals { Subtotal, directly_under, passed_up }
@@ -81,6 +84,12 @@ pub proof fn other_items_are_unaffected(before: Inventory, after: Inventory, id:
   claim every at, item in before.items {
     item.id == id or Estimate.of(before).coverage.items[at] == Estimate.of(after).coverage.items[at]
   }
+}
+
+// What's said about a pair of possible duplicates changes no figure.
+pub proof fn answers_are_ignored(before: Inventory, after: Inventory) {
+  require before.items == after.items, differs_only_in_items(before, after)
+  claim Estimate.of(before) == Estimate.of(after)
 }
 
 fn filed_items(list: Inventory) -> List<Filed> {

@@ -163,6 +163,27 @@ pub fn Inventory.are_told_apart(self, a: ItemId, b: ItemId) -> Bool {
   @told_apart.has((min(a, b), max(a, b)))
 }
 
+// Takes back `tell_apart`, so that the two are judged afresh.
+pub fn Inventory.reopen(edit self, a: ItemId, b: ItemId) {
+  claim @items == old @items and differs_only_in_items(old self, self)
+  claim not @are_told_apart(a, b)
+
+  @told_apart.retain(pair => pair != (min(a, b), max(a, b)))
+}
+
+// The pairs that were told apart, in that order. A file that was edited by hand can name items that
+// aren't listed, so those are left out.
+pub fn Inventory.kept_pairs(self) -> List<(ItemId, ItemId)> {
+  claim every a: ItemId {
+    every b: ItemId {
+      result.has((a, b)) == (a < b and @are_told_apart(a, b) and @has_item(a) and @has_item(b))
+    }
+  }
+
+  listed = Set.of(@items.map(item => item.id))
+  @told_apart.keys().filter(pair => pair.0 < pair.1 and listed.has(pair.0) and listed.has(pair.1))
+}
+
 pub fn Inventory.add_heading(edit self, side: Side, parent: HeadingId, name: Str) -> HeadingId {
   claim @items == old @items and identical(@terms, old @terms)
   claim if side is :rooms { differs_only_in_rooms(old self, self) }

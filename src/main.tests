@@ -135,6 +135,7 @@ test "every kind of change is saved at once, down to the last undo and the last 
       :add_item,
       :add_item,
       :keep_suspects,
+      :reopen,
       :remove,
     ]
     for command in changes + changes.map(_ => Command.undo) + changes.map(_ => Command.redo) {

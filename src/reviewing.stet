@@ -1,4 +1,4 @@
-// Going through the possible duplicates, a pair at a time.
+// Going through the possible duplicates, or those that were kept, a pair at a time.
 part of app
 
 pub fn App.is_suspect(self, id: ItemId) -> Bool {
@@ -30,4 +30,37 @@ pub fn App.keep_both(edit self, at: Size) {
   })
 
   @review(at)
+}
+
+// Starts at the selected item's pair, if it has one.
+pub fn App.begin_review_kept(edit self) {
+  entry = @row().entry
+  own = @list.kept_pairs().find_where(pair => entry == :item(pair.0) or entry == :item(pair.1))
+  @review_kept(own else 0)
+}
+
+// Shows the kept pair at this position, going round from the last to the first.
+pub fn App.review_kept(edit self, at: Int) {
+  count = @list.kept_pairs().size
+  if count == 0 {
+    @dialog = none
+    @notice.add("There's no pair to show where you chose \"Keep both\".")
+  } else {
+    @dialog = :review_kept(at.floor_mod(count))
+  }
+}
+
+pub fn App.reopen(edit self, first: ItemId, second: ItemId) {
+  claim not @list.are_told_apart(first, second)
+
+  // So by `estimate.answers_are_ignored`, it changes no figure.
+  claim @list.items == (old @list).items and differs_only_in_items(old @list, @list)
+
+  names = "{@list.item(first).details.name} and {@list.item(second).details.name}"
+  @change("reopening {names}", (edit list) => {
+    list.reopen(first, second)
+    :item(second)
+  })
+
+  @notice = "Reopened {names}. "
 }

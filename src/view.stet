@@ -164,6 +164,7 @@ fn handle_keys(edit app: App) {
   if ui.is_pressed(:char('/')) { app.begin_find() }
   if ui.is_pressed(:char('x')) or ui.is_pressed(:delete) { app.ask_to_remove() }
   if ui.is_pressed(:char('d')) { app.begin_review() }
+  if ui.is_pressed(:char('D')) { app.begin_review_kept() }
   if ui.is_pressed(:char('u')) { app.retrace(:undo) }
   if ui.is_pressed(:char('r')) { app.retrace(:redo) }
   if ui.is_pressed(:char('s')) { app.wants_estimate_saved = true }

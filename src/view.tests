@@ -57,7 +57,7 @@ test "Left goes out and folds, and Right unfolds" {
 
 test "a screen of any size can be drawn" (columns: u8, rows: u8) {
   var screen = Driver(household(), (Int(columns), Int(rows % 50)))
-  for typed in ["jj\t", "e", escape, "m", escape, "x", escape, "aCouch\rd", escape, "?"] {
+  for typed in ["jj\t", "e", escape, "m", escape, "x", escape, "aCouch\rd", "kD", escape, "?"] {
     screen.press(typed)
   }
 }

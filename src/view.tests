@@ -183,3 +183,31 @@ test "whatever is done, the screen has the latest message, and says if the list 
     }
   }
 }
+
+// All the screen's words in order, for text that wraps.
+fn Driver.prose(self) -> Text { @frame.text().words().list().join(" ") }
+
+test "a narrow window shows what each row is, and all of the working" {
+  var screen = Driver(Inventory.new(), (60, 24))
+  screen.press("\te\t150000\rnJewelry\t\t1500\t7.5\t80\raGold ring\t12500\t2y 6m\t2\r")
+  screen.press("NHousehold goods\t100000\raFurniture\t120000\r")
+  screen.press("nElectronics\t10000\rnComputers\t2500\r")
+  screen.press("aLaptop\t3000\raDesktop computer\t3000\r/gold\r")
+  for (name, estimate, bites) in [
+    ("Whole poli", "103,000.00", false),
+    ("Gold ring", "3,000.00", true),
+    ("Household ", "100,000.00", true),
+    ("Computers", "2,500.00", true),
+    ("Desktop co", "3,000.00", false),
+  ] {
+    expect screen.frame.text()
+      .lines()
+      .any(
+        line => line.contains(name)
+          and line.trim().ends_with(" {estimate}")
+          and line.contains("limit bites") == bites
+      )
+  }
+
+  expect screen.prose().contains("= 20,312.50, held to 3,000.00 by the limit of 1,500.00 an item")
+}

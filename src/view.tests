@@ -1,9 +1,13 @@
+import unicode
+import ./age
+import ./explain
 import ./driver { Command, Commands, Driver, down, escape, left, right }
-import ./inventory { Inventory }
+import ./inventory { Inventory, Terms }
+import ./valuation { Facts, ItemTerms }
 import ./model { Steps, amounts_in }
 import ./money { Cents }
 import ./rows { Entry }
-import ./sample { household }
+import ./sample { by, home, household, whole_policy }
 
 test "both views show the same totals" {
   var screen = Driver(household())
@@ -210,4 +214,103 @@ test "a narrow window shows what each row is, and all of the working" {
   }
 
   expect screen.prose().contains("= 20,312.50, held to 3,000.00 by the limit of 1,500.00 an item")
+}
+
+type Modest = money.Amount where it <= 33_333.33
+
+data Thing {
+  price: Modest?,
+  is_pair: Bool,
+  age: age.Months?,
+  limit: Modest?,
+  each_item: valuation.ItemTerms,
+  is_wide: Bool,
+}
+
+// Each thing is a level deeper than the last in both views, from the top line down to four below.
+// The Piano takes the totals near to 1,000,000.00.
+fn nested(things: [Thing; 4]) -> Inventory {
+  var list = Inventory.new(), place = home, category = whole_policy
+  _ = list.add_item(by("Bartholomew Jr", "Piano", Facts { price: 700_000 }), place, category)
+  for depth, thing in things {
+    // Each of the Japanese letters takes two columns.
+    name = "{depth}{if thing.is_wide { "おばあちゃんのきものとおび" } else { " old things of Grandma's" }}"
+    if depth > 0 {
+      place = list.add_heading(:rooms, place, "P{name}")
+      category = list.add_heading(:policy, category, "C{name}")
+    }
+
+    item_limit = thing.each_item.item_limit.map(limit => min(limit, 999_999.99))
+    list.set_terms(category, Terms {
+      limit: thing.limit,
+      each_item: ItemTerms { ..thing.each_item, item_limit },
+    })
+
+    facts = Facts {
+      price: thing.price,
+      quantity: if thing.is_pair { 2 } else { 1 },
+      age: thing.age,
+    }
+
+    _ = list.add_item(by("Ann", "I{name}", facts), place, category)
+  }
+
+  list
+}
+
+fn whole_working(app: App) -> Text {
+  row = app.row()
+  match (app.side, row.entry) {
+    (_, :item(_)) => explain.item(app.list, app.estimate, row.at)
+    (:rooms, :heading(_)) =>
+      "Loss {money.show(app.estimate.place_losses[row.at])}, with all that's inside it"
+    (:policy, :heading(_)) =>
+      "{explain.terms(app.list, app.estimate, row.at)} {explain.category(app.estimate, row.at)}"
+  }
+}
+
+type Columns = Int where 60 <= it <= 100
+
+test "from 60 columns up, each row has its name, its last amount, its sign and its working" (
+  things: [Thing; 4],
+  columns: Columns,
+) {
+  list = nested(things)
+  var screen = Driver(list, (columns, 24))
+  for side in Side.all {
+    for row in copy screen.app.rows.value {
+      line = ui.highlighted_text(screen.frame)
+      (amounts, bites) = expected_row(list, side, row.entry)
+      expect line.contains(unicode.first_graphemes(row.name(list, side), 10))
+      expect amounts_in(line).last() == amounts.last() and line.contains("limit bites") == bites
+      expect screen.prose().contains(whole_working(screen.app))
+      screen.press(down)
+    }
+
+    screen.press("\x1b[H\t")
+  }
+}
+
+// The words in the selected row that start as a number does, but for those of its name and age.
+fn figures_in(line: Str) -> List<Text> {
+  line.words()
+    .filter(word => word[0].is_digit() and not word.contains("y") and not word.contains("m"))
+    .map(word => Text(word))
+}
+
+test "in a window of any size, an amount in the table is whole or isn't there" (
+  steps: Steps,
+  choice: u8,
+  columns: u8,
+) {
+  list = model.household_after(steps)
+  var screen = Driver(list, (Int(columns % 120), 60))
+  for side in Side.all {
+    screen.app.select(choice % screen.app.rows.size)
+    screen.press("")
+    whole = expected_row(list, side, screen.app.row().entry).0.map(amount => money.show(amount))
+    expect figures_in(ui.highlighted_text(screen.frame)).filter(figure => not whole.has(figure))
+      == []
+    screen.press("\t")
+  }
 }

@@ -33,6 +33,11 @@ None.
 - Possible duplicates both count until one is removed. "Keep both" is remembered, even after a rename,
   until the pair is reopened or one of the two is removed. A reopened pair is judged as if it had
   never been answered, so it's marked only if it's still a possible duplicate.
+- In a window of at least 60 columns and 24 rows, with amounts under 1,000,000.00 and rows up to four
+  levels below the top line, both views show the first ten characters of each name, and the selected
+  row's whole working. To make room, the room view leaves out Listed by, then Age, then Cost new, and
+  the policy view Limit, then Over, then Loss. In a window of any size, an amount in the table is
+  shown whole or not at all.
 - Removing a place or a category keeps what was inside it, which goes to the one around it.
 - Undo goes back 50 changes, within one sitting. An undo or a redo asks first if it would take an
   item off the list. Any other goes ahead, even if it takes back a place or a category, and says

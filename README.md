@@ -114,6 +114,8 @@ reads back with all that was entered is only tested.
   after each one, and that `s` writes the estimate of that list. It's also run while something else
   replaces or removes that file, to check that no version is lost, and while the estimate's files are
   edited, removed or refused by the disk, to check that each edit is copied once and nothing else is.
+- On drawn lists and window widths, the tests check that from 60 columns up each row keeps the start
+  of its name and its whole working, and that at any width no amount in the table is cut short.
 - Reading what's typed, spotting duplicates, moving and removing headings with their contents, what
   undo and redo put back, the warning that an estimate is out of date, and saving through a full disk
   or a power cut are tested too, and so is a list of 10,000 items.

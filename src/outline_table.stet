@@ -1,4 +1,5 @@
 // The table that shows the current view, and the lines below it about the selected row.
+import unicode
 import extra/term_ui as ui
 import extra/tui { Run, Style }
 import ./age
@@ -28,28 +29,77 @@ fn columns_of(side: Side) -> List<Column> {
   }
 }
 
-// An amount's column grows to fit, so that no figure is cut short.
-table width_of(column: Column) -> ui.Length {
-  :name      => :fill
-  :listed_by => :at_most(12)
-  else       => :fit
+// The columns that make room for the names, in the order that they're left out.
+fn spare_columns(side: Side) -> List<Column> {
+  match side {
+    :rooms => [:listed_by, :age, :cost_new]
+    :policy => [:limit, :over, :loss]
+  }
+}
+
+const name_characters = 10
+const max_lister_width = 12
+
+data Placed { column: Column, width: Size }
+
+// Chooses the columns for a table of this size. An amount's column is as wide as its widest cell,
+// or is left out, so that no figure is cut short.
+fn fit_columns(app: App, width: Size, height: Size) -> List<Placed> {
+  // The selected row is always on the screen, so no row that's further from it can be. The top line
+  // has the totals, which keep the columns steady as the table scrolls.
+  nearby = app.rows[max(app.selected - height, 0)..].first_items(2 * height)
+  measured = app.rows[..1] + nearby
+  var placed = columns_of(app.side)
+    .map(column => Placed { column, width: width_needed(app, measured, column) })
+
+  for spare in spare_columns(app.side) {
+    if total_width(placed) > width { placed.retain(each => each.column != spare) }
+  }
+
+  // If that isn't enough the names give way, and then the other columns, the amount last.
+  placed[0].width = 1
+  while placed.size > 1 and total_width(placed) > width { _ = placed.remove(1) }
+  placed
+}
+
+// Each column is followed by a gap, or by the scrollbar.
+fn total_width(placed: [Placed]) -> Int { placed.sum(each => each.width + 1) }
+
+fn width_needed(app: App, rows: [Row], column: Column) -> Size {
+  var widest = tui.display_width(column.title)
+  for row in rows {
+    text = cell(app, row, column).text
+    whole = tui.display_width(text)
+    widest = max(widest, match column {
+      :name => {
+        // The name comes after the indent and the fold's mark, and is followed by an ellipsis.
+        start = unicode.first_graphemes(text, indent(row).size + 2 + name_characters)
+        min(whole, tui.display_width(start) + 1)
+      }
+      :listed_by => min(whole, max_lister_width)
+      else => whole
+    })
+  }
+
+  widest
 }
 
 pub fn show(edit app: App) {
-  columns = columns_of(app.side)
-  headers = columns.map(column => ui.TableColumn {
-    title: column.title,
-    width: width_of(column),
-    align: column.align,
-  })
+  ui.with_size((width, height) => {
+    placed = fit_columns(app, width, height)
+    headers = placed.map(each => ui.TableColumn {
+      title: each.column.title,
+      width: if each.column is :name { :fill } else { :fixed(each.width) },
+      align: each.column.align,
+    })
 
-  selected = ui.table_list(app.side.name, headers, app.rows.size, app.selected, (row, column) => {
-    run = cell(app, app.rows[row], columns[column])
-    gap = if columns[column].align is :right { " " } else { "" }
-    ui.label(gap + run.text, style: run.style, align: columns[column].align)
-  })
+    selected = ui.table_list(app.side.name, headers, app.rows.size, app.selected, (row, at) => {
+      run = cell(app, app.rows[row], placed[at].column)
+      ui.label(run.text, style: run.style, align: placed[at].column.align)
+    })
 
-  app.select(selected)
+    app.select(selected)
+  })
 }
 
 fn cell(app: App, row: Row, column: Column) -> Run {
@@ -60,7 +110,8 @@ fn cell(app: App, row: Row, column: Column) -> Run {
 
   is_cut = app.side is :policy and app.limit_bites(row) and column is :check | :limit | :over
   color: tui.Color = if is_cut { :red } else if column is :check { :yellow } else { :usual }
-  Run { text, style: Style { color, bold: row.entry is :heading(_) } }
+  gap = if column.align is :right { " " } else { "" }
+  Run { text: gap + text, style: Style { color, bold: row.entry is :heading(_) } }
 }
 
 fn heading_cell(app: App, row: Row, id: HeadingId, column: Column) -> Text {
@@ -123,7 +174,7 @@ pub fn show_details(app: App) {
     :heading(id) => {
       ui.label(app.list.outline(app.side).path(id), style: Style { bold: true })
       if app.side is :policy {
-        ui.label(explain.terms(app.list, app.estimate, row.at))
+        ui.text(explain.terms(app.list, app.estimate, row.at))
         ui.text(explain.category(app.estimate, row.at))
       } else {
         ui.label("Loss {money.show(app.estimate.place_losses[row.at])}, with all that's inside it")

@@ -31,7 +31,7 @@ pub fn show(edit app: App) {
     outline_table.show(edit app)
     if first_step(app) is some(advice) { ui.text(advice, style: Style { color: :cyan }) }
     ui.separator()
-    ui.column(height: :fixed(4), () => outline_table.show_details(app))
+    at_least(4, () => outline_table.show_details(app))
     at_least(2, () => ui.column(height: :at_most(max_notice_rows), () => status(app)))
     warnings(app)
   })

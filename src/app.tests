@@ -149,6 +149,16 @@ test "undo asks before it takes back an item that was added" {
   expect screen.shows("Redid adding Piano.") and screen.shows("Total loss 9,860.00")
 }
 
+test "looking at an item doesn't end redo, and changing it does" {
+  var screen = Driver(Inventory.new())
+  screen.press("aSofa\t900\raPiano\t5000\ruy")
+  var edited = copy screen
+  screen.press("e\rr")
+  expect screen.shows("Redid adding Piano.") and screen.shows("Total loss 5,900.00")
+  edited.press("e\t{clear}901\rr")
+  expect edited.shows("nothing to redo") and edited.shows("Total loss 901.00")
+}
+
 test "redo asks before it removes an item again" {
   var screen = Driver(household())
   screen.press("jjxyur")

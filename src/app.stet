@@ -65,6 +65,13 @@ pub type App {
     keeps_all_but([], old @list, @list)
   }
 
+  // What leaves the list as it was leaves undo and redo as they were, unless it's one of those two.
+  claim every method except [retrace, confirm_retrace, take_step, remember] {
+    if @list.value == (old @list).value {
+      identical(@past, old @past) and identical(@undone, old @undone)
+    }
+  }
+
 // Whether every item that was on the list still is, apart from these.
 pub spec fn keeps_all_but(dropped: [Entry], before: Inventory, after: Inventory) -> Bool {
   every item in before.items { after.has_item(item.id) or dropped.has(:item(item.id)) }

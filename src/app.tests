@@ -159,6 +159,34 @@ test "looking at an item doesn't end redo, and changing it does" {
   expect edited.shows("nothing to redo") and edited.shows("Total loss 901.00")
 }
 
+test "whatever was done, a dialog that leaves everything as it was is no change" (
+  commands: Commands,
+  choice: u8,
+) {
+  var screen = Driver(household())
+  screen.press(
+    "\tnBlank terms\r\t" + commands.map(command => command.typed()).join("") + "nAttic\ru"
+  )
+  for _ in Side.all {
+    screen.app.select(choice % screen.app.rows.size)
+    screen.app.mark_saved()
+    before = copy screen.app
+
+    // An item that's moved to where it already is stays as it was, too.
+    screen.press("e\re \re!\x7f\r" + if before.row().entry is :item(_) { "c\rp\r" } else { "" })
+    expect screen.app.dialog is none and screen.app.list == before.list
+    expect screen.app.past == before.past and screen.app.undone == before.undone
+    expect screen.app.saving is :saved
+    screen.press("\t")
+  }
+}
+
+test "looking at a category that has never had terms is no change" {
+  var screen = Driver(Inventory.new())
+  screen.press("\te\ru")
+  expect screen.shows("nothing to undo") and screen.app.saving is :saved
+}
+
 test "redo asks before it removes an item again" {
   var screen = Driver(household())
   screen.press("jjxyur")

@@ -42,6 +42,8 @@ None.
 - Undo goes back 50 changes, within one sitting. An undo or a redo asks first if it would take an
   item off the list. Any other goes ahead, even if it takes back a place or a category, and says
   what it did.
+- A form or a move that leaves everything as it was is no change: nothing is saved, and undo and redo
+  stay as they were. Any real change ends redo.
 - The estimate's files are written only on `s`, over the earlier ones. If either no longer
   matches the list, the program says so as it ends.
 - An estimate's file counts as edited unless it's just what the program last wrote there. It tells by

@@ -84,6 +84,11 @@ Removing:
   Reopening one takes the answer back, and changes no item and no figure. That `o` reopens the pair
   on the screen, and no other, is only tested.
 
+Undo:
+
+- Apart from undo and redo themselves, whatever leaves the list as it was leaves both of those as they
+  were. That an untouched form leaves the list as it was is only tested.
+
 Saving:
 
 - Any change to the list marks it as not saved, and the mark comes off only once that very list has

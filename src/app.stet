@@ -92,10 +92,11 @@ pub fn App.new(take list: Inventory) -> App {
 }
 
 // Every change to the list comes through here. `change` returns the entry to select afterward. If
-// it fails, nothing has changed.
+// it fails, nothing has changed. If it leaves the list as it was, there's nothing to undo or save.
 fn App.change<E>(edit self, action: Str, change: fn(edit Inventory) -> Entry fails E) {
   var list = copy @list.value
   entry = change(edit list)
+  if list == @list.value { return @go_to(@side, entry) }
   @remember(action)
   @show_list(Frozen.of(list), @side, entry)
 }

@@ -1,7 +1,7 @@
 import json
 import ./driver { Commands, Driver, down, escape, left, right }
 import ./explain
-import ./sample { by, home, household, sofa, whole_policy }
+import ./sample { by, furniture, home, household, sofa, whole_policy }
 
 const clear = "\x15"
 
@@ -43,7 +43,8 @@ test "editing an item, or giving it a category, leaves the others as they were" 
   at = each(0..5)
   before = household().items
   var screen = Driver(household())
-  screen.press("/{before[at].details.name}\r" + each("e\t{clear}77\r", "cfurniture\r"))
+  category = if before[at].category == furniture { "jewelry" } else { "furniture" }
+  screen.press("/{before[at].details.name}\r" + each("e\t{clear}77\r", "c{category}\r"))
   after = screen.app.list.items
   expect after[..at] == before[..at] and after[at + 1..] == before[at + 1..]
   expect screen.app.saving is :due and after[at].place == before[at].place

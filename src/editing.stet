@@ -97,8 +97,12 @@ fn App.act_on(edit self, purpose: Purpose, filled: Form) {
     :heading(id) => @change("editing {filled.name()}", (edit list) => {
       list.rename_heading(side, id, filled.name())
 
+      // A category may have no terms stored, and storing blank ones would count as a change.
       // allow(slow-guard): it's checked once for each change
-      if side is :policy { list.set_terms(id, filled.terms()) }
+      if side is :policy and filled.terms() != list.terms_of(id) {
+        list.set_terms(id, filled.terms())
+      }
+
       :heading(id)
     })
   }

@@ -23,6 +23,8 @@ pub fn App.review(edit self, at: Int) {
 }
 
 pub fn App.keep_both(edit self, at: Size) {
+  claim @dialog is none | some(:review(_))
+
   pair = @suspects[at]
   @change("marking {@list.item(pair.first).details.name} as no duplicate", (edit list) => {
     list.tell_apart(pair.first, pair.second)

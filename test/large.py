@@ -53,6 +53,10 @@ with open("claim/inventory.json", "w") as file:
     json.dump({"places": {"headings": places}, "categories": {"headings": categories},
                "terms": terms, "items": items}, file)
 
+notes = b"Receipt in the blue folder \xff\r\n" * ITEMS
+with open("claim/estimate.csv", "wb") as file:
+    file.write(notes)
+
 started = time.time()
 keyboard, terminal = pty.openpty()
 fcntl.ioctl(terminal, termios.TIOCSWINSZ, struct.pack("4H", 24, 120, 0, 0))
@@ -63,8 +67,9 @@ while b"listing?" not in screen:
     screen += os.read(keyboard, 65536)
 opened = time.time()
 
-# Add an item, move another to a new room, keep a pair of suspects, and save the estimate.
-os.write(keyboard, b"Di\raPiano\t5000\r/ 7777,\rmInner 3.4\rdk\x1bb\t\tsq")
+# Add an item, move another to a new room, look at its form, keep two pairs of suspects and reopen
+# one, and save the estimate twice.
+os.write(keyboard, b"Di\raPiano\t5000\r/ 7777,\rmInner 3.4\re\rdkk\x1bDo\x1bb\t\tssq")
 try:
     while chunk := os.read(keyboard, 65536):
         screen += chunk
@@ -77,6 +82,10 @@ with open("claim/inventory.json") as file:
     saved = json.load(file)
 assert len(saved["items"]) == ITEMS + 1 and len(saved["told_apart"]) == 1
 assert places[saved["items"][7776]["place"] - 1]["name"] == "Inner 3.4"
+
+assert [name for name in os.listdir("claim") if "edited" in name] == ["estimate-edited-1.csv"]
+with open("claim/estimate-edited-1.csv", "rb") as file:
+    assert file.read() == notes
 
 losses = {id: 0 for id in limits}
 losses[1] = 5000 * 100

@@ -102,9 +102,9 @@ Saving:
   Which versions it recognizes, and that the copy replaces no other, are only tested.
 - Both files of the estimate are made from the current list, with its own figures and possible
   duplicates. What goes on each of their lines is only tested.
-- `s` writes over a file of the estimate only if it still holds what was just read from it, and that
-  was recognized as the program's own or has been copied. Recognizing it, and naming the copy, are
-  only tested.
+- `s` replaces a file of the estimate only if, at its last look, the file holds what was recognized as
+  the program's own or has been copied. Recognizing it, naming the copy, and that the copy replaces no
+  other, are only tested.
 
 The proofs say nothing about a call that panics, as a bug could make one do. They stop at the calls
 that read a key and that read or write a file, and don't cover which file is named. That a saved list

@@ -171,8 +171,8 @@ pub fn Inventory.reopen(edit self, a: ItemId, b: ItemId) {
   @told_apart.retain(pair => pair != (min(a, b), max(a, b)))
 }
 
-// The pairs that were told apart, in that order. A file that was edited by hand can name items that
-// aren't listed, so those are left out.
+// The pairs that were told apart, the oldest answer first. A file that was edited by hand can name
+// items that aren't listed, so those are left out.
 pub fn Inventory.kept_pairs(self) -> List<(ItemId, ItemId)> {
   claim every a: ItemId {
     every b: ItemId {

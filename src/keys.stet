@@ -18,7 +18,7 @@ pub const all: List<(Text, Text)> = [
   ("/", "Find"),
   ("b", "Go to the next limit that bites"),
   ("d", "Look through the possible duplicates"),
-  ("D", "Look through the pairs you kept, to reopen one"),
+  ("D", "Look through the kept pairs, to reopen one"),
   ("w", "Say who is listing"),
   ("s", "Save the itemized estimate"),
   ("q", "Quit. The list is saved after every change"),

@@ -1,11 +1,15 @@
 # Notes
 
 ## Open questions
-None.
+- Should updating a receipt ever bring less than it did before? Its articles are taken to have cost the
+  same each, so a bargain pulls down one that was bought earlier. Take two rings at 2,000, each a loss
+  of 1,000. One replaced for 2,000 makes them count as 3,000, and both for 2,500 in all as 2,500. For
+  now that stands, and rule 9 compares a receipt with having none for that item.
 
 ## Rules that must always hold
 1. Each thing we list counts once, and both views show the same total loss, to the cent.
-2. Moving a thing to another room never changes what it's worth, or what we can claim.
+2. Moving a thing to another room never changes what it's worth, what we can claim, or what we're
+   paid, now or as we replace things.
 3. Inner limits apply before outer ones. No category is allowed more than its limit, and every cent
    that a limit takes off is shown.
 4. An allowance for age never makes a thing worth less than nothing, or more than it costs new.
@@ -14,6 +18,8 @@ None.
    read is never written over.
 7. What we wrote into a saved estimate is never lost by saving it again.
 8. Any "Keep both" can be taken back while both items are listed, and doing so removes nothing.
+9. A receipt never lowers what we're paid, and never changes Payable now.
+10. Receipts never get us past a limit, or more than we'd be paid if everything had been new.
 
 ## Other rules
 - An amount has two decimal places and no currency, and is at most 999,999,999.99. A comma can only
@@ -22,8 +28,22 @@ None.
 - A blank price counts as 0.00, and a blank age takes nothing off. An item that isn't in a category
   yet counts under the top line's terms alone. The policy view and the estimate point these out.
 - A blank limit is no limit, and a limit of 0 allows nothing.
-- The total loss is after the allowances for age, and before any limit. No deductible is applied, and
-  the saved estimate says so.
+- The total loss is after the allowances for age, and before any limit. Neither it, the claim estimate
+  nor either table counts the deductible or a receipt.
+- "Pays replacement" takes yes, no, y or n, in either case. A category's terms say so where it pays.
+- A receipt's blank count is stored as the item's quantity, so it stays as it is if that's raised
+  later. Spent can be 0. A count or a note with nothing spent is refused, and so is a quantity below
+  the count. Taking a receipt off doesn't ask first, and can be undone.
+- An item with no price has a cost new of 0.00, so its receipt adds nothing until it has one.
+- The review of duplicates, the kept pairs and any question that would remove an item say if it has a
+  receipt.
+- An item's working shows its receipt, and says if its category doesn't pay replacement. Where it
+  does and articles remain, the screen also says how much more buying just those would bring, after
+  every limit and the deductible. A long note on a receipt is cut short there, and is whole on the page.
+- The saved estimate gives the deductible, the three figures and the receipts once there's a
+  deductible (even of 0), a category that pays replacement (even an empty one) or a receipt. Until
+  then the page says that no deductible was taken off, and the spreadsheet has no receipt columns.
+  Beside the three figures, a blank deductible is shown as 0.00.
 - What a category's limit takes off is shown on the category, and isn't shared among its items.
 - Two items are possible duplicates if they share two thirds of the words in the shorter name, in
   whatever rooms. Case, accents, plurals, a few English synonyms and a slip in a long word don't

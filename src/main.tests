@@ -654,3 +654,67 @@ test "a pair that was kept can be reopened after a restart" with scenarios {
     press(second, "\x1b/couch\rxyD", "no pair to show")
   })
 }
+
+// The next three are what the program wrote before it knew of deductibles and receipts.
+const earlier_list = `{"places":{"headings":[{"id":1,"depth":0,"name":"Home"}]},`
+  + `"categories":{"headings":[{"id":1,"depth":0,"name":"Whole policy"},`
+  + `{"id":2,"depth":1,"name":"Jewelry"}]},"terms":[[1,{"each_item":{"yearly_allowance":10.00}}],`
+  + `[2,{"limit":1000.00,"each_item":{"item_limit":1500.00}}]],"items":[{"id":1,"details":`
+  + `{"name":"Ring","listed_by":"Ann","note":"","facts":{"quantity":1,"price":2500.00,"age":24}},`
+  + `"place":1,"category":2}],"told_apart":[]}`
+
+const earlier_page = """
+  CLAIM ESTIMATE
+  ================================================================================
+  Cost new of 1 item                                                      2,500.00
+  Allowances for age                                                       -500.00
+  Total loss                                                              2,000.00
+    Over the item limit: Ring                                              -500.00
+    Over the limit of 1,000.00: Jewelry                                    -500.00
+  Claim estimate                                                          1,000.00
+
+  This is an estimate from the figures entered. No deductible has been taken off.
+
+  ITEMS BY CATEGORY, WITH WHAT CAN BE CLAIMED
+  ================================================================================
+  [Whole policy]                                                          1,000.00
+    No limit of its own; age takes 10% a year
+    Loss 2,000.00, less 1,000.00 over inner limits = 1,000.00
+
+    [Jewelry]                                                             1,000.00
+      Limit 1,000.00; 1,500.00 an item; age takes 10% a year
+      Loss 2,000.00, less 500.00 over inner limits, less 500.00 over its limit =
+      1,000.00
+
+      - Ring                                                              1,500.00
+        2y old, listed by Ann in Home
+        2,500.00 new, less 500.00 for age (2y at 10% a year) = 2,000.00, held to
+        1,500.00 by the limit of 1,500.00 an item
+
+  LOSS BY ROOM, BEFORE LIMITS
+  ================================================================================
+  [Home]                                                                  2,000.00
+    - Ring                                                                2,000.00
+
+  """
+
+const earlier_sheet = "\u{feff}Item,Category,Place,Listed by,Note,Quantity,Price new,Age,Cost new,"
+  + "Allowance for age,Loss,Over limit,Estimate,To check\r\n"
+  + "Ring,Jewelry,Home,Ann,,1,2500.00,2y,2500.00,500.00,2000.00,500.00,1500.00,\r\n"
+  + "\"Over the limit of 1,000.00\",Jewelry,,,,,,,,,,500.00,\"-500.00\",\"\"\r\n"
+
+test "a list from before receipts has the same figures, and the same estimate" with scenarios {
+  scenarios.run(main, autostart: false, () => {
+    write_file(list_file, earlier_list)
+    write_file(page_file, earlier_page)
+    write_file(sheet_file, earlier_sheet)
+    first = open()
+    expect shows(first, "Total loss 2,000.00 Over limits 1,000.00 Claim estimate 1,000.00")
+    quit(first)
+    expect not first.terminal_output().contains("no longer matches")
+
+    for file in [page_file, sheet_file] { remove_file(file) }
+    press(open(), "s", "Saved estimate.txt")
+    expect read_file(page_file) == earlier_page and read_file(sheet_file) == earlier_sheet
+  })
+}

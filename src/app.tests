@@ -22,6 +22,20 @@ test "a category is copied from the policy, and applies at once" {
   expect screen.shows("Claim estimate 1,200.00")
 }
 
+test "a category follows the one around it on replacement, unless it says otherwise" {
+  var screen = Driver(Inventory.new())
+  screen.press("\t")
+  expect not screen.shows("pays replacement")
+  screen.press("e\t\t\t\t\tyes\rnFurniture\r")
+  expect screen.shows("No limit of its own; pays replacement")
+  screen.press("nAntiques\t\t\t\t\tno\r")
+  expect not screen.shows("pays replacement")
+  screen.press("nClocks\r")
+  expect not screen.shows("pays replacement")
+  screen.press("e\t\t\t\t\tyes\r")
+  expect screen.shows("pays replacement")
+}
+
 test "a mistake keeps the form open at that field, and changes nothing" {
   var screen = Driver(household())
   screen.press("\tnBikes\tlots\t500\r")

@@ -167,7 +167,7 @@ fn inherit(categories: Outline, terms: Map<HeadingId, Terms>) -> List<ItemTerms>
   claim result.size == categories.headings.size
   claim every at in 0..result.size { has_lowest_limit(categories, terms, at, result[at]) }
 
-  // Each percentage comes from the nearest category that gives one.
+  // Each percentage, and whether replacement is paid, comes from the nearest category that says.
   claim every at in 0..result.size {
     fills_blanks(
       result[at],
@@ -193,6 +193,7 @@ fn inherit(categories: Outline, terms: Map<HeadingId, Terms>) -> List<ItemTerms>
 spec fn fills_blanks(applied: ItemTerms, own: ItemTerms, outer: ItemTerms) -> Bool {
   applied.yearly_allowance == (own.yearly_allowance else outer.yearly_allowance)
     and applied.max_allowance == (own.max_allowance else outer.max_allowance)
+    and applied.pays_replacement == (own.pays_replacement else outer.pays_replacement)
 }
 
 // Whether `applied` has the lowest limit per item of the categories that enclose the one at

@@ -81,6 +81,7 @@ pub fn terms(list: Inventory, estimate: Estimate, at: Size) -> Text {
     parts.push("age takes at most {show_percent(most)}")
   }
 
+  if applied.is_replacement_paid() { parts.push("pays replacement") }
   parts.join("; ")
 }
 

@@ -17,6 +17,7 @@ pub table Field    | label: Str         | hint: Str {
   item_limit       | "Limit per item"   | "The most it pays for any one article in here, such as 1,000. Blank for no limit."
   yearly_allowance | "% off a year"     | "The allowance for age, from 0 to 100. Blank to follow the category around it."
   max_allowance    | "% off at most"    | "The most that age takes off, from 0 to 100. Blank to follow the category around it."
+  pays_replacement | "Pays replacement" | "Yes or no. Blank to follow the category around it, and no on the top line."
   lister           | "Your name"        | "What you add is marked with it, to spot things that two of you both list."
 }
 
@@ -37,6 +38,10 @@ fn amount_text(amount: money.Amount?) -> Text {
 
 fn percent_text(percent: money.Percent?) -> Text {
   percent.map(value => money.show_percent(value)) else ""
+}
+
+fn answer_text(answer: Bool?) -> Text {
+  answer.map(is_yes => if is_yes { "yes" } else { "no" }) else ""
 }
 
 pub fn for_item(title: Str, details: Details) -> Form {
@@ -61,6 +66,7 @@ pub fn for_category(title: Str, name: Str, terms: Terms) -> Form {
     (:item_limit, amount_text(terms.each_item.item_limit)),
     (:yearly_allowance, percent_text(terms.each_item.yearly_allowance)),
     (:max_allowance, percent_text(terms.each_item.max_allowance)),
+    (:pays_replacement, answer_text(terms.each_item.pays_replacement)),
   ])
 }
 
@@ -87,6 +93,14 @@ pub fn Form.name(self) -> Text {
 
 fn read_quantity(typed: Str) -> Quantity? { Quantity.of(try typed.parse_digits(10)) }
 
+fn read_answer(typed: Str) -> Bool? {
+  match typed.lower_ascii() {
+    "yes" | "y" => true
+    "no" | "n" => false
+    else => none
+  }
+}
+
 pub fn Form.details(self) -> Details {
   Details {
     name: @name(),
@@ -108,6 +122,7 @@ pub fn Form.terms(self) -> Terms {
       item_limit: @optional(:item_limit, money.read_amount),
       yearly_allowance: @optional(:yearly_allowance, money.read_percent),
       max_allowance: @optional(:max_allowance, money.read_percent),
+      pays_replacement: @optional(:pays_replacement, read_answer),
     },
   }
 }

@@ -37,3 +37,10 @@ test "a limit of 0 isn't the same as no limit" {
   expect art.terms().limit is none and art.typed(:limit, "0").terms().limit == 0
   expect art.typed(:limit, "2.500").terms() fails Mistake { field: :limit }
 }
+
+test "replacement is paid or isn't, or that's left blank" {
+  art = for_category("Edit", "Art", Terms {})
+  (text, answer): (Str, Bool?) = each(("", none), (" Yes", true), ("y", true), ("NO", false))
+  expect art.typed(:pays_replacement, text).terms().each_item.pays_replacement == answer
+  expect art.typed(:pays_replacement, "maybe").terms() fails Mistake { field: :pays_replacement }
+}

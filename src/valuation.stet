@@ -23,7 +23,12 @@ pub data ItemTerms is Json {
   max_allowance: Percent? = none,
   // The most that's paid for one article.
   item_limit: Amount? = none,
+  // Whether the allowance for age is paid back once an item is replaced.
+  pays_replacement: Bool? = none,
 }
+
+// Once they're inherited, terms that are still blank don't pay.
+pub fn ItemTerms.is_replacement_paid(self) -> Bool { @pays_replacement == true }
 
 // Returns the terms that apply in a category, given those of the category around it.
 pub fn ItemTerms.inside(self, outer: ItemTerms) -> ItemTerms {
@@ -39,6 +44,7 @@ pub fn ItemTerms.inside(self, outer: ItemTerms) -> ItemTerms {
       (some(own), some(around)) => min(own, around)
       else => @item_limit else outer.item_limit
     },
+    pays_replacement: @pays_replacement else outer.pays_replacement,
   }
 }
 

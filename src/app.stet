@@ -25,6 +25,7 @@ pub type Dialog =
   | retrace(Direction)
   | review(at: Size)
   | review_kept(at: Size)
+  | payout
   | help
   | quit_unsaved
 

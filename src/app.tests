@@ -425,6 +425,7 @@ const harmless_keys: List<Text> = [
   "x",
   "d",
   "D",
+  "P",
   "o",
   "k",
   "j",

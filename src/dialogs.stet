@@ -28,6 +28,7 @@ pub fn show(edit app: App) {
     :retrace(direction) => show_retrace(edit app, direction)
     :review(at) => show_review(edit app, at)
     :review_kept(at) => show_review_kept(edit app, at)
+    :payout => show_payout(edit app)
     :help => show_help(edit app)
     :quit_unsaved => show_quit_unsaved(edit app)
   }
@@ -213,6 +214,23 @@ fn show_review_kept(edit app: App, at: Size) {
 
     if ui.is_pressed(:right) { current.review_kept(at + 1) }
     if ui.is_pressed(:left) { current.review_kept(at - 1) }
+  })
+}
+
+fn show_payout(edit app: App) {
+  claim keeps_all_but([], (old app).list, app.list)
+
+  dialog(edit app, "payout", "What the insurer pays", (edit current) => {
+    for (label, amount) in explain.payout_figures(current.estimate) {
+      ui.row(() => {
+        ui.label(label)
+        ui.label(money.show(amount), style: Style { bold: true }, align: :right, width: :fill)
+      })
+    }
+
+    ui.separator()
+    keys.show([("Esc", "close")])
+    if ui.is_pressed(:char('P')) { current.close_dialog() }
   })
 }
 

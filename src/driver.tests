@@ -35,6 +35,9 @@ pub fn Driver.shows(self, text: Str) -> Bool {
   @frame.text().lines().any(line => line.words().list().join(" ").contains(text))
 }
 
+// All the screen's words in order, for text that wraps.
+pub fn Driver.prose(self) -> Text { @frame.text().words().list().join(" ") }
+
 pub fn Driver.selected_name(self) -> Str { @app.row().name(@app.list, @app.side) }
 
 // Whole commands, for drawn tests that have to get further than single keys do.

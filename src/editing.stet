@@ -36,9 +36,21 @@ pub fn App.begin_edit(edit self) {
     :item(id) => :form(:item(id), form.for_item("Edit item", @list.item(id).details))
     :heading(id) => {
       name = @list.outline(@side).name(id)
-      :form(:heading(id), heading_form(@side, "Edit {@side.noun}", name, @list.terms_of(id)))
+      (title, terms) = ("Edit {@side.noun}", @list.terms_of(id))
+      :form(
+        :heading(id),
+        if has_deductible(@list, @side, id) {
+          form.for_policy(title, name, terms, @list.deductible)
+        } else {
+          heading_form(@side, title, name, terms)
+        },
+      )
     }
   }
+}
+
+fn has_deductible(list: Inventory, side: Side, heading: HeadingId) -> Bool {
+  side is :policy and heading == list.categories.top()
 }
 
 fn heading_form(side: Side, title: Str, name: Str, terms: Terms) -> Form {
@@ -103,6 +115,7 @@ fn App.act_on(edit self, purpose: Purpose, filled: Form) {
         list.set_terms(id, filled.terms())
       }
 
+      if has_deductible(list, side, id) { list.set_deductible(filled.deductible()) }
       :heading(id)
     })
   }

@@ -5,6 +5,7 @@ import ./inventory {
 }
 import ./money { Cents, cents }
 import ./outline { HeadingId, Outline }
+import ./payout { Payout }
 import ./totals { Subtotal, directly_under, passed_up }
 import ./valuation { Facts, ItemTerms, Valuation }
 
@@ -17,7 +18,7 @@ pub data Coverage {
   categories: List<Subtotal>,
 }
 
-pub data Estimate { coverage: Coverage, place_losses: List<Cents> }
+pub data Estimate { coverage: Coverage, place_losses: List<Cents>, payout: Payout }
 
 // All that an item's estimate depends on. Its place is left out on purpose.
 data Filed { facts: Facts, category: HeadingId }
@@ -69,7 +70,23 @@ pub fn Estimate.of(list: Inventory) -> Estimate {
 
   coverage = cover(list.categories, list.terms, filed_items(list))
   homes = list.items.map(item => list.places.position(item.place))
-  Estimate { coverage, place_losses: losses_by_heading(list.places, homes, coverage.items) }
+  Estimate {
+    place_losses: losses_by_heading(list.places, homes, coverage.items),
+    payout: payout_of(list, coverage),
+    coverage,
+  }
+}
+
+fn payout_of(list: Inventory, coverage: Coverage) -> Payout {
+  deductible = list.deductible.map(amount => cents(amount)) else 0
+  Payout {
+    deductible,
+    payable_now: payout.payment(
+      coverage.category_losses[0],
+      coverage.categories[0].allowed,
+      deductible,
+    ),
+  }
 }
 
 // Moving things between rooms, or changing the rooms themselves, changes no figure but the rooms'.

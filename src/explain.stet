@@ -2,7 +2,7 @@
 import ./age
 import ./estimate { Estimate }
 import ./inventory { Details, Inventory, Item }
-import ./money { show, show_amount, show_percent }
+import ./money { Cents, show, show_amount, show_percent }
 import ./valuation { ItemTerms }
 
 pub fn name_and_count(details: Details) -> Text {
@@ -88,6 +88,10 @@ pub fn terms(list: Inventory, estimate: Estimate, at: Size) -> Text {
 fn allowance(yearly: money.Percent, most: money.Percent?) -> Text {
   ceiling = if most is some(percent) { ", at most {show_percent(percent)}" } else { "" }
   "{show_percent(yearly)} a year{ceiling}"
+}
+
+pub fn payout_figures(estimate: Estimate) -> List<(Text, Cents)> {
+  [("Deductible", estimate.payout.deductible), ("Payable now", estimate.payout.payable_now)]
 }
 
 // Something about an item that the family should look at before they claim.

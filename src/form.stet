@@ -18,6 +18,7 @@ pub table Field    | label: Str         | hint: Str {
   yearly_allowance | "% off a year"     | "The allowance for age, from 0 to 100. Blank to follow the category around it."
   max_allowance    | "% off at most"    | "The most that age takes off, from 0 to 100. Blank to follow the category around it."
   pays_replacement | "Pays replacement" | "Yes or no. Blank to follow the category around it, and no on the top line."
+  deductible       | "Deductible"       | "What comes off once for the whole claim, such as 500. Blank for none."
   lister           | "Your name"        | "What you add is marked with it, to spot things that two of you both list."
 }
 
@@ -68,6 +69,13 @@ pub fn for_category(title: Str, name: Str, terms: Terms) -> Form {
     (:max_allowance, percent_text(terms.each_item.max_allowance)),
     (:pays_replacement, answer_text(terms.each_item.pays_replacement)),
   ])
+}
+
+// The top line is a category that also has the deductible.
+pub fn for_policy(title: Str, name: Str, terms: Terms, deductible: money.Amount?) -> Form {
+  var form = for_category(title, name, terms)
+  form.inputs.push(Input { field: :deductible, text: amount_text(deductible) })
+  form
 }
 
 pub fn for_lister() -> Form { with_inputs("Who is listing?", [(:lister, "")]) }
@@ -126,3 +134,5 @@ pub fn Form.terms(self) -> Terms {
     },
   }
 }
+
+pub fn Form.deductible(self) -> money.Amount? { @optional(:deductible, money.read_amount) }

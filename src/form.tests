@@ -9,10 +9,16 @@ fn Form.typed(self, field: Field, text: Str) -> Form {
 
 fn lamp() -> Form { for_item("Edit", Details { name: "Lamp", facts: Facts {} }) }
 
-test "a form that's sent untouched changes no figure" (facts: Facts, terms: Terms) {
+test "a form that's sent untouched changes no figure" (
+  facts: Facts,
+  terms: Terms,
+  deductible: money.Amount?,
+) {
   details = Details { name: "Lamp", listed_by: "Ann", note: "Brass", facts }
   expect for_item("Edit", details).details() == details
   expect for_category("Edit", "Art", terms).terms() == terms
+  policy = for_policy("Edit", "Policy", terms, deductible)
+  expect policy.terms() == terms and policy.deductible() == deductible
 }
 
 test "spaces are tidied" {

@@ -40,6 +40,7 @@ pub type Inventory {
   pub readonly places: Outline,
   pub readonly categories: Outline,
   pub readonly terms: Map<HeadingId, Terms> = Map(),
+  pub readonly deductible: Amount? = none,
   pub readonly items: List<Item> = [],
   // Pairs of items that the family has said are two different things, the lower id first.
   told_apart: Set<(ItemId, ItemId)> = Set(),
@@ -52,6 +53,8 @@ pub type Inventory {
     every earlier in 0..at { @items[earlier].id != @items[at].id }
   }
 
+  claim every method except [set_deductible] { @deductible == old @deductible }
+
   // There's only one way for an item to leave the list.
   claim every method except [remove_item] {
     (old @items).size <= @items.size
@@ -63,6 +66,7 @@ pub Inventory is Json { is_saved = true }
 pub spec fn differs_only_in_rooms(before: Inventory, after: Inventory) -> Bool {
   before.categories == after.categories
     and identical(before.terms, after.terms)
+    and before.deductible == after.deductible
     and before.items.size == after.items.size
     and every at in 0..before.items.size {
       after.items[at] == Item { ..before.items[at], place: after.items[at].place }
@@ -74,6 +78,7 @@ pub spec fn differs_only_in_items(before: Inventory, after: Inventory) -> Bool {
   before.places == after.places
     and before.categories == after.categories
     and identical(before.terms, after.terms)
+    and before.deductible == after.deductible
 }
 
 // Only the item with this id can have changed, and each item is where it was in the list.
@@ -252,4 +257,10 @@ pub fn Inventory.set_terms(edit self, category: HeadingId, terms: Terms) {
   }
 
   @terms[category] = terms
+}
+
+pub fn Inventory.set_deductible(edit self, deductible: Amount?) {
+  claim identical(self, Inventory { ..old self, deductible })
+
+  @deductible = deductible
 }

@@ -710,6 +710,8 @@ test "a list from before receipts has the same figures, and the same estimate" w
     write_file(sheet_file, earlier_sheet)
     first = open()
     expect shows(first, "Total loss 2,000.00 Over limits 1,000.00 Claim estimate 1,000.00")
+    press(first, "P", "Payable now 1,000.00")
+    first.type_text("P")
     quit(first)
     expect not first.terminal_output().contains("no longer matches")
 

@@ -76,6 +76,11 @@ pub fn allowed(list: Inventory, at: Size) -> Cents {
   if limit_of(list, at) is some(limit) { min(total, limit) } else { total }
 }
 
+pub fn payable_now(list: Inventory) -> Cents {
+  after_deductible = loss_under(list, :policy, 0) - (list.deductible?.units else 0)
+  if after_deductible < 0 { 0 } else { min(allowed(list, 0), after_deductible) }
+}
+
 // The amounts in the working behind an item's estimate, in order.
 pub fn item_working(list: Inventory, item: Item) -> List<Cents> {
   facts = item.details.facts
@@ -125,6 +130,7 @@ pub type Step =
   | remove_heading(Side, u8)
   | move_heading(Side, u8, u8)
   | set_terms(u8, Terms)
+  | set_deductible(tens: u8?)
   | add_item(Facts, u8, u8)
   | move_item(u8, Side, u8)
   // An item in a new place and a new category, at the end of both outlines. Its price and its
@@ -153,6 +159,7 @@ fn take_step(edit list: Inventory, step: Step, number: Int) {
       if not list.outline(side).is_within(parent, id) { list.move_heading(side, id, parent) }
     }
     :set_terms(category, terms) => list.set_terms(pick(list, :policy, category), terms)
+    :set_deductible(amount) => list.set_deductible(amount.map(count => tens(count)))
     :add_item(facts, place, category) => {
       _ = list.add_item(
         by("Ann", "Thing{number}", facts),

@@ -61,7 +61,22 @@ test "Left goes out and folds, and Right unfolds" {
 
 test "a screen of any size can be drawn" (columns: u8, rows: u8) {
   var screen = Driver(household(), (Int(columns), Int(rows % 50)))
-  for typed in ["jj\t", "e", escape, "m", escape, "x", escape, "aCouch\rd", "kD", escape, "?"] {
+  for typed in [
+    "jj\t",
+    "e",
+    escape,
+    "m",
+    escape,
+    "x",
+    escape,
+    "aCouch\rd",
+    "kD",
+    escape,
+    "PP",
+    "P",
+    escape,
+    "?",
+  ] {
     screen.press(typed)
   }
 }
@@ -187,9 +202,6 @@ test "whatever is done, the screen has the latest message, and says if the list 
     }
   }
 }
-
-// All the screen's words in order, for text that wraps.
-fn Driver.prose(self) -> Text { @frame.text().words().list().join(" ") }
 
 test "a narrow window shows what each row is, and all of the working" {
   var screen = Driver(Inventory.new(), (60, 24))

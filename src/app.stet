@@ -1,14 +1,16 @@
 // The state of the interface, and what the family can do to it. Nothing here draws or saves.
 import ./duplicates { Pair }
 import ./estimate { Estimate }
+import ./explain
 import ./folder { Known }
-import ./form { Form }
+import ./form { Form, Mistake }
 import ./inventory {
-  Details, Inventory, ItemId, Side, Terms, differs_only_in_item, differs_only_in_items,
+  Details, Inventory, Item, ItemId, Side, Terms, differs_only_in_item, differs_only_in_items,
   differs_only_in_rooms,
 }
 import ./outline { HeadingId }
 import ./picker { Choice, Picker }
+import ./replacement { count_replaced }
 import ./rows { Entry, Row }
 import ./valuation { Facts }
 

@@ -1,7 +1,8 @@
 import json
 import ./driver { Commands, Driver, down, escape, left, right }
 import ./explain
-import ./sample { by, furniture, home, household, sofa, whole_policy }
+import ./replacement { Receipt }
+import ./sample { by, furniture, home, household, sofa, towels, whole_policy }
 
 const clear = "\x15"
 
@@ -62,6 +63,40 @@ test "editing an item, or giving it a category, leaves the others as they were" 
   after = screen.app.list.items
   expect after[..at] == before[..at] and after[at + 1..] == before[at + 1..]
   expect screen.app.saving is :due and after[at].place == before[at].place
+}
+
+test "a receipt is entered in either view, and is updated, taken off and undone" {
+  var screen = Driver(household())
+  screen.press(each("", "\t") + "/towels\rR25\t2\tBlue folder\r")
+  two = Receipt { spent: 25, replaced: 2, note: "Blue folder" }
+  expect screen.app.list.item(towels).receipt == two and screen.app.saving is :due
+  screen.press("R")
+  expect screen.shows("Receipt for Towels ×6") and screen.shows("Spent in all 25.00")
+  screen.press("{clear}70\t{clear}\r")
+  all_six = Receipt { ..two, spent: 70, replaced: 6 }
+  expect screen.app.list.item(towels).receipt == all_six
+  screen.press("R{clear}\t{clear}\t{clear}\r")
+  expect screen.app.list.value == household()
+  screen.press("u")
+  expect screen.shows("Undid editing the receipt for Towels.")
+  expect screen.app.list.item(towels).receipt == all_six
+}
+
+test "an item keeps its receipt as it's edited, and can't be fewer than were replaced" {
+  var screen = Driver(household())
+  screen.press("/towels\rR60\re\t\t\t{clear}9\r")
+  expect screen.app.list.item(towels).receipt == Receipt { spent: 60, replaced: 6 }
+  screen.press("e\t\t\t{clear}{each("5", "")}\r")
+  expect screen.shows("That won't do.") and screen.session.focused_name() == "quantity"
+  expect screen.app.list.item(towels).details.facts.quantity == 9
+  screen.press("{clear}6\r")
+  expect screen.app.dialog is none and screen.app.list.item(towels).details.facts.quantity == 6
+}
+
+test "a place or a category has no receipt" {
+  var screen = Driver(household())
+  screen.press(each("jR", "\tjR"))
+  expect screen.shows("Only an item can have a receipt.") and screen.app.dialog is none
 }
 
 test "letters typed in a form aren't commands" {
@@ -188,7 +223,7 @@ test "whatever was done, a dialog that leaves everything as it was is no change"
     before = copy screen.app
 
     // An item that's moved to where it already is stays as it was, too.
-    screen.press("e\re \re!\x7f\r" + if before.row().entry is :item(_) { "c\rp\r" } else { "" })
+    screen.press("e\re \re!\x7f\r" + if before.row().entry is :item(_) { "c\rp\rR\r" } else { "" })
     expect screen.app.dialog is none and screen.app.list == before.list
     expect screen.app.past == before.past and screen.app.undone == before.undone
     expect screen.app.saving is :saved
@@ -425,6 +460,7 @@ const harmless_keys: List<Text> = [
   "x",
   "d",
   "D",
+  "R",
   "P",
   "o",
   "k",

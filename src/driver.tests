@@ -51,6 +51,8 @@ pub table Command | keys: Str {
   rename          | "e too\r"
   move            | "m\x1b[B\r"
   categorize      | "c\x1b[B\r"
+  receipt         | "R7\t\x151\r"
+  policy_terms    | "/whole\re\t\t\t\t\t\x15yes\t\x155\r"
   remove          | "xy"
   remove_suspect  | "d1y"
   keep_suspects   | "dk"

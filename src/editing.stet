@@ -5,6 +5,7 @@ part of app
 pub type Purpose =
   | new_item(HeadingId)
   | item(ItemId)
+  | receipt(ItemId)
   | new_heading(HeadingId)
   | heading(HeadingId)
   | lister
@@ -49,6 +50,13 @@ pub fn App.begin_edit(edit self) {
   }
 }
 
+pub fn App.begin_receipt(edit self) {
+  :item(id) = @row().entry else return @notice.add("Only an item can have a receipt.")
+  item = @list.item(id)
+  title = "Receipt for {explain.name_and_count(item.details)}"
+  @dialog = :form(:receipt(id), form.for_receipt(title, item.receipt))
+}
+
 fn has_deductible(list: Inventory, side: Side, heading: HeadingId) -> Bool {
   side is :policy and heading == list.categories.top()
 }
@@ -79,6 +87,15 @@ fn App.act_on(edit self, purpose: Purpose, filled: Form) {
     differs_only_in_item(old @list, @list, id) and @list.item(id).details == filled.details()
   }
 
+  // A receipt's form changes that receipt alone, to what was typed.
+  claim if succeeds and purpose is :receipt(id) {
+    differs_only_in_item(old @list, @list, id)
+      and @list.item(id) == Item {
+        ..(old @list).item(id),
+        receipt: filled.receipt((old @list).item(id).details.facts.quantity),
+      }
+  }
+
   // So by `estimate.rooms_are_ignored`, adding or renaming a place changes no estimate.
   claim if old @side is :rooms and purpose is :new_heading(_) | :heading(_) {
     differs_only_in_rooms(old @list, @list)
@@ -96,9 +113,22 @@ fn App.act_on(edit self, purpose: Purpose, filled: Form) {
       :item(id)
     })
     :item(id) => @change("editing {filled.name()}", (edit list) => {
-      list.set_details(id, filled.details())
+      details = filled.details()
+      if details.facts.quantity < count_replaced(list.item(id).receipt) {
+        fail Mistake { field: :quantity }
+      }
+
+      list.set_details(id, details)
       :item(id)
     })
+    :receipt(id) => {
+      details = @list.item(id).details
+      receipt = filled.receipt(details.facts.quantity)
+      @change("editing the receipt for {details.name}", (edit list) => {
+        list.set_receipt(id, receipt)
+        :item(id)
+      })
+    }
     :new_heading(parent) => @change("adding {filled.name()}", (edit list) => {
       id = list.add_heading(side, parent, filled.name())
 

@@ -1,7 +1,8 @@
 import system { FakeDisk }
 import ./inventory { Details }
 import ./model { Steps }
-import ./sample { household }
+import ./replacement { Receipt }
+import ./sample { household, towels }
 
 with Fs, Disk, FileInfo, FileControl = FakeDisk.new()
 
@@ -53,5 +54,13 @@ test "a file that's there but can't be read isn't taken for a new list" {
   _lock = lock("claim")
   save("claim", household())
   Fs.denied = ["claim/inventory.json"]
+  expect load("claim") fails Unusable { .. }
+}
+
+test "a file with a receipt for more than were lost is refused" {
+  var list = household()
+  list.set_receipt(towels, Receipt { spent: 60, replaced: 6 })
+  _lock = lock("claim")
+  write(json.encode(list).replace(`"replaced":6`, `"replaced":7`))
   expect load("claim") fails Unusable { .. }
 }

@@ -3,23 +3,27 @@ import unicode
 import ./age
 import ./inventory { Details, Terms }
 import ./money
+import ./replacement { Receipt }
 import ./valuation { Facts, ItemTerms, Quantity }
 
-pub table Field    | label: Str         | hint: Str {
-  name             | "Name"             | "What you call it. This can't be blank."
-  quantity         | "How many"         | "A whole number from 1 to 999999. Blank is 1."
-  price            | "Price new, each"  | "What one would cost today, such as 1,299.50. Blank if you don't know yet."
-  age              | "Age"              | "At the time of the fire, such as 3, 2.5, 8m or 2y 6m. Blank if you don't know."
-  own_allowance    | "Own % off a year" | "From 0 to 100. Blank to use its category's allowance for age."
-  listed_by        | "Listed by"        | "Who remembered it."
-  note             | "Note"             | "A make, a model, or where there's a receipt or a photo."
-  limit            | "Limit in all"     | "The most the policy pays for all of this together, such as 2,500. Blank for no limit."
-  item_limit       | "Limit per item"   | "The most it pays for any one article in here, such as 1,000. Blank for no limit."
-  yearly_allowance | "% off a year"     | "The allowance for age, from 0 to 100. Blank to follow the category around it."
-  max_allowance    | "% off at most"    | "The most that age takes off, from 0 to 100. Blank to follow the category around it."
-  pays_replacement | "Pays replacement" | "Yes or no. Blank to follow the category around it, and no on the top line."
-  deductible       | "Deductible"       | "What comes off once for the whole claim, such as 500. Blank for none."
-  lister           | "Your name"        | "What you add is marked with it, to spot things that two of you both list."
+pub table Field    | label: Str          | hint: Str {
+  name             | "Name"              | "What you call it. This can't be blank."
+  quantity         | "How many"          | "A whole number from 1 to 999999, and no fewer than its receipt has replaced. Blank is 1."
+  price            | "Price new, each"   | "What one would cost today, such as 1,299.50. Blank if you don't know yet."
+  age              | "Age"               | "At the time of the fire, such as 3, 2.5, 8m or 2y 6m. Blank if you don't know."
+  own_allowance    | "Own % off a year"  | "From 0 to 100. Blank to use its category's allowance for age."
+  listed_by        | "Listed by"         | "Who remembered it."
+  note             | "Note"              | "A make, a model, or where there's a receipt or a photo."
+  limit            | "Limit in all"      | "The most the policy pays for all of this together, such as 2,500. Blank for no limit."
+  item_limit       | "Limit per item"    | "The most it pays for any one article in here, such as 1,000. Blank for no limit."
+  yearly_allowance | "% off a year"      | "The allowance for age, from 0 to 100. Blank to follow the category around it."
+  max_allowance    | "% off at most"     | "The most that age takes off, from 0 to 100. Blank to follow the category around it."
+  pays_replacement | "Pays replacement"  | "Yes or no. Blank to follow the category around it, and no on the top line."
+  deductible       | "Deductible"        | "What comes off once for the whole claim, such as 500. Blank for none."
+  spent            | "Spent in all"      | "What the new ones cost together, such as 1,299.50. Blank all three to take the receipt off."
+  replaced         | "How many replaced" | "From 1 to as many as were lost. Blank for all of them."
+  receipt_note     | "Note"              | "The shop, the date, or where the receipt is kept."
+  lister           | "Your name"         | "What you add is marked with it, to spot things that two of you both list."
 }
 
 pub data Input { field: Field, text: Text }
@@ -55,6 +59,14 @@ pub fn for_item(title: Str, details: Details) -> Form {
     (:note, details.note),
     (:own_allowance, percent_text(facts.yearly_allowance)),
     (:listed_by, details.listed_by),
+  ])
+}
+
+pub fn for_receipt(title: Str, receipt: Receipt?) -> Form {
+  with_inputs(title, [
+    (:spent, amount_text(receipt?.spent)),
+    (:replaced, if receipt is some(kept) { "{kept.replaced}" } else { "" }),
+    (:receipt_note, receipt?.note else ""),
   ])
 }
 
@@ -121,6 +133,15 @@ pub fn Form.details(self) -> Details {
       yearly_allowance: @optional(:own_allowance, money.read_percent),
     },
   }
+}
+
+// Reads the receipt for an item of this many articles. A wholly blank form is no receipt.
+pub fn Form.receipt(self, quantity: Quantity) -> Receipt? {
+  if @inputs.all(input => @text(input.field).is_empty()) { return none }
+  spent = @optional(:spent, money.read_amount) else fail Mistake { field: :spent }
+  replaced = @optional(:replaced, read_quantity) else quantity
+  if replaced > quantity { fail Mistake { field: :replaced } }
+  Receipt { spent, replaced, note: @text(:receipt_note) }
 }
 
 pub fn Form.terms(self) -> Terms {

@@ -50,3 +50,31 @@ test "replacement is paid or isn't, or that's left blank" {
   expect art.typed(:pays_replacement, text).terms().each_item.pays_replacement == answer
   expect art.typed(:pays_replacement, "maybe").terms() fails Mistake { field: :pays_replacement }
 }
+
+fn receipt_form(spent: Str, replaced: Str, note: Str) -> Form {
+  for_receipt("Receipt", none)
+    .typed(:spent, spent)
+    .typed(:replaced, replaced)
+    .typed(:receipt_note, note)
+}
+
+test "a receipt that's sent untouched is as it was" (spent: money.Amount, replaced: Quantity) {
+  receipt = Receipt { spent, replaced, note: "Blue folder" }
+  expect for_receipt("Receipt", receipt).receipt(999_999) == receipt
+}
+
+test "a receipt's blank count is the whole quantity, and a blank form is no receipt" {
+  expect receipt_form("0", "", "").receipt(2) == Receipt { spent: 0, replaced: 2 }
+  expect receipt_form(" ", "", " ").receipt(2) is none
+}
+
+test "a receipt needs what was spent, and a count from 1 to the quantity" {
+  (spent, replaced, note, field): (Str, Str, Str, Field) = each(
+    ("", "1", "", :spent),
+    ("", "", "Blue folder", :spent),
+    ("-5", "", "", :spent),
+    ("5", "0", "", :replaced),
+    ("5", "3", "", :replaced),
+  )
+  expect receipt_form(spent, replaced, note).receipt(2) fails Mistake { field }
+}

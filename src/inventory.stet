@@ -3,6 +3,7 @@
 import json { Json }
 import ./money { Amount }
 import ./outline { HeadingId, Outline }
+import ./replacement { Receipt, count_replaced }
 import ./valuation { Facts, ItemTerms }
 
 pub table Side | noun: Str {
@@ -17,7 +18,14 @@ pub fn Side.other(self) -> Side {
 pub type ItemId = distinct Int
 
 pub data Details is Json { name: Text, listed_by: Text = "", note: Text = "", facts: Facts }
-pub data Item is Json { id: ItemId, details: Details, place: HeadingId, category: HeadingId }
+
+pub data Item is Json {
+  id: ItemId,
+  details: Details,
+  place: HeadingId,
+  category: HeadingId,
+  receipt: Receipt? = none,
+}
 
 pub fn Item.heading(self, side: Side) -> HeadingId {
   match side {
@@ -52,6 +60,9 @@ pub type Inventory {
   claim every at in 0..@items.size {
     every earlier in 0..at { @items[earlier].id != @items[at].id }
   }
+
+  // No receipt is for more articles than were lost.
+  claim every item in @items { count_replaced(item.receipt) <= item.details.facts.quantity }
 
   claim every method except [set_deductible] { @deductible == old @deductible }
 
@@ -128,10 +139,19 @@ pub fn Inventory.add_item(
 }
 
 pub fn Inventory.set_details(edit self, id: ItemId, take details: Details) {
+  require count_replaced(@item(id).receipt) <= details.facts.quantity
   claim differs_only_in_item(old self, self, id)
   claim @item(id) == Item { ..(old self).item(id), details }
 
   @items[@position(id)].details = details
+}
+
+pub fn Inventory.set_receipt(edit self, id: ItemId, take receipt: Receipt?) {
+  require count_replaced(receipt) <= @item(id).details.facts.quantity
+  claim differs_only_in_item(old self, self, id)
+  claim @item(id) == Item { ..(old self).item(id), receipt }
+
+  @items[@position(id)].receipt = receipt
 }
 
 pub fn Inventory.move_item(edit self, id: ItemId, side: Side, heading: HeadingId) {
@@ -226,6 +246,7 @@ pub fn Inventory.remove_heading(edit self, side: Side, id: HeadingId) {
   claim if side is :rooms { differs_only_in_rooms(old self, self) }
   claim every at, item in old @items {
     @items[at].details == item.details
+      and @items[at].receipt == item.receipt
       and @items[at].heading(side.other()) == item.heading(side.other())
       and @items[at].heading(side)
         == if item.heading(side) == id {

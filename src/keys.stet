@@ -19,6 +19,7 @@ pub const all: List<(Text, Text)> = [
   ("b", "Go to the next limit that bites"),
   ("d", "Look through the possible duplicates"),
   ("D", "Look through the kept pairs, to reopen one"),
+  ("R", "Enter or update an item's receipt"),
   ("P", "Show what the insurer pays"),
   ("w", "Say who is listing"),
   ("s", "Save the itemized estimate"),

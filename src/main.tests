@@ -130,6 +130,7 @@ test "every kind of change is saved at once, down to the last undo and the last 
       :add_item,
       :rename,
       :categorize,
+      :receipt,
       :move,
       :remove_suspect,
       :add_item,

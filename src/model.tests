@@ -3,6 +3,7 @@
 import ./inventory { Inventory, Item, Side, Terms }
 import ./money { Amount, Cents }
 import ./outline { HeadingId, Outline }
+import ./replacement { Receipt }
 import ./sample { by, household }
 import ./valuation { Facts, ItemTerms }
 
@@ -132,6 +133,8 @@ pub type Step =
   | set_terms(u8, Terms)
   | set_deductible(tens: u8?)
   | add_item(Facts, u8, u8)
+  // What's spent on each article is a percentage of its price, so it's often between the bounds.
+  | set_receipt(item: u8, count: u8, percent: u8)
   | move_item(u8, Side, u8)
   // An item in a new place and a new category, at the end of both outlines. Its price and its
   // limits are on the sample's scale, so that limits often bite, one inside another.
@@ -174,6 +177,18 @@ fn take_step(edit list: Inventory, step: Step, number: Int) {
       list.set_terms(category, Terms { limit: limit.map(count => tens(count)), each_item })
       facts = Facts { price: tens(price), quantity: 1 + number % 3 }
       _ = list.add_item(by("Ann", "Thing{number}", facts), place, category)
+    }
+    :set_receipt(choice, count, percent) => {
+      item = list.items[choice % list.items.size]
+      replaced = 1 + count % item.details.facts.quantity
+      spent = (item.details.facts.price?.units else 100) * replaced * (percent % 130) / 100
+      receipt = Receipt {
+        spent: Amount.units(min(spent, 99_999_999_999)),
+        replaced,
+        note: if number % 2 == 0 { "" } else { "Slip{number}" },
+      }
+
+      list.set_receipt(item.id, receipt)
     }
     :move_item(choice, side, target) => {
       list.move_item(list.items[choice % list.items.size].id, side, pick(list, side, target))

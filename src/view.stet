@@ -167,6 +167,7 @@ fn handle_keys(edit app: App) {
   if ui.is_pressed(:char('D')) { app.begin_review_kept() }
   if ui.is_pressed(:char('u')) { app.retrace(:undo) }
   if ui.is_pressed(:char('r')) { app.retrace(:redo) }
+  if ui.is_pressed(:char('R')) { app.begin_receipt() }
   if ui.is_pressed(:char('P')) { app.dialog = :payout }
   if ui.is_pressed(:char('s')) { app.wants_estimate_saved = true }
   if ui.is_pressed(:char('?')) { app.dialog = :help }

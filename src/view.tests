@@ -72,7 +72,8 @@ test "a screen of any size can be drawn" (columns: u8, rows: u8) {
     "aCouch\rd",
     "kD",
     escape,
-    "PP",
+    "R",
+    escape,
     "P",
     escape,
     "?",

@@ -286,6 +286,24 @@ test "a duplicate is removed only after it's chosen and confirmed" {
   expect not screen.app.list.items.any(item => item.id == sofa)
 }
 
+test "the review and each question that would remove an item say if it has a receipt" {
+  var screen = Driver(Inventory.new(), (60, 24))
+  screen.press("\te\t\t\t10\t\tyes\rwAnn\raSofa\t900\rwBo\raCouch\t950\rR940\rd")
+  (sofa_part, couch_part) = screen.prose().cut_text("2 Couch")
+  expect not sofa_part.contains("has a receipt")
+  expect couch_part is some(rest) and rest.contains("It has a receipt for 940.00")
+  screen.press("1")
+  expect screen.shows("Remove Sofa?") and not screen.prose().contains("has a receipt")
+
+  screen.press("n2")
+  expect screen.shows("Remove Couch?") and screen.shows("It has a receipt for 940.00")
+  screen.press("yu")
+  expect screen.app.list.items.map(item => item.receipt)
+    == [none, Receipt { spent: 940, replaced: 1 }]
+  screen.press(each("r", "x", "dkD"))
+  expect screen.app.dialog is not none and screen.shows("It has a receipt for 940.00")
+}
+
 fn with_three_suspects() -> Driver {
   var screen = with_two_suspects()
   screen.press("aPainting\t70\r/home\r")

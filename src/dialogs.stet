@@ -8,6 +8,7 @@ import ./form { Form }
 import ./inventory { Inventory, ItemId }
 import ./keys
 import ./money
+import ./replacement { Receipt }
 import ./rows { Entry }
 
 // Whether each item that has left the list was named in a question that got a yes.
@@ -139,8 +140,9 @@ fn removal_warning(app: App, entry: Entry) -> Text {
     :item(id) => {
       item = app.list.item(id)
       loss = money.show(app.estimate.coverage.items[app.list.position(id)].loss)
+      receipt = item.receipt.map(kept => "\n{has_receipt(kept)}, which goes too.") else ""
       "{explain.name_and_count(item.details)}, {explain.origin(app.list, item)}, will go from both"
-        + " views. That takes {loss} off the total loss."
+        + " views. That takes {loss} off the total loss.{receipt}"
     }
     :heading(id) => {
       outline = app.list.outline(app.side)
@@ -148,6 +150,10 @@ fn removal_warning(app: App, entry: Entry) -> Text {
       if app.side is :rooms { moved } else { "{moved} Its limits and allowances no longer apply." }
     }
   }
+}
+
+fn has_receipt(receipt: Receipt) -> Text {
+  "It has a receipt for {money.show_amount(receipt.spent)}"
 }
 
 fn show_review(edit app: App, at: Size) {
@@ -191,6 +197,7 @@ fn item_summary(app: App, id: ItemId) {
     ui.label(explain.name_and_count(item.details), style: Style { bold: true })
     ui.label(explain.origin(app.list, item))
     ui.label("{price}, {how_old}, under {explain.category_of(app.list, item)}")
+    if item.receipt is some(kept) { ui.label(has_receipt(kept), style: Style { color: :yellow }) }
     ui.label(item.details.note)
   })
 }

@@ -5,7 +5,8 @@ import ./inventory {
 }
 import ./money { Cents, cents }
 import ./outline { HeadingId, Outline }
-import ./payout { Payout }
+import ./payout { Payout, Policy }
+import ./replacement
 import ./totals { Subtotal, directly_under, passed_up }
 import ./valuation { Facts, ItemTerms, Valuation }
 
@@ -72,21 +73,26 @@ pub fn Estimate.of(list: Inventory) -> Estimate {
   homes = list.items.map(item => list.places.position(item.place))
   Estimate {
     place_losses: losses_by_heading(list.places, homes, coverage.items),
-    payout: payout_of(list, coverage),
+    payout: payout_of(list, coverage.item_terms),
     coverage,
   }
 }
 
-fn payout_of(list: Inventory, coverage: Coverage) -> Payout {
-  deductible = list.deductible.map(amount => cents(amount)) else 0
-  Payout {
-    deductible,
-    payable_now: payout.payment(
-      coverage.category_losses[0],
-      coverage.categories[0].allowed,
-      deductible,
-    ),
+fn payout_of(list: Inventory, item_terms: [ItemTerms]) -> Payout {
+  homes = homes_of(filed_items(list), list.categories)
+  items = List.filled_by(list.items.size, at => {
+    item = list.items[at]
+    replacement.stages(item.details.facts, item_terms[homes[at]], item.receipt)
+  })
+
+  policy = Policy {
+    parents: list.categories.parents(),
+    limits: limits_of(list.categories, list.terms),
+    homes,
+    deductible: list.deductible.map(amount => cents(amount)) else 0,
   }
+
+  Payout.of(policy, items)
 }
 
 // Moving things between rooms, or changing the rooms themselves, changes no figure but the rooms'.
@@ -154,18 +160,16 @@ fn cover(categories: Outline, terms: Map<HeadingId, Terms>, filed: [Filed]) -> C
       + result.categories.sum(category => category.before_limit - category.allowed)
 
   parents = categories.parents()
-  own_terms = categories.headings.map(category => terms.get(category.id) else Terms {})
   item_terms = inherit(categories, terms)
   homes = homes_of(filed, categories)
   items = List.filled_by(filed.size, at => valuation.value(filed[at].facts, item_terms[homes[at]]))
 
   own = totals.by_heading(parents.size, homes, estimates_of(items))
-  limits = own_terms.map(each => each.limit.map(limit => cents(limit)))
   Coverage {
     items,
     item_terms,
     category_losses: losses_by_heading(categories, homes, items),
-    categories: totals.roll_up(parents, own, limits),
+    categories: totals.roll_up(parents, own, limits_of(categories, terms)),
   }
 }
 
@@ -175,6 +179,10 @@ fn homes_of(filed: [Filed], categories: Outline) -> List<Size> {
   claim every home in result { home < categories.headings.size }
 
   filed.map(item => categories.position(item.category))
+}
+
+fn limits_of(categories: Outline, terms: Map<HeadingId, Terms>) -> List<Cents?> {
+  categories.headings.map(category => terms.get(category.id)?.limit.map(limit => cents(limit)))
 }
 
 fn estimates_of(items: [Valuation]) -> List<Cents> { items.map(item => Cents(item.estimate)) }

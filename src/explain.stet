@@ -91,7 +91,12 @@ fn allowance(yearly: money.Percent, most: money.Percent?) -> Text {
 }
 
 pub fn payout_figures(estimate: Estimate) -> List<(Text, Cents)> {
-  [("Deductible", estimate.payout.deductible), ("Payable now", estimate.payout.payable_now)]
+  [
+    ("Deductible", estimate.payout.policy.deductible),
+    ("Payable now", estimate.payout.payable_now),
+    ("Due on receipts", estimate.payout.due_on_receipts),
+    ("Still held back", estimate.payout.still_held_back),
+  ]
 }
 
 // Something about an item that the family should look at before they claim.

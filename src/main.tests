@@ -712,6 +712,7 @@ test "a list from before receipts has the same figures, and the same estimate" w
     first = open()
     expect shows(first, "Total loss 2,000.00 Over limits 1,000.00 Claim estimate 1,000.00")
     press(first, "P", "Payable now 1,000.00")
+    expect shows(first, "Due on receipts 0.00") and shows(first, "Still held back 0.00")
     first.type_text("P")
     quit(first)
     expect not first.terminal_output().contains("no longer matches")
@@ -719,5 +720,18 @@ test "a list from before receipts has the same figures, and the same estimate" w
     for file in [page_file, sheet_file] { remove_file(file) }
     press(open(), "s", "Saved estimate.txt")
     expect read_file(page_file) == earlier_page and read_file(sheet_file) == earlier_sheet
+  })
+}
+
+test "the deductible, the terms and a receipt are all there after a restart" with scenarios {
+  scenarios.run(main, autostart: false, () => {
+    first = open()
+    press(first, "\te\t\t\t10\t\tyes\t500\raSofa\t2000\t4\rR1700\r", "Claim estimate 1,200.00")
+    quit(first)
+
+    second = open()
+    press(second, "P", "Deductible 500.00")
+    expect shows(second, "Payable now 700.00") and shows(second, "Due on receipts 500.00")
+    expect shows(second, "Still held back 0.00")
   })
 }

@@ -1,6 +1,6 @@
 // A slow model, written from the README's words, and drawn lists to try it on. It finds its way
 // around an outline by the depths alone, and asks each question afresh.
-import ./inventory { Inventory, Item, Side, Terms }
+import ./inventory { Details, Inventory, Item, Side, Terms }
 import ./money { Amount, Cents }
 import ./outline { HeadingId, Outline }
 import ./replacement { Receipt }
@@ -17,7 +17,12 @@ fn is_inside(outline: Outline, inner: HeadingId, outer: Size) -> Bool {
 }
 
 // The terms that apply to each item in a category. Percentages are in hundredths.
-pub data Applied { yearly: Int = 0, most: Int = 10_000, item_limit: Cents? = none }
+pub data Applied {
+  yearly: Int = 0,
+  most: Int = 10_000,
+  item_limit: Cents? = none,
+  pays_replacement: Bool = false,
+}
 
 pub fn applied_in(list: Inventory, inner: HeadingId) -> Applied {
   var applied = Applied {}, limits = List<Cents>()
@@ -26,6 +31,7 @@ pub fn applied_in(list: Inventory, inner: HeadingId) -> Applied {
     terms = list.terms.get(category.id) else continue
     if terms.each_item.yearly_allowance is some(percent) { applied.yearly = percent.units }
     if terms.each_item.max_allowance is some(percent) { applied.most = percent.units }
+    if terms.each_item.pays_replacement is some(is_paid) { applied.pays_replacement = is_paid }
     if terms.each_item.item_limit is some(limit) { limits.push(Cents(limit.units)) }
   }
 
@@ -77,9 +83,74 @@ pub fn allowed(list: Inventory, at: Size) -> Cents {
   if limit_of(list, at) is some(limit) { min(total, limit) } else { total }
 }
 
-pub fn payable_now(list: Inventory) -> Cents {
-  after_deductible = loss_under(list, :policy, 0) - (list.deductible?.units else 0)
-  if after_deductible < 0 { 0 } else { min(allowed(list, 0), after_deductible) }
+// The articles that have been replaced, and what they cost in all.
+pub data Bought { count: Int = 0, spent: Cents = 0 }
+
+pub fn on_receipt(item: Item) -> Bought {
+  receipt = item.receipt else return Bought {}
+  Bought { count: receipt.replaced, spent: receipt.spent.units }
+}
+
+pub fn with_the_rest(item: Item) -> Bought {
+  var bought = on_receipt(item)
+  facts = item.details.facts
+  bought.spent += Cents(facts.price?.units else 0) * (facts.quantity - bought.count)
+  Bought { ..bought, count: facts.quantity }
+}
+
+// An item's replaced articles and then its others, each as how many and what they count as.
+fn parts(list: Inventory, item: Item, bought: Bought) -> [(Int, Cents); 2] {
+  (quantity, whole) = (item.details.facts.quantity, worth(list, item))
+  if bought.count == 0 or not whole.terms.pays_replacement {
+    return [(0, 0), (quantity, whole.loss)]
+  }
+
+  var fewer = copy item
+  fewer.details.facts.quantity = bought.count
+  own = worth(list, fewer)
+  counted = [own.loss, bought.spent, own.cost_new].sorted()[1]
+  [(bought.count, counted), (quantity - bought.count, whole.loss - own.loss)]
+}
+
+fn within_item_limit(list: Inventory, item: Item, part: (Int, Cents)) -> Cents {
+  limit = applied_in(list, item.category).item_limit else return part.1
+  min(part.1, limit * part.0)
+}
+
+// `amounts` has what each item brings to its category.
+fn within_limits(list: Inventory, at: Size, amounts: [Cents]) -> Cents {
+  category = list.categories.headings[at]
+  var total = Cents(0)
+  for item_at, item in list.items {
+    if item.category == category.id { total += amounts[item_at] }
+  }
+
+  for inner_at, inner in list.categories.headings {
+    if inner.depth == category.depth + 1 and is_inside(list.categories, inner.id, at) {
+      total += within_limits(list, inner_at, amounts)
+    }
+  }
+
+  if limit_of(list, at) is some(limit) { min(total, limit) } else { total }
+}
+
+pub fn payment(list: Inventory, bought: fn(Item) -> Bought) -> Cents {
+  var total = Cents(0), amounts = List<Cents>()
+  for item in list.items {
+    both = parts(list, item, bought(item))
+    total += both.sum(part => part.1)
+    amounts.push(both.sum(part => within_item_limit(list, item, part)))
+  }
+
+  deductible = list.deductible?.units else 0
+  if total < deductible { 0 } else { min(within_limits(list, 0, amounts), total - deductible) }
+}
+
+// Payable now, Due on receipts and Still held back.
+pub fn three_figures(list: Inventory) -> List<Cents> {
+  now = payment(list, _ => Bought {})
+  with_receipts = payment(list, on_receipt)
+  [now, with_receipts - now, payment(list, with_the_rest) - with_receipts]
 }
 
 // The amounts in the working behind an item's estimate, in order.
@@ -175,7 +246,7 @@ fn take_step(edit list: Inventory, step: Step, number: Int) {
       category = list.add_heading(:policy, last_heading(list.categories), "New{number}")
       each_item = ItemTerms { item_limit: item_limit.map(count => tens(count)) }
       list.set_terms(category, Terms { limit: limit.map(count => tens(count)), each_item })
-      facts = Facts { price: tens(price), quantity: 1 + number % 3 }
+      facts = Facts { price: tens(price), age: number, quantity: 1 + number % 3 }
       _ = list.add_item(by("Ann", "Thing{number}", facts), place, category)
     }
     :set_receipt(choice, count, percent) => {
@@ -200,8 +271,23 @@ fn take_step(edit list: Inventory, step: Step, number: Int) {
 pub type Steps = List<Step> where it.size <= 25
 
 // Each item and heading has a name of its own, by which its line can be found.
-pub fn household_after(steps: [Step]) -> Inventory {
+pub fn household_after(steps: [Step]) -> Inventory { after(household(), steps) }
+
+// The same, but things start out old and the policy pays replacement, so that receipts matter.
+pub fn replacing_after(steps: [Step]) -> Inventory {
   var list = household()
+  each_item = ItemTerms { yearly_allowance: 7.77, pays_replacement: true }
+  list.set_terms(list.categories.top(), Terms { each_item })
+  for item in copy list.items {
+    facts = Facts { ..item.details.facts, age: 55 }
+    list.set_details(item.id, Details { ..item.details, facts })
+  }
+
+  after(list, steps)
+}
+
+fn after(take start: Inventory, steps: [Step]) -> Inventory {
+  var list = start
   for number, step in steps { take_step(edit list, step, number) }
   list
 }

@@ -3,6 +3,7 @@ import ./age
 import ./estimate { Estimate }
 import ./inventory { Details, Inventory, Item }
 import ./money { Cents, show, show_amount, show_percent }
+import ./replacement { count_replaced }
 import ./valuation { ItemTerms }
 
 pub fn name_and_count(details: Details) -> Text {
@@ -48,6 +49,41 @@ pub fn item(list: Inventory, estimate: Estimate, at: Size) -> Text {
   }
 
   working
+}
+
+// Shows the working for the receipt of the item at this position, if it has one.
+pub fn receipt(list: Inventory, estimate: Estimate, at: Size) -> Text? {
+  kept = try list.items[at].receipt
+  facts = list.items[at].details.facts
+  applied = terms_for(list, estimate, at)
+  spent = money.cents(kept.spent)
+  var working = "Receipt: {kept.replaced} of {facts.quantity} replaced for {show(spent)}"
+  if not applied.is_replacement_paid() {
+    return "{working}, which adds nothing, as its category doesn't pay replacement"
+  }
+
+  part = replacement.replaced_part(facts, applied, kept.replaced, spent)
+  if part.before_limit != spent {
+    bound = if part.before_limit < spent { "cost new" } else { "loss" }
+    working.add(", counted at the {bound} of {show(part.before_limit)}")
+  }
+
+  if part.over_limit() > 0 { working.add(", held to {show(part.allowed)} by the limit") }
+  working
+}
+
+pub fn receipt_note(listed: Item) -> Text? {
+  kept = try listed.receipt
+  if kept.note.is_empty() { none } else { "Receipt note: {kept.note}" }
+}
+
+// Says what's to be gained from the item at this position, if it has articles left to be paid for.
+pub fn gain(list: Inventory, estimate: Estimate, at: Size) -> Text? {
+  quantity = list.items[at].details.facts.quantity
+  replaced = count_replaced(list.items[at].receipt)
+  if replaced == quantity or not terms_for(list, estimate, at).is_replacement_paid() { return none }
+  which = if replaced > 0 { "the rest" } else if quantity > 1 { "them all" } else { "it" }
+  "Replacing {which} would bring {show(estimate.payout.gain_from(at))} more"
 }
 
 // Shows the working for the category at this position.

@@ -1,3 +1,6 @@
+import ./inventory { Terms }
+import ./money { Amount }
+import ./replacement { Receipt }
 import ./sample { by, furniture, household, lounge }
 import ./valuation { Facts }
 
@@ -34,4 +37,19 @@ test "a blank is pointed out only where it matters" {
   expect gaps(list, estimate, 5) == [:no_price, :no_age]
   expect item(list, estimate, 5) == "No price yet, so it counts as 0.00"
   expect item(list, estimate, 6) == "90.00 new, with nothing off because its age is blank"
+}
+
+test "a receipt's working says what it's counted at, if that isn't what was spent" {
+  (price, spent, working): (Amount?, Amount, Str) = each(
+    (100, 150, "150.00"),
+    (100, 20, "20.00, counted at the loss of 100.00"),
+    (100, 250, "250.00, counted at the cost new of 200.00, held to 180.00 by the limit"),
+    (none, 20, "20.00, counted at the cost new of 0.00"),
+  )
+  var list = household()
+  each_item = ItemTerms { yearly_allowance: 10, item_limit: 90, pays_replacement: true }
+  list.set_terms(furniture, Terms { each_item })
+  id = list.add_item(by("Ann", "Chair", Facts { price, age: 60, quantity: 3 }), lounge, furniture)
+  list.set_receipt(id, Receipt { spent, replaced: 2 })
+  expect receipt(list, Estimate.of(list), 5) == "Receipt: 2 of 3 replaced for {working}"
 }

@@ -175,6 +175,27 @@ pub fn item_working(list: Inventory, item: Item) -> List<Cents> {
   amounts
 }
 
+// The amounts in the working behind an item's receipt, in order.
+pub fn receipt_working(list: Inventory, item: Item) -> List<Cents> {
+  if item.receipt is none { return [] }
+  bought = on_receipt(item)
+  var amounts: List<Cents> = [bought.spent]
+  if not applied_in(list, item.category).pays_replacement { return amounts }
+  replaced = parts(list, item, bought)[0]
+  amounts.append([replaced.1, within_item_limit(list, item, replaced)])
+  amounts.dedup()
+  amounts
+}
+
+// How much more is paid by buying the rest of this item, where there's any to be paid for.
+pub fn gain(list: Inventory, item: Item) -> List<Cents> {
+  is_paid = applied_in(list, item.category).pays_replacement
+  if not is_paid or on_receipt(item).count == item.details.facts.quantity { return [] }
+  with_it =
+    payment(list, each => if each.id == item.id { with_the_rest(each) } else { on_receipt(each) })
+  [with_it - payment(list, on_receipt)]
+}
+
 // The amounts in a category's terms, and then in the working behind what it allows.
 pub fn category_working(list: Inventory, at: Size) -> List<Cents> {
   limits = [limit_of(list, at), applied_in(list, list.categories.headings[at].id).item_limit]

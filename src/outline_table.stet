@@ -161,6 +161,9 @@ fn unless_zero(amount: Cents) -> Text {
   if amount == 0 { "" } else { money.show(amount) }
 }
 
+// A long note on a receipt mustn't push the figures off the screen.
+const max_note_rows = 2
+
 pub fn show_details(app: App) {
   row = app.row()
   match row.entry {
@@ -170,6 +173,12 @@ pub fn show_details(app: App) {
       ui.label(item.details.name + note, style: Style { bold: true })
       ui.label("In {app.list.places.path(item.place)}, under {explain.category_of(app.list, item)}")
       ui.text(explain.item(app.list, app.estimate, row.at))
+      if explain.receipt(app.list, app.estimate, row.at) is some(working) { ui.text(working) }
+      if explain.receipt_note(item) is some(remark) {
+        ui.column(height: :at_most(max_note_rows), () => ui.text(remark))
+      }
+
+      if explain.gain(app.list, app.estimate, row.at) is some(advice) { ui.text(advice) }
     }
     :heading(id) => {
       ui.label(app.list.outline(app.side).path(id), style: Style { bold: true })

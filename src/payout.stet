@@ -35,3 +35,10 @@ pub fn Payout.of(take policy: Policy, take items: List<Stages>) -> Payout {
     still_held_back: in_the_end - with_receipts,
   }
 }
+
+// How much more is paid if just the item at this position has its remaining articles replaced.
+pub fn Payout.gain_from(self, at: Size) -> Cents {
+  var counted = @items.map(item => item.with_receipt)
+  counted[at] = @items[at].all_replaced
+  @policy.payment(counted) - (@payable_now + @due_on_receipts)
+}

@@ -109,7 +109,9 @@ test "the replaced articles and the others are each held to the limit per item" 
   var screen = replacing()
   screen.press("nJewelry\t\t1,500\raRing\t2,000\t5\t2\r")
   expect screen.figures() == "2,000.00, 0.00, 1,000.00"
+  expect screen.shows("Replacing them all would bring 1,000.00 more")
   screen.set_receipt("2,000", "1")
+  expect screen.shows("Replacing the rest would bring 500.00 more")
   expect screen.figures() == "2,000.00, 500.00, 500.00"
   for (spent, replaced) in [("2,000", "3"), ("", "1")] {
     screen.set_receipt(spent, replaced)
@@ -133,8 +135,16 @@ test "receipts share what room there is under a category's limit" {
   var screen = replacing()
   screen.press("nElectronics\t2,500\t\t20\raLaptop\t1,500\t2\raTV\t2,000\t2\r")
   expect screen.figures() == "2,100.00, 0.00, 400.00"
+  for name in ["Laptop", "TV"] {
+    screen.press("/{name}\r")
+    expect screen.shows("Replacing it would bring 400.00 more")
+  }
+
   screen.set_receipt("2,000")
   expect screen.figures() == "2,100.00, 400.00, 0.00"
+  expect screen.shows("Receipt: 1 of 1 replaced for 2,000.00") and not screen.shows("Replacing")
+  screen.press("/laptop\r")
+  expect screen.shows("Replacing it would bring 0.00 more")
 }
 
 test "a receipt adds something only in a category that pays replacement, in whatever room" {
@@ -142,7 +152,10 @@ test "a receipt adds something only in a category that pays replacement, in what
   screen.press("nFurniture\rNAntiques\t\t\t\t\tno\raClock\t1,000\t3\r")
   screen.set_receipt("950", "", "Blue folder")
   expect screen.figures() == "700.00, 0.00, 0.00"
+  expect screen.prose().contains("replaced for 950.00, which adds nothing")
+  expect screen.shows("Receipt note: Blue folder")
   screen.press("mfurn\r")
+  expect not screen.prose().contains("adds nothing")
   expect screen.figures() == "700.00, 250.00, 0.00"
   screen.press("\tnHall\r/clock\rmhall\r")
   expect screen.shows("Clock is now in Hall.") and screen.figures() == "700.00, 250.00, 0.00"

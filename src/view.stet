@@ -97,6 +97,11 @@ fn figure(amount: money.Cents, color: tui.Color) -> Run {
 
 // What to do next, for someone who has only just begun.
 fn first_step(app: App) -> Str? {
+  // A small window needs these rows for the receipt.
+  if app.row().entry is :item(_) and app.list.items[app.row().at].receipt is not none {
+    return none
+  }
+
   has_headings = app.list.outline(app.side).headings.size > 1
   match app.side {
     :rooms if not has_headings =>

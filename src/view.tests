@@ -4,8 +4,9 @@ import ./explain
 import ./driver { Command, Commands, Driver, down, escape, left, right }
 import ./inventory { Inventory, Terms }
 import ./valuation { Facts, ItemTerms }
-import ./model { Steps, amounts_in }
+import ./model { Step, Steps, amounts_in }
 import ./money { Cents }
+import ./replacement { Receipt }
 import ./rows { Entry }
 import ./sample { by, home, household, whole_policy }
 
@@ -142,7 +143,10 @@ fn policy_cells(limit: Cents?, loss: Cents, estimate: Cents) -> List<Cents> {
 // The amounts that the slow model expects below the table, when this entry is selected.
 fn expected_details(list: Inventory, side: Side, entry: Entry) -> List<Cents> {
   match (side, entry) {
-    (_, :item(id)) => model.item_working(list, list.item(id))
+    (_, :item(id)) => {
+      item = list.item(id)
+      model.item_working(list, item) + model.receipt_working(list, item) + model.gain(list, item)
+    }
     (:rooms, :heading(id)) => [model.loss_under(list, :rooms, list.places.position(id))]
     (:policy, :heading(id)) => model.category_working(list, list.categories.position(id))
   }
@@ -155,14 +159,15 @@ fn expect_model_figures(screen: Driver) {
   (loss, estimate) = (model.loss_under(list, :rooms, 0), model.allowed(list, 0))
   expect amounts_in(lines[1]) == [loss, loss - estimate, estimate]
 
-  // The table's rows start on the fifth line, and the details take four of the last six.
+  // The table's rows start on the fifth line, and the details lie between a rule and the last two.
   for at, row in screen.app.rows.value {
     line = lines[4 + at]
     expect line.contains(row.entry.name(list, side))
     expect (amounts_in(line), line.contains("limit bites")) == expected_row(list, side, row.entry)
   }
 
-  details = lines[screen.frame.rows - 6..].first_items(4).join(" ")
+  rule = lines.find_last_where(line => line.contains("──")) else panic("there's a rule")
+  details = lines[rule..screen.frame.rows - 2].join(" ")
   expect amounts_in(details) == expected_details(list, side, screen.app.row().entry)
 }
 
@@ -172,6 +177,25 @@ test "every figure in both views agrees with a slow model" (steps: Steps, choice
   for side in Side.all {
     expect screen.app.rows.size == list.outline(side).headings.size + list.items.size
     screen.app.select(choice % screen.app.rows.size)
+    screen.press("")
+    expect_model_figures(screen)
+    screen.press("\t")
+  }
+}
+
+test "each item's receipt, and what replacing it would bring, agree with a slow model" (
+  steps: Steps,
+  receipts: [(u8, u8, u8); 3],
+  choice: u8,
+) {
+  given = receipts.map(((item, count, percent)) => Step.set_receipt(item, count, percent))
+  list = model.replacing_after(steps + given)
+  var screen = Driver(list, (200, 72))
+  for item in [choice, receipts[2].0] {
+    id = list.items[item % list.items.size].id
+    screen.app.select(
+      screen.app.rows.find_where(row => row.entry == :item(id)) else panic("it has a row")
+    )
     screen.press("")
     expect_model_figures(screen)
     screen.press("\t")
@@ -229,6 +253,19 @@ test "a narrow window shows what each row is, and all of the working" {
   expect screen.prose().contains("= 20,312.50, held to 3,000.00 by the limit of 1,500.00 an item")
 }
 
+test "the longest working leaves room for a long message, and to say that the list isn't saved" {
+  var screen = Driver(Inventory.new(), (60, 24))
+  screen.press("\te\t\t1,500.55\t7.55\t80.55\tyes\raGold ring\t2500.55\t2y 11m\t399\r")
+  screen.press("R999,999\t398\t{long_note}\r")
+  screen.app.mark_failed("claim/inventory.json: there's no room left on the disk")
+  screen.press("")
+  expect screen.shows("Gold ring ×399 limit bites")
+  screen.app.notice = "A message of five rows. ".repeat(11)
+  screen.press("")
+  expect whole_working(screen.app).all(text => screen.prose().contains(text))
+  expect screen.prose().contains("{screen.app.notice}Not saved") and screen.shows("on the disk")
+}
+
 type Modest = money.Amount where it <= 33_333.33
 
 data Thing {
@@ -238,7 +275,10 @@ data Thing {
   limit: Modest?,
   each_item: valuation.ItemTerms,
   is_wide: Bool,
+  spent_on_one: Modest?,
 }
+
+const long_note = "In the blue folder, on the shelf in the hall. ".repeat(9)
 
 // Each thing is a level deeper than the last in both views, from the top line down to four below.
 // The Piano takes the totals near to 1,000,000.00.
@@ -265,20 +305,31 @@ fn nested(things: [Thing; 4]) -> Inventory {
       age: thing.age,
     }
 
-    _ = list.add_item(by("Ann", "I{name}", facts), place, category)
+    id = list.add_item(by("Ann", "I{name}", facts), place, category)
+    list.set_receipt(id, thing.spent_on_one.map(spent => Receipt {
+      spent,
+      replaced: 1,
+      note: long_note,
+    }))
   }
 
   list
 }
 
-fn whole_working(app: App) -> Text {
+fn whole_working(app: App) -> List<Text> {
   row = app.row()
   match (app.side, row.entry) {
-    (_, :item(_)) => explain.item(app.list, app.estimate, row.at)
-    (:rooms, :heading(_)) =>
-      "Loss {money.show(app.estimate.place_losses[row.at])}, with all that's inside it"
-    (:policy, :heading(_)) =>
-      "{explain.terms(app.list, app.estimate, row.at)} {explain.category(app.estimate, row.at)}"
+    (_, :item(_)) => [
+      explain.item(app.list, app.estimate, row.at),
+      explain.receipt(app.list, app.estimate, row.at) else "",
+      explain.gain(app.list, app.estimate, row.at) else "",
+    ]
+    (:rooms, :heading(_)) => [
+      "Loss {money.show(app.estimate.place_losses[row.at])}, with all that's inside it",
+    ]
+    (:policy, :heading(_)) => [
+      "{explain.terms(app.list, app.estimate, row.at)} {explain.category(app.estimate, row.at)}",
+    ]
   }
 }
 
@@ -296,7 +347,7 @@ test "from 60 columns up, each row has its name, its last amount, its sign and i
       (amounts, bites) = expected_row(list, side, row.entry)
       expect line.contains(unicode.first_graphemes(row.name(list, side), 10))
       expect amounts_in(line).last() == amounts.last() and line.contains("limit bites") == bites
-      expect screen.prose().contains(whole_working(screen.app))
+      expect whole_working(screen.app).all(text => screen.prose().contains(text))
       screen.press(down)
     }
 

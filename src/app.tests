@@ -502,7 +502,10 @@ const harmless_keys: List<Text> = [
   "Ring\t90\r",
 ]
 
-test "no keys lose an item without a yes" (choices: List<u8>) {
+// A long draw repeats a few keys, and can add hundreds of items, each slower than the last.
+type Choices = List<u8> where it.size <= 500
+
+test "no keys lose an item without a yes" (choices: Choices) {
   set_time_limit(120s)
   var screen = with_two_suspects()
 
@@ -515,7 +518,7 @@ test "no keys lose an item without a yes" (choices: List<u8>) {
   }
 }
 
-test "whatever is typed, the views agree and the list can be read back" (choices: List<u8>) {
+test "whatever is typed, the views agree and the list can be read back" (choices: Choices) {
   set_time_limit(120s)
   var screen = with_two_suspects()
   keys = harmless_keys + ["y", "uy", "ry", "xy", "d1y", "m{down}\r"]

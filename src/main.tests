@@ -735,3 +735,21 @@ test "the deductible, the terms and a receipt are all there after a restart" wit
     expect shows(second, "Still held back 0.00")
   })
 }
+
+test "s saves the three figures, and a receipt with its item" with scenarios {
+  scenarios.run(main, autostart: false, () => {
+    program = open()
+    program.type_text("\te\t\t\t10\t\tyes\rnFurniture\rNAntiques\t\t\t\t\tno\r")
+    press(program, "aClock\t1000\t3\rR950\t\tBlue folder\rmfurn\rs", "Saved estimate.txt")
+    page = (read_file(page_file) else "").words().list().join(" ")
+    expect page.contains("Payable now 700.00 Due on receipts 250.00 Still held back 0.00")
+    expect page.contains("Receipt: 1 of 1 replaced for 950.00 Receipt note: Blue folder")
+    expect not page.contains("No deductible")
+    clock = csv.rows(read_file(sheet_file) else "", ',')[1]
+    expect clock[12..] == ["700.00", "", "1", "950.00", "Blue folder"]
+
+    press(program, "R\x15960\r", "replaced for 960.00")
+    quit(program)
+    expect program.terminal_output().contains("no longer matches")
+  })
+}

@@ -9,6 +9,7 @@ import ./estimate { Estimate }
 import ./explain
 import ./inventory { Inventory }
 import ./money { Cents, plain, show }
+import ./replacement { Receipt }
 import ./rows
 
 const page_width = 80
@@ -64,11 +65,22 @@ fn summary(list: Inventory, estimate: Estimate) -> List<Text> {
     lines.push(amount_line("  Over the limit of {cut.limit}: {cut.category}", -cut.amount))
   }
 
-  lines + [
-    amount_line("Claim estimate", estimate.total()),
-    "",
-    "This is an estimate from the figures entered. No deductible has been taken off.",
-  ]
+  lines.push(amount_line("Claim estimate", estimate.total()))
+  caveat = "This is an estimate from the figures entered."
+  if not shows_payout(list, estimate) {
+    return lines + ["", "{caveat} No deductible has been taken off."]
+  }
+
+  payout = explain.payout_figures(estimate).map(((label, amount)) => amount_line(label, amount))
+  lines + [""] + payout + ["", caveat]
+}
+
+// Whether the family has entered anything that makes the payment differ from the claim estimate, or
+// that could.
+fn shows_payout(list: Inventory, estimate: Estimate) -> Bool {
+  list.deductible is not none
+    or estimate.coverage.item_terms.any(terms => terms.is_replacement_paid())
+    or list.items.any(item => item.receipt is not none)
 }
 
 data Cut { category: Text, limit: Text, amount: Cents }
@@ -124,6 +136,8 @@ fn by_category(list: Inventory, estimate: Estimate) -> List<Text> {
           item.details.note,
           how_old + explain.origin(list, item),
           explain.item(list, estimate, row.at),
+          explain.receipt(list, estimate, row.at) else "",
+          explain.receipt_note(item) else "",
         ]
       }
     }
@@ -150,14 +164,28 @@ fn by_room(list: Inventory, estimate: Estimate) -> List<Text> {
   })
 }
 
+const item_titles: List<Text> = [
+  "Item", "Category", "Place", "Listed by", "Note", "Quantity", "Price new", "Age", "Cost new",
+  "Allowance for age", "Loss", "Over limit", "Estimate", "To check",
+]
+
+const receipt_titles: List<Text> = ["Replaced", "Spent", "Receipt note"]
+
+// The first five columns and the last have what was typed, which mustn't be taken for a number.
+const column_formats: List<csv.ColumnFormat> =
+  List.filled(5, csv.ColumnFormat.words) + List.filled(11, csv.ColumnFormat.general) + [:words]
+
+fn receipt_cells(receipt: Receipt?) -> List<Text> {
+  kept = receipt else return ["", "", ""]
+  ["{kept.replaced}", plain(money.cents(kept.spent)), kept.note]
+}
+
 // There's a row for each item, and then one for each category limit that bites. So the Loss column
 // adds up to the total loss, and the Estimate column to the claim estimate.
 pub fn spreadsheet(list: Inventory, estimate: Estimate, suspects: [Pair]) -> Text {
-  var sheet = csv.Writer.for_people(',', [:words, :words, :words, :words, :words])
-  sheet.write_row([
-    "Item", "Category", "Place", "Listed by", "Note", "Quantity", "Price new", "Age", "Cost new",
-    "Allowance for age", "Loss", "Over limit", "Estimate", "To check",
-  ])
+  shows_receipts = shows_payout(list, estimate)
+  var sheet = csv.Writer.for_people(',', column_formats)
+  sheet.write_row(if shows_receipts { item_titles + receipt_titles } else { item_titles })
   suspect_ids = Set.of(suspects.map(pair => pair.first) + suspects.map(pair => pair.second))
   for row in rows.of(list, :policy) {
     :item(id) = row.entry else continue
@@ -166,7 +194,7 @@ pub fn spreadsheet(list: Inventory, estimate: Estimate, suspects: [Pair]) -> Tex
     worth = estimate.coverage.items[row.at]
     var checks = explain.gaps(list, estimate, row.at).map(gap => Text(gap.label))
     if suspect_ids.has(id) { checks.push("possible duplicate") }
-    sheet.write_row([
+    var cells: List<Text> = [
       item.details.name,
       list.categories.path(item.category),
       list.places.path(item.place),
@@ -181,13 +209,19 @@ pub fn spreadsheet(list: Inventory, estimate: Estimate, suspects: [Pair]) -> Tex
       plain(worth.over_limit()),
       plain(worth.estimate),
       checks.join("; "),
-    ])
+    ]
+    if shows_receipts { cells.append(receipt_cells(item.receipt)) }
+    sheet.write_row(cells)
   }
 
   for cut in category_cuts(list, estimate) {
     for cell in ["Over the limit of {cut.limit}", cut.category] { sheet.write_cell(cell) }
     for _ in 0..9 { sheet.write_cell("") }
     for cell in [plain(cut.amount), plain(-cut.amount), ""] { sheet.write_cell(cell) }
+    if shows_receipts {
+      for cell in receipt_cells(none) { sheet.write_cell(cell) }
+    }
+
     sheet.end_row()
   }
 

@@ -1,7 +1,7 @@
 import ./inventory { Terms }
 import ./model { Steps, amounts_in }
-import ./sample { by, furniture, household, lounge, valuables }
-import ./valuation { Facts }
+import ./sample { by, furniture, household, lounge, sofa, valuables }
+import ./valuation { Facts, ItemTerms }
 
 fn page_of(list: Inventory) -> Text { page(list, Estimate.of(list), duplicates.find(list)) }
 
@@ -158,7 +158,9 @@ test "each category and item is on the page once, with the model's figures and w
 
   for item in list.items {
     expect amounts_at(entries, "- {item.details.name}")
-      == [model.worth(list, item).estimate] + model.item_working(list, item)
+      == [model.worth(list, item).estimate]
+        + model.item_working(list, item)
+        + model.receipt_working(list, item)
   }
 }
 
@@ -217,4 +219,67 @@ test "the page and the spreadsheet point out each possible duplicate, and nothin
     .map(id => list.item(id).details.name)
   expect named == suspects and Set.of(marked) == Set.of(suspects)
   expect marked.has("Couch") and marked.has("Ring") and not marked.has("Lamp")
+}
+
+test "a deductible, a category that pays replacement or a receipt each brings the payment in" {
+  var list = household()
+  match each(0..3) {
+    0 => list.set_deductible(0)
+    1 => {
+      empty = list.add_heading(:policy, valuables, "Coins")
+      list.set_terms(empty, Terms { each_item: ItemTerms { pays_replacement: true } })
+    }
+    else => list.set_receipt(sofa, Receipt { spent: 1100, replaced: 1 })
+  }
+
+  expect has_lines(page_of(list), [
+    "Claim estimate 3,960.00",
+    "",
+    "Deductible 0.00",
+    "Payable now 3,960.00",
+    "Due on receipts 0.00",
+    "Still held back 0.00",
+    "",
+    "This is an estimate from the figures entered.",
+    "",
+  ])
+  expect sheet_of(list)[0][13..] == ["To check", "Replaced", "Spent", "Receipt note"]
+  expect sheet_of(list).map(row => row[..14].join("|"))
+    == sheet_of(household()).map(row => row.join("|"))
+}
+
+test "saying that replacement isn't paid changes neither file" {
+  var list = household(), terms = list.terms_of(furniture)
+  terms.each_item.pays_replacement = false
+  list.set_terms(furniture, terms)
+  expect page_of(list) == page_of(household()) and sheet_of(list) == sheet_of(household())
+}
+
+test "a receipt's note can't run as a formula, be taken for a number, or forge a line" {
+  var list = household()
+  list.set_receipt(sofa, Receipt { spent: 1, replaced: 1, note: each("007", "=1\nPayable now 9") })
+  expect sheet_of(list)[1][16].starts_with("'")
+  expect page_of(list).lines().count(line => line.starts_with("Payable now")) == 1
+}
+
+test "the payment agrees with a slow model, and each receipt is with its item" (steps: Steps) {
+  list = model.replacing_after([:set_receipt(4, 1, 90)] + steps + [:set_deductible(25)])
+  (text, sheet) = (page_of(list), sheet_of(list))
+  lines = section_of(text, "CLAIM ESTIMATE").lines()
+  labels = ["Deductible", "Payable now", "Due on receipts", "Still held back"]
+  expect labels.flat_map(label => amounts_at(lines, label)) == [25_000] + model.three_figures(list)
+  expect sheet.all(row => row.size == 17)
+
+  entries = section_of(text, "WITH WHAT CAN BE CLAIMED").split_text("\n\n").list()
+  for item in list.items {
+    entry = entries.first_where(entry => entry.trim().starts_with("- {item.details.name} ")) else ""
+    cells = sheet.filter(row => row[0] == item.details.name)[0][14..]
+    if item.receipt is some(kept) {
+      expect entry.contains("Receipt: {kept.replaced} of ") and entry.contains(kept.note)
+      expect amounts_in(entry.cut_text("Receipt").1 else "") == model.receipt_working(list, item)
+      expect cells == ["{kept.replaced}", plain(kept.spent.units), kept.note]
+    } else {
+      expect not entry.contains("Receipt") and cells == ["", "", ""]
+    }
+  }
 }

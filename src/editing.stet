@@ -125,6 +125,7 @@ fn App.act_on(edit self, purpose: Purpose, filled: Form) {
       details = @list.item(id).details
       receipt = filled.receipt(details.facts.quantity)
       @change("editing the receipt for {details.name}", (edit list) => {
+        // allow(slow-guard): it's checked once for each change
         list.set_receipt(id, receipt)
         :item(id)
       })

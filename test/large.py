@@ -1,7 +1,7 @@
 #!/usr/bin/env python3
 """Opens a list of 10,000 items in the built program, $PROGRAM, changes it and saves the estimate.
 
-The totals are checked against exact fractions that are worked out here.
+The totals and the payment are checked against exact fractions that are worked out here.
 """
 import csv
 import fcntl
@@ -48,6 +48,11 @@ items = [{
     "category": rng.choice(categories)["id"],
 } for id in range(1, ITEMS + 1)]
 
+for item in items[::3]:
+    facts = item["details"]["facts"]
+    replaced = rng.randint(1, facts["quantity"])
+    item["receipt"] = {"spent": rng.randint(0, facts["price"] * replaced * 5 // 4), "replaced": replaced}
+
 os.mkdir("claim")
 with open("claim/inventory.json", "w") as file:
     json.dump({"places": {"headings": places}, "categories": {"headings": categories},
@@ -68,8 +73,12 @@ while b"listing?" not in screen:
 opened = time.time()
 
 # Add an item, move another to a new room, look at its form, keep two pairs of suspects and reopen
-# one, and save the estimate twice.
-os.write(keyboard, b"Di\raPiano\t5000\r/ 7777,\rmInner 3.4\re\rdkk\x1bDo\x1bb\t\tssq")
+# one. Then have the policy pay replacement, with a deductible and a higher limit, give an item a
+# receipt, look at what's paid, and save the estimate twice.
+os.write(keyboard, b"Di\raPiano\t5000\r/ 7777,\rmInner 3.4\re\rdkk\x1bDo\x1bb\t\t"
+         b"/whole\re\t\x1599000000\t\t\t\tyes\t1500000\r/ 7778,\rR123\t1\tBlue folder\rjjjPPssq")
+limits[1], deductible = 99_000_000, 1_500_000
+items[7777]["receipt"] = {"spent": 123, "replaced": 1}
 try:
     while chunk := os.read(keyboard, 65536):
         screen += chunk
@@ -87,21 +96,48 @@ assert [name for name in os.listdir("claim") if "edited" in name] == ["estimate-
 with open("claim/estimate-edited-1.csv", "rb") as file:
     assert file.read() == notes
 
-losses = {id: 0 for id in limits}
-losses[1] = 5000 * 100
-for item in items:
-    facts = item["details"]["facts"]
+
+def loss(facts, count):
     kept = 1 - min(Fraction(7 * facts["age"], 1200), Fraction(80, 100))
-    losses[item["category"]] += math.floor(facts["price"] * 100 * facts["quantity"] * kept + Fraction(1, 2))
+    return math.floor(facts["price"] * 100 * count * kept + Fraction(1, 2))
 
 
-def allowed(id, inner):
-    return min(losses[id] + inner, limits[id] * 100)
+def totals(bought):
+    """The total before and after the limits. `bought` gives an item's count replaced, and their cost."""
+    own = {id: 0 for id in limits}
+    own[1] = 5000 * 100
+    for item in items:
+        facts = item["details"]["facts"]
+        count, spent = bought(facts, item.get("receipt", {"spent": 0, "replaced": 0}))
+        gain = max(min(spent, facts["price"] * count) * 100 - loss(facts, count), 0)
+        own[item["category"]] += loss(facts, facts["quantity"]) + gain
+
+    def allowed(id, inner):
+        return min(own[id] + inner, limits[id] * 100)
+
+    inner = sum(allowed(id, allowed(id + 1, 0)) for id in range(2, len(categories), 2))
+    return sum(own.values()), allowed(1, inner)
 
 
-estimate = allowed(1, sum(allowed(id, allowed(id + 1, 0)) for id in range(2, len(categories), 2)))
+stages = [
+    totals(lambda facts, receipt: (0, 0)),
+    totals(lambda facts, receipt: (receipt["replaced"], receipt["spent"])),
+    totals(lambda facts, receipt: (
+        facts["quantity"], receipt["spent"] + facts["price"] * (facts["quantity"] - receipt["replaced"]))),
+]
+total_loss, estimate = stages[0]
 with open("claim/estimate.csv", encoding="utf-8-sig", newline="") as file:
     rows = list(csv.DictReader(file))
 assert sum(1 for row in rows if row["Loss"]) == ITEMS + 1
-assert sum(Fraction(row["Loss"] or 0) for row in rows) * 100 == sum(losses.values())
+assert sum(Fraction(row["Loss"] or 0) for row in rows) * 100 == total_loss
 assert sum(Fraction(row["Estimate"]) for row in rows) * 100 == estimate
+assert sum(Fraction(row["Spent"] or 0) for row in rows) == sum(
+    item["receipt"]["spent"] for item in items if "receipt" in item)
+
+now, with_receipts, in_the_end = (min(after, before - deductible * 100) for before, after in stages)
+assert 0 < now < with_receipts < in_the_end
+with open("claim/estimate.txt") as file:
+    page = " ".join(file.read().split())
+for label, cents in [("Payable now", now), ("Due on receipts", with_receipts - now),
+                     ("Still held back", in_the_end - with_receipts)]:
+    assert f"{label} {cents // 100:,}.{cents % 100:02} " in page

@@ -5,8 +5,8 @@ import ./explain
 import ./folder { Known }
 import ./form { Form, Mistake }
 import ./inventory {
-  Details, Inventory, Item, ItemId, Side, Terms, differs_only_in_item, differs_only_in_items,
-  differs_only_in_rooms,
+  Details, Inventory, ItemId, Side, Terms, differs_only_in_item, differs_only_in_items,
+  differs_only_in_receipt, differs_only_in_rooms,
 }
 import ./outline { HeadingId }
 import ./picker { Choice, Picker }

@@ -84,16 +84,16 @@ fn App.act_on(edit self, purpose: Purpose, filled: Form) {
 
   // An item's form changes that item alone, to what was typed.
   claim if succeeds and purpose is :item(id) {
-    differs_only_in_item(old @list, @list, id) and @list.item(id).details == filled.details()
+    differs_only_in_item(old @list, @list, id)
+      and @list.item(id).details == filled.details()
+      and @list.item(id).receipt == (old @list).item(id).receipt
   }
 
-  // A receipt's form changes that receipt alone, to what was typed.
+  // A receipt's form changes that receipt alone, to what was typed. So by
+  // `estimate.receipts_come_later`, it changes neither view's figures, nor Payable now.
   claim if succeeds and purpose is :receipt(id) {
-    differs_only_in_item(old @list, @list, id)
-      and @list.item(id) == Item {
-        ..(old @list).item(id),
-        receipt: filled.receipt((old @list).item(id).details.facts.quantity),
-      }
+    differs_only_in_receipt(old @list, @list, id)
+      and @list.item(id).receipt == filled.receipt((old @list).item(id).details.facts.quantity)
   }
 
   // So by `estimate.rooms_are_ignored`, adding or renaming a place changes no estimate.

@@ -1,13 +1,13 @@
 // Works out every figure that the two views and the saved estimate show.
 import ./inventory {
   Inventory, ItemId, Side, Terms, differs_only_in_item, differs_only_in_items,
-  differs_only_in_rooms,
+  differs_only_in_receipt, differs_only_in_rooms,
 }
 import ./money { Cents, cents }
 import ./outline { HeadingId, Outline }
 import ./payout { Payout, Policy }
 import ./replacement
-import ./totals { Subtotal, directly_under, passed_up }
+import ./totals { Subtotal, directly_under, is_rolled_up, passed_up }
 import ./valuation { Facts, ItemTerms, Valuation }
 
 // Each list is in the order of the inventory's items, or of its categories.
@@ -69,28 +69,100 @@ pub fn Estimate.of(list: Inventory) -> Estimate {
       }
   }
 
+  claim result.payout == payout_of(list, result.coverage.item_terms)
+
+  // Payable now is the lower of the claim estimate and the total loss less the deductible.
+  claim result.payout.payable_now()
+    == max(0, min(result.total(), result.place_losses[0] - (list.deductible?.units else 0)))
+
   coverage = cover(list.categories, list.terms, filed_items(list))
   homes = list.items.map(item => list.places.position(item.place))
-  Estimate {
-    place_losses: losses_by_heading(list.places, homes, coverage.items),
-    payout: payout_of(list, coverage.item_terms),
-    coverage,
+  place_losses = losses_by_heading(list.places, homes, coverage.items)
+  payout = payout_of(list, coverage.item_terms)
+  proof starts_from_coverage(payout, coverage)
+  Estimate { coverage, place_losses, payout }
+}
+
+// With no receipt counted, the payment is worked out from the same figures as the claim estimate.
+proof fn starts_from_coverage(payout: Payout, coverage: Coverage) {
+  spec policy = payout.policy
+  spec estimates = estimates_of(coverage.items)
+
+  require is_rolled_up(coverage.categories, policy.parents, policy.limits, policy.homes, estimates)
+  require payout.items.size == coverage.items.size
+  require every at, item in coverage.items {
+    payout.items[at].without_receipt.before_limit == item.loss
+      and payout.items[at].without_receipt.allowed == item.estimate
   }
+
+  claim payout.payable_now() == max(
+    0,
+    min(coverage.categories[0].allowed, coverage.items.sum(item => item.loss) - policy.deductible),
+  )
+
+  spec now = payout.items.map(item => item.without_receipt)
+  spec (own, other) = (payout.without_receipts.categories, coverage.categories)
+  prove now.map(item => item.allowed) == estimates
+  prove now.sum(item => item.before_limit) == coverage.items.sum(item => item.loss)
+  totals.more_never_allows_less(
+    policy.parents,
+    policy.limits,
+    policy.homes,
+    estimates,
+    estimates,
+    own,
+    other,
+    0,
+  )
+  totals.more_never_allows_less(
+    policy.parents,
+    policy.limits,
+    policy.homes,
+    estimates,
+    estimates,
+    other,
+    own,
+    0,
+  )
 }
 
 fn payout_of(list: Inventory, item_terms: [ItemTerms]) -> Payout {
+  // Each item counts once, with its own receipt, in its own category and on that category's terms.
+  claim result.items.size == list.items.size
+  claim every at, item in list.items {
+    result.items[at] == replacement.stages(
+      item.details.facts,
+      item_terms[list.categories.position(item.category)],
+      item.receipt,
+    )
+  }
+
+  claim result.policy.homes == homes_of(filed_items(list), list.categories)
+  claim result.policy.parents == list.categories.parents()
+  claim result.policy.limits == limits_of(list.categories, list.terms)
+  claim result.policy.deductible == (list.deductible?.units else 0)
+
+  // No receipt takes a category past its limit, or the payment past the top line's.
+  claim every at, category in list.categories.headings {
+    if list.terms.get(category.id)?.limit is some(limit) {
+      result.with_receipts.categories[at].allowed <= limit.units
+        and result.all_replaced.categories[at].allowed <= limit.units
+        and if at == 0 { result.all_replaced.paid <= limit.units }
+    }
+  }
+
   homes = homes_of(filed_items(list), list.categories)
   items = List.filled_by(list.items.size, at => {
     item = list.items[at]
     replacement.stages(item.details.facts, item_terms[homes[at]], item.receipt)
   })
 
-  policy = Policy {
-    parents: list.categories.parents(),
-    limits: limits_of(list.categories, list.terms),
+  policy = Policy(
+    list.categories.parents(),
+    limits_of(list.categories, list.terms),
     homes,
-    deductible: list.deductible.map(amount => cents(amount)) else 0,
-  }
+    list.deductible.map(amount => cents(amount)) else 0,
+  )
 
   Payout.of(policy, items)
 }
@@ -99,6 +171,77 @@ fn payout_of(list: Inventory, item_terms: [ItemTerms]) -> Payout {
 pub proof fn rooms_are_ignored(before: Inventory, after: Inventory) {
   require differs_only_in_rooms(before, after)
   claim Estimate.of(before).coverage == Estimate.of(after).coverage
+  claim Estimate.of(before).payout == Estimate.of(after).payout
+
+  prove filed_items(before) == filed_items(after)
+}
+
+// Entering, updating or taking off a receipt changes no figure in either view, nor Payable now.
+pub proof fn receipts_come_later(before: Inventory, after: Inventory, id: ItemId) {
+  require differs_only_in_receipt(before, after, id)
+  claim Estimate.of(before).coverage == Estimate.of(after).coverage
+  claim Estimate.of(before).place_losses == Estimate.of(after).place_losses
+  claim Estimate.of(before).payout.payable_now() == Estimate.of(after).payout.payable_now()
+
+  prove filed_items(before) == filed_items(after)
+  prove before.items.map(item => before.places.position(item.place))
+    == after.items.map(item => after.places.position(item.place))
+}
+
+// Giving an item a receipt never lowers what's paid, whatever other receipts there are.
+pub proof fn receipts_only_add(
+  before: Inventory,
+  after: Inventory,
+  id: ItemId,
+  earlier: Payout,
+  later: Payout,
+) {
+  require differs_only_in_receipt(before, after, id)
+  require every item in before.items { item.id != id or item.receipt is none }
+  require earlier == Estimate.of(before).payout, later == Estimate.of(after).payout
+  claim earlier.with_receipts.paid <= later.with_receipts.paid
+
+  prove filed_items(before) == filed_items(after)
+  prove earlier.policy == later.policy
+  prove every at in 0..before.items.size {
+    earlier.items[at].with_receipt.is_at_most(later.items[at].with_receipt)
+  }
+
+  earlier.policy.more_never_pays_less(
+    earlier.items.map(item => item.with_receipt),
+    later.items.map(item => item.with_receipt),
+    earlier.with_receipts,
+    later.with_receipts,
+  )
+}
+
+// The three figures never come to more than would be payable now if everything had been new.
+pub proof fn never_more_than_new(
+  list: Inventory,
+  all_new: Inventory,
+  real: Payout,
+  as_new: Payout,
+) {
+  require differs_only_in_items(list, all_new), list.items.size == all_new.items.size
+  require every at, item in list.items {
+    all_new.items[at].category == item.category
+      and all_new.items[at].details.facts == Facts { ..item.details.facts, age: 0 }
+  }
+
+  require real == Estimate.of(list).payout, as_new == Estimate.of(all_new).payout
+  claim real.payable_now() + real.due_on_receipts() + real.still_held_back() <= as_new.payable_now()
+
+  prove real.policy == as_new.policy
+  prove every at in 0..list.items.size {
+    real.items[at].all_replaced.is_at_most(as_new.items[at].without_receipt)
+  }
+
+  real.policy.more_never_pays_less(
+    real.items.map(item => item.all_replaced),
+    as_new.items.map(item => item.without_receipt),
+    real.all_replaced,
+    as_new.without_receipts,
+  )
 }
 
 // Editing one item, or giving it a category, changes no other item's figures.
@@ -145,6 +288,13 @@ fn cover(categories: Outline, terms: Map<HeadingId, Terms>, filed: [Filed]) -> C
   }
 
   claim every category in result.categories { category.allowed <= category.before_limit }
+  claim is_rolled_up(
+    result.categories,
+    categories.parents(),
+    limits_of(categories, terms),
+    homes_of(filed, categories),
+    estimates_of(result.items),
+  )
 
   // No category is allowed more than its limit.
   claim every at, category in categories.headings {
@@ -182,6 +332,15 @@ fn homes_of(filed: [Filed], categories: Outline) -> List<Size> {
 }
 
 fn limits_of(categories: Outline, terms: Map<HeadingId, Terms>) -> List<Cents?> {
+  claim result.size == categories.headings.size
+  claim every at, category in categories.headings {
+    if terms.get(category.id)?.limit is some(limit) {
+      result[at] is some(most) and most == limit.units
+    } else {
+      result[at] is none
+    }
+  }
+
   categories.headings.map(category => terms.get(category.id)?.limit.map(limit => cents(limit)))
 }
 

@@ -129,9 +129,9 @@ fn allowance(yearly: money.Percent, most: money.Percent?) -> Text {
 pub fn payout_figures(estimate: Estimate) -> List<(Text, Cents)> {
   [
     ("Deductible", estimate.payout.policy.deductible),
-    ("Payable now", estimate.payout.payable_now),
-    ("Due on receipts", estimate.payout.due_on_receipts),
-    ("Still held back", estimate.payout.still_held_back),
+    ("Payable now", estimate.payout.payable_now()),
+    ("Due on receipts", estimate.payout.due_on_receipts()),
+    ("Still held back", estimate.payout.still_held_back()),
   ]
 }
 

@@ -99,6 +99,12 @@ pub spec fn differs_only_in_item(before: Inventory, after: Inventory, id: ItemId
     and every at, item in before.items { item.id == id or after.items[at] == item }
 }
 
+pub spec fn differs_only_in_receipt(before: Inventory, after: Inventory, id: ItemId) -> Bool {
+  differs_only_in_item(before, after, id) and every at, item in before.items {
+    after.items[at] == Item { ..item, receipt: after.items[at].receipt }
+  }
+}
+
 pub fn Inventory.new() -> Inventory {
   Inventory { places: Outline.new("Home"), categories: Outline.new("Whole policy") }
 }
@@ -148,8 +154,7 @@ pub fn Inventory.set_details(edit self, id: ItemId, take details: Details) {
 
 pub fn Inventory.set_receipt(edit self, id: ItemId, take receipt: Receipt?) {
   require count_replaced(receipt) <= @item(id).details.facts.quantity
-  claim differs_only_in_item(old self, self, id)
-  claim @item(id) == Item { ..(old self).item(id), receipt }
+  claim differs_only_in_receipt(old self, self, id) and @item(id).receipt == receipt
 
   @items[@position(id)].receipt = receipt
 }

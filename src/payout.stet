@@ -1,44 +1,123 @@
 // What the insurer pays, now and as things are replaced.
 import ./money { Cents }
 import ./replacement { Stages }
-import ./totals { Subtotal }
+import ./totals { Subtotal, is_rolled_up }
 
 // What stands between the items and the payment. `parents` and `limits` have an entry for each
 // category, and `homes` has the position of each item's category.
-pub data Policy { parents: List<Size>, limits: List<Cents?>, homes: List<Size>, deductible: Cents }
+pub type Policy {
+  pub readonly parents: List<Size>,
+  pub readonly limits: List<Cents?>,
+  pub readonly homes: List<Size>,
+  pub readonly deductible: Cents,
+}
+  claim every at in 1..@parents.size { @parents[at] < at }
+  claim every home in @homes { home < @parents.size }
 
-// What's paid if the items count as this. The deductible comes off once, and what the limits cut
-// off counts toward it.
-fn Policy.payment(self, items: [Subtotal]) -> Cents {
+pub fn Policy.new(
+  take parents: List<Size>,
+  take limits: List<Cents?>,
+  take homes: List<Size>,
+  deductible: Cents,
+) -> Policy {
+  proved require every at in 1..parents.size { parents[at] < at }
+  proved require every home in homes { home < parents.size }
+
+  Policy { parents, limits, homes, deductible }
+}
+
+// What each category allows, and what's paid in the end.
+pub data Settlement { categories: List<Subtotal>, paid: Cents }
+
+// Whether that's the settlement if the items count as this. The deductible comes off once, and what
+// the limits cut off counts toward it.
+pub spec fn Policy.settles(self, items: [Subtotal], settled: Settlement) -> Bool {
+  after_deductible = items.sum(item => item.before_limit) - @deductible
+  is_rolled_up(settled.categories, @parents, @limits, @homes, items.map(item => item.allowed))
+    and settled.categories.first() is some(top)
+    and settled.paid == max(0, min(top.allowed, after_deductible))
+}
+
+fn Policy.settle(self, items: [Subtotal]) -> Settlement {
+  claim @settles(items, result)
+
   own = totals.by_heading(@parents.size, @homes, items.map(item => item.allowed))
-  allowed = totals.roll_up(@parents, own, @limits)[0].allowed
-  max(min(allowed, items.sum(item => item.before_limit) - @deductible), 0)
+  categories = totals.roll_up(@parents, own, @limits)
+  after_deductible = items.sum(item => item.before_limit) - @deductible
+  Settlement { paid: max(min(categories[0].allowed, after_deductible), 0), categories }
 }
 
-pub data Payout {
-  policy: Policy,
-  items: List<Stages>,
-  payable_now: Cents,
-  due_on_receipts: Cents,
-  still_held_back: Cents,
+pub proof fn Policy.more_never_pays_less(
+  self,
+  less: [Subtotal],
+  more: [Subtotal],
+  lower: Settlement,
+  higher: Settlement,
+) {
+  require less.size == more.size, every at in 0..less.size { less[at].is_at_most(more[at]) }
+  require @settles(less, lower), @settles(more, higher)
+  claim lower.paid <= higher.paid
+
+  totals.more_never_allows_less(
+    @parents,
+    @limits,
+    @homes,
+    less.map(item => item.allowed),
+    more.map(item => item.allowed),
+    lower.categories,
+    higher.categories,
+    0,
+  )
 }
+
+pub type Payout {
+  pub readonly policy: Policy,
+  pub readonly items: List<Stages>,
+  pub readonly without_receipts: Settlement,
+  pub readonly with_receipts: Settlement,
+  pub readonly all_replaced: Settlement,
+}
+  claim @policy.settles(@items.map(item => item.without_receipt), @without_receipts)
+  claim @policy.settles(@items.map(item => item.with_receipt), @with_receipts)
+  claim @policy.settles(@items.map(item => item.all_replaced), @all_replaced)
+
+  // Neither the receipts nor replacing the rest lowers what's paid.
+  claim every item in @items { item.never_falls() }
+  claim 0 <= @without_receipts.paid <= @with_receipts.paid <= @all_replaced.paid
 
 pub fn Payout.of(take policy: Policy, take items: List<Stages>) -> Payout {
-  now = policy.payment(items.map(item => item.without_receipt))
-  with_receipts = policy.payment(items.map(item => item.with_receipt))
-  in_the_end = policy.payment(items.map(item => item.all_replaced))
-  Payout {
-    policy,
-    items,
-    payable_now: now,
-    due_on_receipts: with_receipts - now,
-    still_held_back: in_the_end - with_receipts,
-  }
+  proved require every item in items { item.never_falls() }
+  claim result.policy == policy and result.items == items
+
+  now = items.map(item => item.without_receipt)
+  so_far = items.map(item => item.with_receipt)
+  in_the_end = items.map(item => item.all_replaced)
+  without_receipts = policy.settle(now)
+  with_receipts = policy.settle(so_far)
+  all_replaced = policy.settle(in_the_end)
+  proof policy.more_never_pays_less(now, so_far, without_receipts, with_receipts)
+  proof policy.more_never_pays_less(so_far, in_the_end, with_receipts, all_replaced)
+  Payout { policy, items, without_receipts, with_receipts, all_replaced }
 }
+
+pub fn Payout.payable_now(self) -> Cents { @without_receipts.paid }
+pub fn Payout.due_on_receipts(self) -> Cents { @with_receipts.paid - @without_receipts.paid }
+pub fn Payout.still_held_back(self) -> Cents { @all_replaced.paid - @with_receipts.paid }
 
 // How much more is paid if just the item at this position has its remaining articles replaced.
 pub fn Payout.gain_from(self, at: Size) -> Cents {
+  claim 0 <= result <= @still_held_back()
+
   var counted = @items.map(item => item.with_receipt)
+  spec so_far = counted
   counted[at] = @items[at].all_replaced
-  @policy.payment(counted) - (@payable_now + @due_on_receipts)
+  with_it = @policy.settle(counted)
+  proof @policy.more_never_pays_less(so_far, counted, @with_receipts, with_it)
+  proof @policy.more_never_pays_less(
+    counted,
+    @items.map(item => item.all_replaced),
+    with_it,
+    @all_replaced,
+  )
+  with_it.paid - @with_receipts.paid
 }

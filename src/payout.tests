@@ -184,5 +184,6 @@ test "what's still to buy can come to more than can be typed" {
 test "the three figures agree with a slow model" (steps: Steps, is_replacing: Bool) {
   list = if is_replacing { model.replacing_after(steps) } else { model.household_after(steps) }
   paid = Estimate.of(list).payout
-  expect model.three_figures(list) == [paid.payable_now, paid.due_on_receipts, paid.still_held_back]
+  expect model.three_figures(list)
+    == [paid.payable_now(), paid.due_on_receipts(), paid.still_held_back()]
 }

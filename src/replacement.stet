@@ -17,13 +17,75 @@ pub data Stages {
   all_replaced: Subtotal,
 }
 
+pub spec fn Stages.never_falls(self) -> Bool {
+  @without_receipt.is_at_most(@with_receipt) and @with_receipt.is_at_most(@all_replaced)
+}
+
+// Whether an item counts as this, once `count` of its articles have been replaced for `spent`. This
+// is for the claims, and is kept apart from the code so that one slip can't change both.
+spec fn counts_as(
+  counted: Subtotal,
+  facts: Facts,
+  terms: ItemTerms,
+  count: Quantity,
+  spent: Int,
+) -> Bool {
+  own = value(Facts { ..facts, quantity: count }, terms)
+  replaced = if spent > own.cost_new {
+    own.cost_new
+  } else if spent < own.loss {
+    own.loss
+  } else {
+    spent
+  }
+
+  rest = value(facts, terms).loss - own.loss
+  counted.before_limit == replaced + rest
+    and counted.allowed
+      == if terms.item_limit is some(limit) {
+        min(replaced, limit.units * count) + min(rest, limit.units * (facts.quantity - count))
+      } else {
+        replaced + rest
+      }
+}
+
+spec fn spent_in_the_end(facts: Facts, receipt: Receipt?) -> Int {
+  remaining = facts.quantity - (receipt?.replaced else 0)
+  (receipt?.spent.units else 0) + remaining * (facts.price?.units else 0)
+}
+
 pub fn stages(facts: Facts, terms: ItemTerms, receipt: Receipt?) -> Stages {
   require count_replaced(receipt) <= facts.quantity
+  claim result.without_receipt.before_limit == value(facts, terms).loss
+  claim result.without_receipt.allowed == value(facts, terms).estimate
+  claim if receipt is none { result.with_receipt == result.without_receipt }
+
+  claim if terms.pays_replacement == true {
+    counts_as(result.all_replaced, facts, terms, facts.quantity, spent_in_the_end(facts, receipt))
+      and if receipt is some(kept) {
+        counts_as(result.with_receipt, facts, terms, kept.replaced, kept.spent.units)
+      }
+  } else {
+    result.with_receipt == result.without_receipt and result.all_replaced == result.without_receipt
+  }
+
+  // Replacing never makes a thing count as less, or as more than it costs new or its limit allows.
+  claim result.never_falls()
+  claim result.all_replaced.allowed
+    <= result.all_replaced.before_limit
+    <= value(facts, terms).cost_new
+  claim if terms.item_limit is some(limit) {
+    result.all_replaced.allowed <= limit.units * facts.quantity
+  }
 
   lost = value(facts, terms)
   without_receipt = Subtotal { before_limit: lost.loss, allowed: lost.estimate }
   if not terms.is_replacement_paid() {
     return Stages { without_receipt, with_receipt: without_receipt, all_replaced: without_receipt }
+  }
+
+  proof if receipt is some(kept) and terms.item_limit is some(limit) {
+    valuation.parts_meet_limit_alike(facts, terms, kept.replaced, limit.units)
   }
 
   spent = if receipt is some(kept) { cents(kept.spent) } else { 0 }

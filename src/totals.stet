@@ -7,6 +7,10 @@ pub data Subtotal {
   allowed: Cents,
 }
 
+pub spec fn Subtotal.is_at_most(self, other: Subtotal) -> Bool {
+  @before_limit <= other.before_limit and @allowed <= other.allowed
+}
+
 pub fn Subtotal.over_limit(self) -> Cents { @before_limit - @allowed }
 
 // Returns the total for each of `count` headings, of the amounts that are directly under it.
@@ -82,6 +86,47 @@ pub fn roll_up(parents: [Size], own: [Cents], limits: [Cents?]) -> List<Subtotal
   }
 
   subtotals
+}
+
+// Whether these are the subtotals of these amounts, with inner limits applied before outer ones.
+pub spec fn is_rolled_up(
+  subtotals: [Subtotal],
+  parents: [Size],
+  limits: [Cents?],
+  homes: [Size],
+  amounts: [Cents],
+) -> Bool {
+  subtotals.size == parents.size == limits.size and every at in 0..subtotals.size {
+    subtotals[at].allowed == held_to(
+      directly_under(at, homes, amounts) + passed_up(at, parents, subtotals, 1),
+      limits[at],
+    )
+  }
+}
+
+// Raising amounts never lowers what's allowed under a heading, from position `first` on.
+pub proof fn more_never_allows_less(
+  parents: [Size],
+  limits: [Cents?],
+  homes: [Size],
+  less: [Cents],
+  more: [Cents],
+  lower: [Subtotal],
+  higher: [Subtotal],
+  first: Size,
+) {
+  require every at in 1..parents.size { parents[at] < at }
+  require less.size == more.size, every at in 0..less.size { less[at] <= more[at] }
+  require is_rolled_up(lower, parents, limits, homes, less)
+  require is_rolled_up(higher, parents, limits, homes, more)
+  decreases parents.size - first
+  claim every at in first..parents.size { lower[at].allowed <= higher[at].allowed }
+
+  if first < parents.size {
+    more_never_allows_less(parents, limits, homes, less, more, lower, higher, first + 1)
+    prove directly_under(first, homes, less) <= directly_under(first, homes, more)
+    prove passed_up(first, parents, lower, 1) <= passed_up(first, parents, higher, 1)
+  }
 }
 
 // Returns each heading's total with all that's inside it, when there are no limits.

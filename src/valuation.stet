@@ -120,3 +120,29 @@ pub fn value(facts: Facts, terms: ItemTerms) -> Valuation {
   limit = terms.item_limit else return Valuation { cost_new, loss, estimate: loss }
   Valuation { cost_new, loss, estimate: min(loss, cents(limit) * facts.quantity) }
 }
+
+// However the cents are rounded, some of an item's articles aren't over a limit while the others
+// are under it. So holding each part to the limit on its own takes nothing more off.
+pub proof fn parts_meet_limit_alike(facts: Facts, terms: ItemTerms, count: Quantity, limit: Int) {
+  require count <= facts.quantity
+
+  spec part = value(Facts { ..facts, quantity: count }, terms).loss
+  spec rest = value(facts, terms).loss - part
+  claim (part >= limit * count and rest >= limit * (facts.quantity - count))
+    or (part <= limit * count and rest <= limit * (facts.quantity - count))
+
+  spec each = (facts.price?.units else 0) * (120_000 - twelfths_off(facts, terms))
+  rounded_alike(each, count, facts.quantity, part, part + rest, limit)
+}
+
+// `each` is one article's exact loss, in 120,000ths of a cent.
+proof fn rounded_alike(each: Int, count: Int, quantity: Int, part: Int, whole: Int, limit: Int) {
+  require 0 <= count <= quantity
+  require -60_000 < part * 120_000 - each * count <= 60_000
+  require -60_000 < whole * 120_000 - each * quantity <= 60_000
+  claim if each >= limit * 120_000 {
+    part >= limit * count and whole - part >= limit * (quantity - count)
+  } else {
+    part <= limit * count and whole - part <= limit * (quantity - count)
+  }
+}

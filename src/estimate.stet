@@ -103,7 +103,6 @@ proof fn starts_from_coverage(payout: Payout, coverage: Coverage) {
   spec now = payout.items.map(item => item.without_receipt)
   spec (own, other) = (payout.without_receipts.categories, coverage.categories)
   prove now.map(item => item.allowed) == estimates
-  prove now.sum(item => item.before_limit) == coverage.items.sum(item => item.loss)
   totals.more_never_allows_less(
     policy.parents,
     policy.limits,

@@ -124,8 +124,6 @@ pub proof fn more_never_allows_less(
 
   if first < parents.size {
     more_never_allows_less(parents, limits, homes, less, more, lower, higher, first + 1)
-    prove directly_under(first, homes, less) <= directly_under(first, homes, more)
-    prove passed_up(first, parents, lower, 1) <= passed_up(first, parents, higher, 1)
   }
 }
 

@@ -40,6 +40,7 @@
 - An item's working shows its receipt, and says if its category doesn't pay replacement. Where it
   does and articles remain, the screen also says how much more buying just those would bring, after
   every limit and the deductible. A long note on a receipt is cut short there, and is whole on the page.
+- The advice for newcomers isn't shown while an item with a receipt is selected, to leave it room.
 - The saved estimate gives the deductible, the three figures and the receipts once there's a
   deductible (even of 0), a category that pays replacement (even an empty one) or a receipt. Until
   then the page says that no deductible was taken off, and the spreadsheet has no receipt columns.

@@ -3,7 +3,8 @@
 A full-screen terminal program for listing what was lost in a house fire. List your belongings by
 walking through the rooms, cupboards and drawers, then sort the same items under the categories and
 limits of your policy. It applies your allowances for age, points out things that two relatives may
-both have listed, shows where a limit bites, and saves an itemized claim estimate.
+both have listed, shows where a limit bites and what the insurer pays, and saves an itemized claim
+estimate.
 
 ```
  Total loss 3,780.00   Over limits 400.00   Claim estimate 3,380.00
@@ -55,6 +56,39 @@ number, and names that copy on the screen.
 4. Each category adds up its own items and what its inner categories allow, and holds that to its
    limit. What the top one allows is the **claim estimate**.
 
+## What the insurer pays
+
+In the policy view, press `e` on the top line to enter the **deductible**. Any category's form says
+whether it **pays replacement**, which is to pay back the allowance for age once you replace a thing.
+A blank follows the category around it, and on the top line it means no.
+
+Press `R` on an item to enter its one receipt, and again to update it as you buy more: what you've
+spent in all, how many you've replaced, and a note. Blank the whole form to take it off.
+
+1. Where replacement is paid, the replaced articles count at what you spent, but at no more than their
+   cost new, and no less than the loss of an item of that many. **Articles on one receipt are taken to
+   have cost the same each,** so a cheap one and a dear one average out. The other articles keep the
+   rest of the item's loss. In any other category, a receipt is kept but adds nothing.
+2. Each of those two parts is held to the limit per item on its own, and then the categories' limits
+   apply as above.
+3. The deductible comes off once, and what the limits cut off counts toward it. So the payment is the
+   lower of what the limits allow and the total before any limit less the deductible, and is never
+   below 0.00.
+
+Press `P` for the deductible and three figures:
+
+- **Payable now** is the payment with no receipt counted.
+- **Due on receipts** is how much more it is with them.
+- **Still held back** is how much more again it would be if every article not yet replaced were bought
+  at its price new and added to its item's receipt.
+
+The selected item's working says how much more you'd be paid by buying just its remaining articles in
+that way. Items share their categories' limits and the deductible, so those amounts needn't add up to
+Still held back.
+
+Once there's a deductible, a category that pays replacement or a receipt, `estimate.txt` has those
+figures and each receipt, and `estimate.csv` ends with the columns Replaced, Spent and Receipt note.
+
 ## What's proved
 
 The figures:
@@ -68,11 +102,26 @@ The figures:
 - Each category's limit is applied to what its inner limits let through, and no category is allowed
   more than its limit. The claim estimate and the amounts over the limits add up to the total loss.
 - Moving an item or a place to another room, or adding, renaming or removing a place, changes no
-  item's estimate and no category's figures.
-- Editing an item, or giving it a place or a category, leaves the other items and their figures as
-  they were.
+  item's estimate, no category's figures and nothing about what's paid.
+- Editing an item, or giving it a place or a category, leaves the other items, their losses and
+  their estimates as they were.
 - The figures, the possible duplicates and the rows that the screen is drawn from are always those of
   the current list, even after an undo. Drawing them is only tested.
+
+What's paid:
+
+- The three figures are worked out exactly as "What the insurer pays" says, from each item's own
+  receipt and its own category's terms, and none is below 0.00. Which label each gets, on the screen
+  and on the page, is only tested.
+- Entering, updating or taking off a receipt changes no loss, no estimate and not Payable now. With a
+  receipt for an item, you're never paid less than with none for it. An update can bring less than the
+  receipt did before, as NOTES.md explains.
+- With the receipts, or with everything replaced, no item counts as more than its limit per item times
+  its quantity, and no category is allowed more than its limit. The three figures never come to more
+  than would be payable now if everything had been new.
+- No receipt is for more articles than its item has. Editing or moving an item leaves its receipt as
+  it was.
+- What replacing one item would bring is from 0.00 to Still held back. The amount itself is only tested.
 
 Removing:
 
@@ -115,6 +164,8 @@ reads back with all that was entered is only tested.
 - On drawn lists, a slow model checks the subtotal of each room and category, the amounts in each row
   of both views and in the working below them, and the amounts that are worked out for `estimate.txt`
   and `estimate.csv`. The tests also check that each item appears there once.
+- The model also checks the three figures, each receipt's working, and what replacing an item would
+  bring. A list from before receipts is tested to give the very same page and spreadsheet.
 - The whole program is run on drawn commands, to check that `inventory.json` holds the current list
   after each one, and that `s` writes the estimate of that list. It's also run while something else
   replaces or removes that file, to check that no version is lost, and while the estimate's files are
@@ -127,4 +178,5 @@ reads back with all that was entered is only tested.
 
 ## What's checked at run time
 
-A list that's read from a file is refused if an item is in it twice, or has no place or category.
+A list that's read from a file is refused if an item is in it twice, has no place or category, or has
+a receipt for more articles than it has.

@@ -58,7 +58,9 @@ fn App.move(edit self, entry: Entry, side: Side, target: HeadingId) {
   // So by `estimate.rooms_are_ignored`, a move between rooms changes no estimate.
   claim if side is :rooms { differs_only_in_rooms(old @list, @list) }
   claim if entry is :item(id) {
-    differs_only_in_item(old @list, @list, id) and @list.item(id).heading(side) == target
+    differs_only_in_item(old @list, @list, id)
+      and @list.item(id).heading(side) == target
+      and @list.item(id).receipt == (old @list).item(id).receipt
   }
 
   name = Text(entry.name(@list, @side))

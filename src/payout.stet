@@ -101,8 +101,18 @@ pub fn Payout.of(take policy: Policy, take items: List<Stages>) -> Payout {
 }
 
 pub fn Payout.payable_now(self) -> Cents { @without_receipts.paid }
-pub fn Payout.due_on_receipts(self) -> Cents { @with_receipts.paid - @without_receipts.paid }
-pub fn Payout.still_held_back(self) -> Cents { @all_replaced.paid - @with_receipts.paid }
+
+pub fn Payout.due_on_receipts(self) -> Cents {
+  claim result >= 0 and @payable_now() + result == @with_receipts.paid
+
+  @with_receipts.paid - @without_receipts.paid
+}
+
+pub fn Payout.still_held_back(self) -> Cents {
+  claim result >= 0 and @payable_now() + @due_on_receipts() + result == @all_replaced.paid
+
+  @all_replaced.paid - @with_receipts.paid
+}
 
 // How much more is paid if just the item at this position has its remaining articles replaced.
 pub fn Payout.gain_from(self, at: Size) -> Cents {

@@ -1,15 +1,16 @@
 # Notes
 
 ## Open questions
-- Should updating a receipt ever bring less than it did before? Its articles are taken to have cost the
-  same each, so a bargain pulls down one that was bought earlier. Take two rings at 2,000, each a loss
-  of 1,000. One replaced for 2,000 makes them count as 3,000, and both for 2,500 in all as 2,500. For
-  now that stands, and rule 9 compares a receipt with having none for that item.
+- May `M` change Still held back? Articles that move no longer average out with the old item's receipt.
+  Take six chairs at 100, each a loss of 80, with four replaced for 300. Still held back is 20.00, and
+  would be 40.00 once two had moved. A limit per item can make it fall instead. Rule 2 forbids both,
+  so for now such a count is refused. That only happens with a receipt for less than the price new.
+  Receipts that are entered after the move are each for their own item, and aren't averaged together.
 
 ## Rules that must always hold
 1. Each thing we list counts once, and both views show the same total loss, to the cent.
-2. Moving a thing to another room never changes what it's worth, what we can claim, or what we're
-   paid, now or as we replace things.
+2. Moving a thing, or some of its articles, to another room never changes what it's worth, what we can
+   claim, or what we're paid, now or as we replace things.
 3. Inner limits apply before outer ones. No category is allowed more than its limit, and every cent
    that a limit takes off is shown.
 4. An allowance for age never makes a thing worth less than nothing, or more than it costs new.
@@ -18,8 +19,11 @@
    read is never written over.
 7. What we wrote into a saved estimate is never lost by saving it again.
 8. Any "Keep both" can be taken back while both items are listed, and doing so removes nothing.
-9. A receipt never lowers what we're paid, and never changes Payable now.
+9. A receipt never lowers what we're paid, compared with none for that item, and never changes Payable
+   now.
 10. Receipts never get us past a limit, or more than we'd be paid if everything had been new.
+11. Moving some of an item's articles gains or loses none: the two counts add up to the old one.
+12. One undo puts the list back just as it was before that move.
 
 ## Other rules
 - An amount has two decimal places and no currency, and is at most 999,999,999.99. A comma can only
@@ -34,6 +38,7 @@
 - A receipt's blank count is stored as the item's quantity, so it stays as it is if that's raised
   later. Spent can be 0. A count or a note with nothing spent is refused, and so is a quantity below
   the count. Taking a receipt off doesn't ask first, and can be undone.
+- An updated receipt may bring less than it did before, since its articles average out.
 - An item with no price has a cost new of 0.00, so its receipt adds nothing until it has one.
 - The review of duplicates, the kept pairs and any question that would remove an item say if it has a
   receipt.
@@ -59,6 +64,15 @@
   row's whole working. To make room, the room view leaves out Listed by, then Age, then Cost new, and
   the policy view Limit, then Over, then Loss. In a window of any size, an amount in the table is
   shown whole or not at all.
+- `M` refuses a blank, a count outside 1 to the quantity, and one that would leave fewer articles than
+  the receipt has replaced, unless they all move. Choosing the place that the item is in says so.
+- The articles that move become an item that's listed after the others, and is selected. The two are
+  never joined again, but by undo. They count as a "Keep both" pair, and each "Keep both" of the old
+  item is copied to the new one. Each of those pairs is reopened on its own.
+- The two items' losses add up to the old one's to the cent, whatever the allowances are later changed
+  to. So either can be a cent from what it would be if it were typed in afresh. Editing an item's
+  price, age, count or own allowance rounds it on its own again.
+- Undoing such a move asks first, and says which item the articles go back to.
 - Removing a place or a category keeps what was inside it, which goes to the one around it.
 - Undo goes back 50 changes, within one sitting. An undo or a redo asks first if it would take an
   item off the list. Any other goes ahead, even if it takes back a place or a category, and says

@@ -85,7 +85,7 @@ fn App.act_on(edit self, purpose: Purpose, filled: Form) {
   // An item's form changes that item alone, to what was typed.
   claim if succeeds and purpose is :item(id) {
     differs_only_in_item(old @list, @list, id)
-      and @list.item(id).details == filled.details()
+      and @list.item(id).details == filled.edited((old @list).item(id).details)
       and @list.item(id).receipt == (old @list).item(id).receipt
   }
 
@@ -113,7 +113,7 @@ fn App.act_on(edit self, purpose: Purpose, filled: Form) {
       :item(id)
     })
     :item(id) => @change("editing {filled.name()}", (edit list) => {
-      details = filled.details()
+      details = filled.edited(list.item(id).details)
       if details.facts.quantity < count_replaced(list.item(id).receipt) {
         fail Mistake { field: :quantity }
       }

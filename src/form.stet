@@ -135,6 +135,13 @@ pub fn Form.details(self) -> Details {
   }
 }
 
+// Articles that were split off keep their odd cent, until one of their figures is changed.
+pub fn Form.edited(self, earlier: Details) -> Details {
+  typed = @details()
+  is_same = typed.facts == Facts { ..earlier.facts, split_after: none }
+  if is_same { Details { ..typed, facts: earlier.facts } } else { typed }
+}
+
 // Reads the receipt for an item of this many articles. A wholly blank form is no receipt.
 pub fn Form.receipt(self, quantity: Quantity) -> Receipt? {
   if @inputs.all(input => @text(input.field).is_empty()) { return none }

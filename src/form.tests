@@ -15,10 +15,19 @@ test "a form that's sent untouched changes no figure" (
   deductible: money.Amount?,
 ) {
   details = Details { name: "Lamp", listed_by: "Ann", note: "Brass", facts }
-  expect for_item("Edit", details).details() == details
+  expect for_item("Edit", details).edited(details) == details
   expect for_category("Edit", "Art", terms).terms() == terms
   policy = for_policy("Edit", "Policy", terms, deductible)
   expect policy.terms() == terms and policy.deductible() == deductible
+}
+
+test "articles that were split off are rounded on their own once a figure is changed" {
+  facts = Facts { price: 100, age: 7, quantity: 2, split_after: 4 }
+  chairs = Details { name: "Chair", facts }
+  form = for_item("Edit", chairs)
+  expect form.typed(each(Field.name, :note, :listed_by), "Oak").edited(chairs).facts == facts
+  changed = form.typed(each(Field.price, :age, :quantity, :own_allowance), "5")
+  expect changed.edited(chairs) == changed.details() and changed.details().facts.split_after is none
 }
 
 test "spaces are tidied" {

@@ -40,13 +40,19 @@ pub fn applied_in(list: Inventory, inner: HeadingId) -> Applied {
 
 pub data Worth { cost_new: Cents, loss: Cents, estimate: Cents, terms: Applied }
 
+fn loss_of(count: Int, facts: Facts, terms: Applied) -> Cents {
+  cost_new = Cents(facts.price?.units else 0) * count
+  off = cost_new * min(terms.yearly * (facts.age else 0), terms.most * 12)
+  cost_new - off / 120_000 - if off % 120_000 > 60_000 { 1 } else { 0 }
+}
+
 pub fn worth(list: Inventory, item: Item) -> Worth {
   facts = item.details.facts
   var terms = applied_in(list, item.category)
   if facts.yearly_allowance is some(percent) { terms.yearly = percent.units }
   cost_new = Cents(facts.price.map(price => price.units) else 0) * facts.quantity
-  off = cost_new * min(terms.yearly * (facts.age else 0), terms.most * 12)
-  loss = cost_new - off / 120_000 - if off % 120_000 > 60_000 { 1 } else { 0 }
+  earlier = facts.split_after else 0
+  loss = loss_of(earlier + facts.quantity, facts, terms) - loss_of(earlier, facts, terms)
   estimate = if terms.item_limit is some(limit) { min(loss, limit * facts.quantity) } else { loss }
   Worth { cost_new, loss, estimate, terms }
 }

@@ -13,6 +13,20 @@ pub data Facts is Json {
   age: Months? = none,
   // This takes the place of its category's yearly allowance.
   yearly_allowance: Percent? = none,
+  // If these articles were split off an item, how many of the first item's come before them. The
+  // rounding carries on from those, so that the parts add up to the whole on any terms.
+  split_after: Quantity? = none,
+} where (split_after else 0) + quantity <= 999_999
+
+// Returns the articles that stay, and then the `count` that are split off.
+pub fn Facts.split(self, count: Quantity) -> (Facts, Facts) {
+  require count < @quantity
+
+  staying = @quantity - count
+  (
+    Facts { ..self, quantity: staying },
+    Facts { ..self, quantity: count, split_after: (@split_after else 0) + staying },
+  )
 }
 
 // What the policy says about each item in a category. A blank is none.
@@ -87,6 +101,14 @@ spec fn twelfths_off(facts: Facts, terms: ItemTerms) -> Int {
   min(yearly * (facts.age else 0), most * 12)
 }
 
+// The loss of this many such articles, to the nearest cent. This is for the claims too.
+spec fn loss_of_first(count: Int, facts: Facts, terms: ItemTerms) -> Int {
+  ((facts.price?.units else 0) * (120_000 - twelfths_off(facts, terms)) * count + 60_000) / 120_000
+}
+
+// This rounds to the nearest cent, and half a cent goes to the family.
+fn rounded(shares: Cents) -> Cents { (shares + whole_share / 2) / whole_share }
+
 pub fn value(facts: Facts, terms: ItemTerms) -> Valuation {
   claim result.cost_new == if facts.price is some(price) { price.units * facts.quantity } else { 0 }
 
@@ -95,16 +117,24 @@ pub fn value(facts: Facts, terms: ItemTerms) -> Valuation {
   claim 0 <= result.loss <= result.cost_new
   claim if facts.age is none or facts.age == 0 { result.loss == result.cost_new }
 
-  // No more comes off than the policy's most, give or take half a cent.
+  // No more comes off than the policy's most, give or take half a cent, or a cent after a split.
   claim if terms.max_allowance is some(most) {
-    (result.cost_new - result.loss) * 10_000 < result.cost_new * most.units + 5_000
+    (result.cost_new - result.loss) * 10_000
+      < result.cost_new * most.units + if facts.split_after is none { 5_000 } else { 10_000 }
   }
 
   // The allowance builds up by the month, and the loss is the nearest cent, rounding half a cent
   // up.
-  claim -60_000
-    < result.loss * 120_000 - result.cost_new * (120_000 - twelfths_off(facts, terms))
-    <= 60_000
+  claim if facts.split_after is none {
+    -60_000
+      < result.loss * 120_000 - result.cost_new * (120_000 - twelfths_off(facts, terms))
+      <= 60_000
+  }
+
+  // Articles that were split off have what they add to the loss of those before them.
+  claim result.loss
+    == loss_of_first((facts.split_after else 0) + facts.quantity, facts, terms)
+      - loss_of_first(facts.split_after else 0, facts, terms)
 
   claim result.estimate
     == if terms.item_limit is some(limit) {
@@ -113,10 +143,11 @@ pub fn value(facts: Facts, terms: ItemTerms) -> Valuation {
       result.loss
     }
 
-  cost_new = if facts.price is some(price) { cents(price) * facts.quantity } else { 0 }
-
-  // This rounds to the nearest cent, and half a cent goes to the family.
-  loss = (cost_new * (whole_share - share_for_age(facts, terms)) + whole_share / 2) / whole_share
+  price = if facts.price is some(amount) { cents(amount) } else { 0 }
+  cost_new = price * facts.quantity
+  each = price * (whole_share - share_for_age(facts, terms))
+  before = facts.split_after else 0
+  loss = rounded(each * (before + facts.quantity)) - rounded(each * before)
   limit = terms.item_limit else return Valuation { cost_new, loss, estimate: loss }
   Valuation { cost_new, loss, estimate: min(loss, cents(limit) * facts.quantity) }
 }

@@ -49,7 +49,31 @@ test "a blank term comes from the category around it" {
 
 test "a thing is never worth more for being older" (facts: Facts, terms: ItemTerms, age: Months) {
   younger = facts.age else return
+
+  // An odd cent can pass between the parts of an item that was split.
+  odd_cent = if facts.split_after is none { 0 } else { 1 }
   if younger <= age {
-    expect value(Facts { ..facts, age }, terms).estimate <= value(facts, terms).estimate
+    expect value(Facts { ..facts, age }, terms).estimate <= value(facts, terms).estimate + odd_cent
   }
+}
+
+test "splitting an item neither makes a cent nor loses one" {
+  // Each is a loss of 94.1666…, so three that were rounded apart would come to 282.51.
+  chairs = Facts { price: 100, age: 7, quantity: 3 }
+  (two, third) = chairs.split(1)
+  (first, second) = two.split(1)
+  expect value(chairs, ten_a_year).loss == 28_250
+  expect [first, second, third].map(part => value(part, ten_a_year).loss) == [9_417, 9_416, 9_417]
+}
+
+test "on any terms, an item's parts add up to the whole" (
+  facts: Facts,
+  count: Quantity,
+  terms: ItemTerms,
+) {
+  if facts.quantity == 1 { return }
+  (staying, moved) = facts.split(1 + count % (facts.quantity - 1))
+  (first, second, whole) = (value(staying, terms), value(moved, terms), value(facts, terms))
+  expect first.loss + second.loss == whole.loss
+  expect first.estimate + second.estimate == whole.estimate
 }

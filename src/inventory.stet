@@ -4,7 +4,7 @@ import json { Json }
 import ./money { Amount }
 import ./outline { HeadingId, Outline }
 import ./replacement { Receipt, count_replaced }
-import ./valuation { Facts, ItemTerms }
+import ./valuation { Facts, ItemTerms, Quantity }
 
 pub table Side | noun: Str {
   rooms        | "place"
@@ -169,6 +169,25 @@ pub fn Inventory.move_item(edit self, id: ItemId, side: Side, heading: HeadingId
   }
 
   @items[@position(id)].put_under(side, heading)
+}
+
+// Makes `count` of an item's articles an item of their own in this place, and returns its id. The
+// receipt stays with the rest.
+pub fn Inventory.split_item(edit self, id: ItemId, count: Quantity, place: HeadingId) -> ItemId {
+  require @places.has(place)
+  require max(count_replaced(@item(id).receipt), 1) <= @item(id).details.facts.quantity - count
+
+  item = copy @item(id)
+  (staying, moved) = item.details.facts.split(count)
+  partners = @kept_pairs()
+    .filter(pair => pair.0 == id or pair.1 == id)
+    .map(pair => if pair.0 == id { pair.1 } else { pair.0 })
+
+  @set_details(id, Details { ..item.details, facts: staying })
+  new_id = @add_item(Details { ..item.details, facts: moved }, place, item.category)
+  @tell_apart(id, new_id)
+  for partner in partners { @tell_apart(partner, new_id) }
+  new_id
 }
 
 pub fn Inventory.remove_item(edit self, id: ItemId) {

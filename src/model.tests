@@ -234,6 +234,7 @@ pub type Step =
   // What's spent on each article is a percentage of its price, so it's often between the bounds.
   | set_receipt(item: u8, count: u8, percent: u8)
   | move_item(u8, Side, u8)
+  | split_item(item: u8, count: u8, place: u8)
   // An item in a new place and a new category, at the end of both outlines. Its price and its
   // limits are on the sample's scale, so that limits often bite, one inside another.
   | nest(price: u8, limit: u8?, item_limit: u8?)
@@ -290,6 +291,13 @@ fn take_step(edit list: Inventory, step: Step, number: Int) {
     }
     :move_item(choice, side, target) => {
       list.move_item(list.items[choice % list.items.size].id, side, pick(list, side, target))
+    }
+    :split_item(choice, count, place) => {
+      item = list.items[choice % list.items.size]
+      most = item.details.facts.quantity - max(on_receipt(item).count, 1)
+      if most == 0 { return }
+      id = list.split_item(item.id, 1 + count % most, pick(list, :rooms, place))
+      list.set_details(id, Details { ..list.item(id).details, name: "Thing{number}" })
     }
   }
 }

@@ -12,7 +12,7 @@ import ./outline { HeadingId }
 import ./picker { Choice, Picker }
 import ./replacement { count_replaced }
 import ./rows { Entry, Row }
-import ./valuation { Facts }
+import ./valuation { Facts, Quantity }
 
 part editing, history, moving, removing, reviewing
 

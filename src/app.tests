@@ -224,7 +224,9 @@ test "whatever was done, a dialog that leaves everything as it was is no change"
     before = copy screen.app
 
     // An item that's moved to where it already is stays as it was, too.
-    screen.press("e\re \re!\x7f\r" + if before.row().entry is :item(_) { "c\rp\rR\r" } else { "" })
+    screen.press(
+      "e\re \re!\x7f\r" + if before.row().entry is :item(_) { "c\rp\rR\rM1\r\r" } else { "" }
+    )
     expect screen.app.dialog is none and screen.app.list == before.list
     expect screen.app.past == before.past and screen.app.undone == before.undone
     expect screen.app.saving is :saved
@@ -474,6 +476,7 @@ const harmless_keys: List<Text> = [
   "N",
   "e",
   "m",
+  "M",
   "c",
   "p",
   "x",
@@ -501,6 +504,8 @@ const harmless_keys: List<Text> = [
   clear,
   "Sofa\r",
   "Ring\t90\r",
+  "Cup\t3.33\t7m\t9\t\t10\r",
+  "M1\r{down}\r",
 ]
 
 // A long draw repeats a few keys, and can add hundreds of items, each slower than the last.

@@ -50,6 +50,7 @@ pub table Command | keys: Str {
   add_heading     | "nMore\t700\r"
   rename          | "e too\r"
   move            | "m\x1b[B\r"
+  move_some       | "/towels\rM1\r\x1b[B\r"
   categorize      | "c\x1b[B\r"
   receipt         | "R7\t\x151\r"
   policy_terms    | "/whole\re\t\t\t\t\t\x15yes\t\x155\r"

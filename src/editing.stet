@@ -6,6 +6,7 @@ pub type Purpose =
   | new_item(HeadingId)
   | item(ItemId)
   | receipt(ItemId)
+  | move_some(ItemId)
   | new_heading(HeadingId)
   | heading(HeadingId)
   | lister
@@ -68,15 +69,13 @@ fn heading_form(side: Side, title: Str, name: Str, terms: Terms) -> Form {
   }
 }
 
-// Acts on the open form and closes it, or else marks the field that can't be read.
+// Closes the open form and acts on it, or else marks the field that can't be read.
 pub fn App.send_form(edit self) {
   some(:form(purpose, filled)) = copy @dialog else panic("a form is open")
+  @dialog = none
   @act_on(purpose, filled) catch mistake {
     @dialog = :form(purpose, Form { ..filled, mistake: mistake.field })
-    return
   }
-
-  @dialog = none
 }
 
 fn App.act_on(edit self, purpose: Purpose, filled: Form) {
@@ -129,6 +128,11 @@ fn App.act_on(edit self, purpose: Purpose, filled: Form) {
         list.set_receipt(id, receipt)
         :item(id)
       })
+    }
+    :move_some(id) => {
+      item = @list.item(id)
+      count = filled.count_to_move(item.details.facts.quantity, count_replaced(item.receipt))
+      @ask_where_to(id, count)
     }
     :new_heading(parent) => @change("adding {filled.name()}", (edit list) => {
       id = list.add_heading(side, parent, filled.name())

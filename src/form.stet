@@ -23,6 +23,7 @@ pub table Field    | label: Str          | hint: Str {
   spent            | "Spent in all"      | "What the new ones cost together, such as 1,299.50. Blank all three to take the receipt off."
   replaced         | "How many replaced" | "From 1 to as many as were lost. Blank for all of them."
   receipt_note     | "Note"              | "The shop, the date, or where the receipt is kept."
+  count_to_move    | "How many to move"  | "From 1 to all of them. Unless they all move, as many as a receipt has replaced must stay."
   lister           | "Your name"         | "What you add is marked with it, to spot things that two of you both list."
 }
 
@@ -69,6 +70,8 @@ pub fn for_receipt(title: Str, receipt: Receipt?) -> Form {
     (:receipt_note, receipt?.note else ""),
   ])
 }
+
+pub fn for_move(title: Str) -> Form { with_inputs(title, [(:count_to_move, "")]) }
 
 pub fn for_place(title: Str, name: Str) -> Form { with_inputs(title, [(:name, name)]) }
 
@@ -149,6 +152,14 @@ pub fn Form.receipt(self, quantity: Quantity) -> Receipt? {
   replaced = @optional(:replaced, read_quantity) else quantity
   if replaced > quantity { fail Mistake { field: :replaced } }
   Receipt { spent, replaced, note: @text(:receipt_note) }
+}
+
+// Reads how many to move of an item of this many articles, of which `replaced` are on its receipt.
+pub fn Form.count_to_move(self, quantity: Quantity, replaced: Int) -> Quantity {
+  mistake = Mistake { field: :count_to_move }
+  count = @optional(:count_to_move, read_quantity) else fail mistake
+  if count > quantity or 0 < quantity - count < replaced { fail mistake }
+  count
 }
 
 pub fn Form.terms(self) -> Terms {

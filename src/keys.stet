@@ -9,12 +9,13 @@ pub const all: List<(Text, Text)> = [
   ("↑ ↓  k j", "Go up or down"),
   ("← →  h l", "Fold or unfold"),
   ("a", "Add an item here"),
-  ("n  N", "Add a place or category: n inside this one, N beside it"),
+  ("n  N", "Add a place or category: n inside, N beside"),
   ("e  Enter", "Edit"),
   ("m", "Move it within this view"),
-  ("c  p", "Give an item a category, or a place, from either view"),
+  ("M", "Move some of an item to another place"),
+  ("c  p", "Set an item's category or place, in any view"),
   ("x  Del", "Remove, after asking"),
-  ("u  r", "Undo or redo, after asking if an item would go"),
+  ("u  r", "Undo or redo, asking if an item would go"),
   ("/", "Find"),
   ("b", "Go to the next limit that bites"),
   ("d", "Look through the possible duplicates"),

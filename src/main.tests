@@ -138,6 +138,7 @@ test "every kind of change is saved at once, down to the last undo and the last 
       :keep_suspects,
       :reopen,
       :remove,
+      :move_some,
     ]
     for command in changes + changes.map(_ => Command.undo) + changes.map(_ => Command.redo) {
       before = read_file(list_file)
@@ -751,5 +752,20 @@ test "s saves the three figures, and a receipt with its item" with scenarios {
     press(program, "R\x15960\r", "replaced for 960.00")
     quit(program)
     expect program.terminal_output().contains("no longer matches")
+  })
+}
+
+test "both parts of an item are in the spreadsheet, and are there after a restart" with scenarios {
+  scenarios.run(main, autostart: false, () => {
+    first = open()
+    first.type_text("\te\t\t\t10\t\tyes\rnFurniture\r\tnKitchen\rNDining room\r")
+    press(first, "aChair\t100\t2\t6\tOak\rcfurn\rM2\rkitchen\rs", "Saved estimate.txt")
+    quit(first)
+    expect csv.rows(read_file(sheet_file) else "", ',')[1..].map(row => row[..6].join(", "))
+      == ["Chair, Furniture, Dining room, Ann, Oak, 4", "Chair, Furniture, Kitchen, Ann, Oak, 2"]
+
+    second = open()
+    expect shows(second, "Kitchen 160.00 Chair ×2") and shows(second, "Dining room 320.00 Chair ×4")
+    press(second, "D", "You kept both of these (1 of 1)")
   })
 }

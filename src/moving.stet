@@ -2,7 +2,7 @@
 part of app
 
 // What a picker is for.
-pub type Goal = move(Entry, Side) | find
+pub type Goal = move(Entry, Side) | move_some(ItemId, Quantity) | find
 
 // An item can be moved in either outline from either view. A heading has only its own.
 pub fn App.begin_move(edit self, side: Side) {
@@ -30,6 +30,24 @@ pub fn App.begin_move(edit self, side: Side) {
   @dialog = :picker(:move(row.entry, side), Picker(title, choices, :heading(current)))
 }
 
+pub fn App.begin_move_some(edit self) {
+  :item(id) = @row().entry else return @notice.add("M is only for items.")
+  title = "Move some of {explain.name_and_count(@list.item(id).details)}"
+  @dialog = :form(:move_some(id), form.for_move(title))
+}
+
+fn App.ask_where_to(edit self, id: ItemId, count: Quantity) {
+  item = @list.item(id)
+  choices =
+    @list.places.headings.map(place => Choice(:heading(place.id), @list.places.path(place.id)))
+  title = "Which place for {some_of(item.details, count)}?"
+  @dialog = :picker(:move_some(id, count), Picker(title, choices, :heading(item.place)))
+}
+
+fn some_of(details: Details, count: Quantity) -> Text {
+  "{count} of {explain.name_and_count(details)}"
+}
+
 pub fn App.begin_find(edit self) {
   choices = rows.of(@list, @side).map(row => Choice(row.entry, match row.entry {
     :heading(id) => @list.outline(@side).path(id)
@@ -50,7 +68,8 @@ pub fn App.pick(edit self) {
   match (goal, chosen) {
     (:find, _) => @go_to(@side, chosen)
     (:move(entry, side), :heading(target)) => @move(entry, side, target)
-    (:move(_, _), :item(_)) => panic("only headings are offered for a move")
+    (:move_some(id, count), :heading(place)) => @move_some(id, count, place)
+    (:move(_, _) | :move_some(_, _), :item(_)) => panic("only headings are offered for a move")
   }
 }
 
@@ -76,6 +95,20 @@ fn App.move(edit self, entry: Entry, side: Side, target: HeadingId) {
   })
 
   @notice = "{name} is now in {@list.outline(side).path(target)}."
+}
+
+fn App.move_some(edit self, id: ItemId, count: Quantity, place: HeadingId) {
+  item = copy @list.item(id)
+  path = @list.places.path(place)
+  if place == item.place {
+    return @notice.add("{item.details.name} is already in {path}.")
+  }
+
+  if count == item.details.facts.quantity { return @move(:item(id), :rooms, place) }
+
+  moved = some_of(item.details, count)
+  @change("moving {moved}", (edit list) => :item(list.split_item(id, count, place)))
+  @notice = "Moved {moved} to {path}."
 }
 
 // While the items that wait at the top are being sorted, the selection stays among them.

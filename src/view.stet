@@ -164,6 +164,7 @@ fn handle_keys(edit app: App) {
   if ui.is_pressed(:char('N')) { app.begin_heading_beside() }
   if ui.is_pressed(:char('e')) or ui.is_pressed(:enter) { app.begin_edit() }
   if ui.is_pressed(:char('m')) { app.begin_move(app.side) }
+  if ui.is_pressed(:char('M')) { app.begin_move_some() }
   if ui.is_pressed(:char('c')) { app.begin_move(:policy) }
   if ui.is_pressed(:char('p')) { app.begin_move(:rooms) }
   if ui.is_pressed(:char('/')) { app.begin_find() }

@@ -75,6 +75,9 @@ test "a screen of any size can be drawn" (columns: u8, rows: u8) {
     escape,
     "R",
     escape,
+    "/towels\rM",
+    "2\r",
+    escape,
     "P",
     escape,
     "?",
@@ -94,10 +97,11 @@ test "a newcomer is told what to do next" {
   expect screen.shows("overall limit")
 }
 
-test "the help fits on a standard screen" {
-  var screen = Driver(household())
+test "the help fits on a standard screen, and on a narrow one" {
+  var screen = Driver(household(), (each(80, 60), 24))
   screen.press("?")
-  expect keys.all.all(((_, action)) => screen.shows(action))
+  expect keys.all.all(((key, action)) => screen.shows("{key.words().list().join(" ")} {action}"))
+  expect screen.shows("M Move some") and screen.shows("Esc close")
   screen.press(escape)
   expect screen.app.dialog is none
 }

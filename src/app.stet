@@ -5,7 +5,7 @@ import ./explain
 import ./folder { Known }
 import ./form { Form, Mistake }
 import ./inventory {
-  Details, Inventory, ItemId, Side, Terms, differs_only_in_item, differs_only_in_items,
+  Details, Inventory, Item, ItemId, Side, Terms, differs_only_in_item, differs_only_in_items,
   differs_only_in_receipt, differs_only_in_rooms,
 }
 import ./outline { HeadingId }

@@ -139,10 +139,15 @@ fn removal_warning(app: App, entry: Entry) -> Text {
   match entry {
     :item(id) => {
       item = app.list.item(id)
+      described = "{explain.name_and_count(item.details)}, {explain.origin(app.list, item)}"
+      if app.dialog is some(:retrace(direction)) and app.rejoined_by(direction) is some(whole) {
+        return "{described}, will be part of {explain.name_and_count(whole.details)} in"
+          + " {app.list.places.path(whole.place)} again. The total loss stays as it is."
+      }
+
       loss = money.show(app.estimate.coverage.items[app.list.position(id)].loss)
       receipt = item.receipt.map(kept => "\n{has_receipt(kept)}, which goes too.") else ""
-      "{explain.name_and_count(item.details)}, {explain.origin(app.list, item)}, will go from both"
-        + " views. That takes {loss} off the total loss.{receipt}"
+      "{described}, will go from both views. That takes {loss} off the total loss.{receipt}"
     }
     :heading(id) => {
       outline = app.list.outline(app.side)

@@ -46,6 +46,21 @@ pub fn App.dropped_by(self, direction: Direction) -> List<Entry> {
   @list.items.filter(item => not kept.has(item.id)).map(item => Entry.item(item.id))
 }
 
+// If the next step takes back a split, returns the whole item that it would restore. No other step
+// both drops an item and raises a count.
+pub fn App.rejoined_by(self, direction: Direction) -> Item? {
+  list = (try @next_step(direction)).list
+  if list.items.size >= @list.items.size { return none }
+  for at, item in list.items {
+    now = @list.items[at]
+    if now.id == item.id and now.details.facts.quantity < item.details.facts.quantity {
+      return item
+    }
+  }
+
+  none
+}
+
 // Undoes or redoes a change, but asks first if an item would go, since quitting would make that
 // final.
 pub fn App.retrace(edit self, direction: Direction) {

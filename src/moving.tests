@@ -55,6 +55,15 @@ test "one undo joins the chairs again, after asking, and redo parts them" {
   expect screen.listed() == four_and_two and screen.app.dialog is none
 }
 
+test "only the undo of a split says that the total stays" {
+  var screen = with_chairs()
+  screen.press("M2\rkitchen\ru")
+  expect screen.shows("Chair ×2, listed by Ann in Kitchen, will be part of")
+  expect screen.shows("Chair ×6 in Dining room again. The total loss stays")
+  screen.press("n" + each("x", "xyur", "aStool\t160\ru"))
+  expect screen.shows("That takes 160.00 off")
+}
+
 test "a count that isn't from 1 to the quantity is refused" {
   var screen = with_chairs()
   screen.press("M{each("0", "7", "1.5", "", " ", "-1", "two")}\r")

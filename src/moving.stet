@@ -97,6 +97,9 @@ fn App.move(edit self, entry: Entry, side: Side, target: HeadingId) {
   @notice = "{name} is now in {@list.outline(side).path(target)}."
 }
 
+// Articles that are split off no longer average out with a receipt for less than the price new.
+type ChangesPayment {}
+
 fn App.move_some(edit self, id: ItemId, count: Quantity, place: HeadingId) {
   item = copy @list.item(id)
   path = @list.places.path(place)
@@ -107,7 +110,18 @@ fn App.move_some(edit self, id: ItemId, count: Quantity, place: HeadingId) {
   if count == item.details.facts.quantity { return @move(:item(id), :rooms, place) }
 
   moved = some_of(item.details, count)
-  @change("moving {moved}", (edit list) => :item(list.split_item(id, count, place)))
+  held_back = @estimate.payout.still_held_back()
+  @change("moving {moved}", (edit list) => {
+    new_id = list.split_item(id, count, place)
+    if Estimate.of(list).payout.still_held_back() != held_back { fail ChangesPayment {} }
+    :item(new_id)
+  }) catch _ {
+    return @notice.add(
+      "Not moved, since that would change Still held back: these articles average out with the"
+        + " receipt. To move them anyway, take the receipt off with R, and enter it again afterward."
+    )
+  }
+
   @notice = "Moved {moved} to {path}."
 }
 

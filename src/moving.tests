@@ -1,7 +1,8 @@
 import json
-import ./driver { Commands, Driver, escape, right }
+import ./driver { Commands, Driver, down, escape, right, up }
 import ./explain
 import ./inventory { Inventory }
+import ./model { Step, Steps }
 import ./replacement { Receipt }
 import ./sample { household }
 
@@ -108,6 +109,50 @@ test "a receipt stays with the old item, and so do the articles on it" {
   expect screen.prose()
     .replace("│ ", "")
     .contains("Payable now 480.00 Due on receipts 80.00 Still held back 40.00")
+}
+
+test "a move that would raise or lower Still held back is refused" {
+  var screen = with_chairs()
+
+  // It would go from 20.00 to 40.00, or under a limit of 90 an item from 40.00 to 20.00.
+  screen.press(each("R300\t4\r", "\t/furniture\re\t\t90\r/chair\rR340\t4\r"))
+  screen.app.mark_saved()
+  before = copy screen.app
+  screen.press("M2\rkitchen\r")
+  expect screen.prose().contains(screen.app.notice) and screen.shows("Not moved")
+  expect screen.app.list == before.list and screen.app.saving is :saved
+
+  screen.press("R{clear}\t{clear}\rM2\rkitchen\r/chair,\rR300\r")
+  expect screen.listed() == four_and_two
+}
+
+test "a cheap receipt is no bar to a move that leaves the payment as it was" {
+  var screen = with_chairs()
+  screen.press(each("R320\t4\r", "\t/furniture\re\t\t\t\t\tno\r/chair\rR300\t4\r"))
+  screen.press("M2\rkitchen\r")
+  expect screen.listed() == four_and_two
+}
+
+test "whatever the receipts and the terms, M never changes the estimate or what's paid" (
+  steps: Steps,
+  receipt: (u8, u8),
+  count: u8,
+) {
+  // The towels are the fifth item, and there are six of them.
+  list = model.replacing_after([Step.set_receipt(4, receipt.0, receipt.1)] + steps)
+  for item in list.items {
+    if item.details.facts.quantity == 1 { continue }
+    var screen = Driver(list)
+    screen.app.select(
+      screen.app.rows.find_where(row => row.entry == :item(item.id)) else panic("it has a row")
+    )
+    elsewhere = if item.place == list.places.top() { down } else { up }
+    screen.press("M{1 + count % item.details.facts.quantity}\r{elsewhere}\r{escape}")
+    after = screen.app.list
+    expect model.three_figures(after) == model.three_figures(list)
+    expect model.allowed(after, 0) == model.allowed(list, 0)
+    expect model.loss_under(after, :rooms, 0) == model.loss_under(list, :rooms, 0)
+  }
 }
 
 test "the chairs that move are kept apart from the rest, and from Bo's" {

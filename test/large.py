@@ -53,10 +53,15 @@ for item in items[::3]:
     replaced = rng.randint(1, facts["quantity"])
     item["receipt"] = {"spent": rng.randint(0, facts["price"] * replaced * 5 // 4), "replaced": replaced}
 
+# The most articles that an item can have, in many kept pairs. Rounded apart, its parts would gain a cent.
+most = items[7778]
+most["details"]["facts"] = {"quantity": 999_999, "price": 1, "age": 1}
+kept = [[id, most["id"]] for id in range(1, 1001)]
+
 os.mkdir("claim")
 with open("claim/inventory.json", "w") as file:
     json.dump({"places": {"headings": places}, "categories": {"headings": categories},
-               "terms": terms, "items": items}, file)
+               "terms": terms, "items": items, "told_apart": kept}, file)
 
 notes = b"Receipt in the blue folder \xff\r\n" * ITEMS
 with open("claim/estimate.csv", "wb") as file:
@@ -74,9 +79,10 @@ opened = time.time()
 
 # Add an item, move another to a new room, look at its form, keep two pairs of suspects and reopen
 # one. Then have the policy pay replacement, with a deductible and a higher limit, give an item a
-# receipt, look at what's paid, and save the estimate twice.
+# receipt, move some of another, undo and redo that, look at what's paid, and save the estimate twice.
 os.write(keyboard, b"Di\raPiano\t5000\r/ 7777,\rmInner 3.4\re\rdkk\x1bDo\x1bb\t\t"
-         b"/whole\re\t\x1599000000\t\t\t\tyes\t1500000\r/ 7778,\rR123\t1\tBlue folder\rjjjPPssq")
+         b"/whole\re\t\x1599000000\t\t\t\tyes\t1500000\r/ 7778,\rR123\t1\tBlue folder\r"
+         b"/ 7779,\rM6\rInner 3.4\ruyrjjjPPssq")
 limits[1], deductible = 99_000_000, 1_500_000
 items[7777]["receipt"] = {"spent": 123, "replaced": 1}
 try:
@@ -89,7 +95,8 @@ print(f"opened in {opened - started:.1f} s, and did the rest in {time.time() - o
 
 with open("claim/inventory.json") as file:
     saved = json.load(file)
-assert len(saved["items"]) == ITEMS + 1 and len(saved["told_apart"]) == 1
+assert len(saved["items"]) == ITEMS + 2 and len(saved["told_apart"]) == 2 * len(kept) + 2
+assert [saved["items"][at]["details"]["facts"]["quantity"] for at in (7778, -1)] == [999_993, 6]
 assert places[saved["items"][7776]["place"] - 1]["name"] == "Inner 3.4"
 
 assert [name for name in os.listdir("claim") if "edited" in name] == ["estimate-edited-1.csv"]
@@ -128,7 +135,7 @@ stages = [
 total_loss, estimate = stages[0]
 with open("claim/estimate.csv", encoding="utf-8-sig", newline="") as file:
     rows = list(csv.DictReader(file))
-assert sum(1 for row in rows if row["Loss"]) == ITEMS + 1
+assert sum(1 for row in rows if row["Loss"]) == ITEMS + 2
 assert sum(Fraction(row["Loss"] or 0) for row in rows) * 100 == total_loss
 assert sum(Fraction(row["Estimate"]) for row in rows) * 100 == estimate
 assert sum(Fraction(row["Spent"] or 0) for row in rows) == sum(

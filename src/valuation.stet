@@ -15,8 +15,11 @@ pub data Facts is Json {
   yearly_allowance: Percent? = none,
   // If these articles were split off an item, how many of the first item's come before them. The
   // rounding carries on from those, so that the parts add up to the whole on any terms.
-  split_after: Quantity? = none,
-} where (split_after else 0) + quantity <= 999_999
+  split_after: EarlierArticles? = none,
+}
+
+// The loss of 120,000 articles is always whole cents, so the count starts again there.
+type EarlierArticles = Int where 0 <= it < 120_000
 
 // Returns the articles that stay, and then the `count` that are split off.
 pub fn Facts.split(self, count: Quantity) -> (Facts, Facts) {
@@ -25,7 +28,7 @@ pub fn Facts.split(self, count: Quantity) -> (Facts, Facts) {
   staying = @quantity - count
   (
     Facts { ..self, quantity: staying },
-    Facts { ..self, quantity: count, split_after: (@split_after else 0) + staying },
+    Facts { ..self, quantity: count, split_after: ((@split_after else 0) + staying) % 120_000 },
   )
 }
 
@@ -163,17 +166,15 @@ pub proof fn parts_meet_limit_alike(facts: Facts, terms: ItemTerms, count: Quant
     or (part <= limit * count and rest <= limit * (facts.quantity - count))
 
   spec each = (facts.price?.units else 0) * (120_000 - twelfths_off(facts, terms))
-  rounded_alike(each, count, facts.quantity, part, part + rest, limit)
+  rounded_alike(each, facts.split_after else 0, count, limit)
+  rounded_alike(each, (facts.split_after else 0) + count, facts.quantity - count, limit)
 }
 
-// `each` is one article's exact loss, in 120,000ths of a cent.
-proof fn rounded_alike(each: Int, count: Int, quantity: Int, part: Int, whole: Int, limit: Int) {
-  require 0 <= count <= quantity
-  require -60_000 < part * 120_000 - each * count <= 60_000
-  require -60_000 < whole * 120_000 - each * quantity <= 60_000
-  claim if each >= limit * 120_000 {
-    part >= limit * count and whole - part >= limit * (quantity - count)
-  } else {
-    part <= limit * count and whole - part <= limit * (quantity - count)
-  }
+// `each` is one article's exact loss, in 120,000ths of a cent, and `count` of them follow
+// `earlier`.
+proof fn rounded_alike(each: Int, earlier: Int, count: Int, limit: Int) {
+  require 0 <= each, 0 <= earlier, 0 <= count
+
+  spec loss = (each * (earlier + count) + 60_000) / 120_000 - (each * earlier + 60_000) / 120_000
+  claim if each >= limit * 120_000 { loss >= limit * count } else { loss <= limit * count }
 }

@@ -6,7 +6,7 @@ import ./folder { Known }
 import ./form { Form, Mistake }
 import ./inventory {
   Details, Inventory, Item, ItemId, Side, Terms, differs_only_in_item, differs_only_in_items,
-  differs_only_in_receipt, differs_only_in_rooms,
+  differs_only_in_receipt, differs_only_in_rooms, is_split,
 }
 import ./outline { HeadingId }
 import ./picker { Choice, Picker }

@@ -1,14 +1,14 @@
 // Works out every figure that the two views and the saved estimate show.
 import ./inventory {
   Inventory, ItemId, Side, Terms, differs_only_in_item, differs_only_in_items,
-  differs_only_in_receipt, differs_only_in_rooms,
+  differs_only_in_receipt, differs_only_in_rooms, is_split,
 }
 import ./money { Cents, cents }
 import ./outline { HeadingId, Outline }
 import ./payout { Payout, Policy }
 import ./replacement
 import ./totals { Subtotal, directly_under, is_rolled_up, passed_up }
-import ./valuation { Facts, ItemTerms, Valuation }
+import ./valuation { Facts, ItemTerms, Quantity, Valuation }
 
 // Each list is in the order of the inventory's items, or of its categories.
 pub data Coverage {
@@ -173,6 +173,101 @@ pub proof fn rooms_are_ignored(before: Inventory, after: Inventory) {
   claim Estimate.of(before).payout == Estimate.of(after).payout
 
   prove filed_items(before) == filed_items(after)
+}
+
+// Moving some of an item changes neither the total loss, nor what any category allows.
+pub proof fn splits_are_ignored(
+  before: Inventory,
+  after: Inventory,
+  id: ItemId,
+  count: Quantity,
+  earlier: Coverage,
+  later: Coverage,
+) {
+  require is_split(before, after, id, count)
+  require earlier == Estimate.of(before).coverage, later == Estimate.of(after).coverage
+  claim earlier.category_losses[0] == later.category_losses[0]
+  claim every at, category in earlier.categories {
+    later.categories[at].allowed == category.allowed
+  }
+
+  spec at = before.position(id)
+  spec homes = homes_of(filed_items(before), before.categories)
+  prove homes_of(filed_items(after), after.categories) == homes + [homes[at]]
+  spec (facts, terms) = (before.items[at].details.facts, earlier.item_terms[homes[at]])
+  prove earlier.item_terms == later.item_terms
+  prove earlier.items.size == before.items.size and later.items.size == before.items.size + 1
+  prove every other in 0..before.items.size {
+    other == at or later.items[other] == earlier.items[other]
+  }
+
+  prove earlier.items[at] == valuation.value(facts, terms)
+  prove later.items[at] == valuation.value(facts.split(count).0, terms)
+  prove later.items[before.items.size] == valuation.value(facts.split(count).1, terms)
+  valuation.parts_add_up(facts, count, terms)
+  totals.parts_have_same_sum(
+    earlier.items.map(item => Cents(item.loss)),
+    later.items.map(item => Cents(item.loss)),
+    at,
+  )
+  prove earlier.items.sum(item => item.loss) == earlier.items.map(item => Cents(item.loss)).sum()
+  prove later.items.sum(item => item.loss) == later.items.map(item => Cents(item.loss)).sum()
+  prove earlier.items.sum(item => item.loss) == later.items.sum(item => item.loss)
+  prove earlier.category_losses[0] == earlier.items.sum(item => item.loss)
+  prove later.category_losses[0] == later.items.sum(item => item.loss)
+  totals.parts_allow_the_same(
+    before.categories.parents(),
+    limits_of(before.categories, before.terms),
+    homes,
+    estimates_of(earlier.items),
+    estimates_of(later.items),
+    at,
+    earlier.categories,
+    later.categories,
+    0,
+  )
+}
+
+// Nor does it change Payable now or Due on receipts.
+pub proof fn splits_pay_the_same(
+  before: Inventory,
+  after: Inventory,
+  id: ItemId,
+  count: Quantity,
+  earlier: Payout,
+  later: Payout,
+) {
+  require is_split(before, after, id, count)
+  require earlier == Estimate.of(before).payout, later == Estimate.of(after).payout
+  claim earlier.payable_now() == later.payable_now()
+  claim earlier.due_on_receipts() == later.due_on_receipts()
+
+  spec at = before.position(id)
+  spec item = before.items[at]
+  spec terms = Estimate.of(before).coverage.item_terms[earlier.policy.homes[at]]
+  prove Estimate.of(before).coverage.item_terms == Estimate.of(after).coverage.item_terms
+  prove later.policy.homes == earlier.policy.homes + [earlier.policy.homes[at]]
+  prove every other in 0..before.items.size {
+    other == at or later.items[other] == earlier.items[other]
+  }
+
+  replacement.parts_count_alike(item.details.facts, count, terms, item.receipt)
+  earlier.policy.parts_pay_the_same(
+    later.policy,
+    earlier.items.map(each => each.without_receipt),
+    later.items.map(each => each.without_receipt),
+    at,
+    earlier.without_receipts,
+    later.without_receipts,
+  )
+  earlier.policy.parts_pay_the_same(
+    later.policy,
+    earlier.items.map(each => each.with_receipt),
+    later.items.map(each => each.with_receipt),
+    at,
+    earlier.with_receipts,
+    later.with_receipts,
+  )
 }
 
 // Entering, updating or taking off a receipt changes no figure in either view, nor Payable now.

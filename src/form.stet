@@ -140,6 +140,10 @@ pub fn Form.details(self) -> Details {
 
 // Articles that were split off keep their odd cent, until one of their figures is changed.
 pub fn Form.edited(self, earlier: Details) -> Details {
+  claim if succeeds {
+    Details { ..result, facts: Facts { ..result.facts, split_after: none } } == @details()
+  }
+
   typed = @details()
   is_same = typed.facts == Facts { ..earlier.facts, split_after: none }
   if is_same { Details { ..typed, facts: earlier.facts } } else { typed }
@@ -156,6 +160,8 @@ pub fn Form.receipt(self, quantity: Quantity) -> Receipt? {
 
 // Reads how many to move of an item of this many articles, of which `replaced` are on its receipt.
 pub fn Form.count_to_move(self, quantity: Quantity, replaced: Int) -> Quantity {
+  claim if succeeds { result == quantity or result + max(replaced, 1) <= quantity }
+
   mistake = Mistake { field: :count_to_move }
   count = @optional(:count_to_move, read_quantity) else fail mistake
   if count > quantity or 0 < quantity - count < replaced { fail mistake }

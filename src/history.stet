@@ -32,6 +32,11 @@ fn App.next_step(self, direction: Direction) -> read Step? {
   }
 }
 
+// Whether this is the list still, or is just what one undo would put back.
+spec fn App.can_undo_to(self, list: Inventory) -> Bool {
+  @list.value == list or (@next_step(:undo) is some(step) and identical(step.list.value, list))
+}
+
 // The change that would be undone or redone next.
 pub fn App.next_action(self, direction: Direction) -> Str {
   (@next_step(direction) else panic("there's a step that way")).action
@@ -74,6 +79,7 @@ pub fn App.retrace(edit self, direction: Direction) {
 
 pub fn App.confirm_retrace(edit self, direction: Direction) {
   claim keeps_all_but((old self).dropped_by(direction), old @list, @list)
+  claim (old self).next_step(direction) is some(taken) and identical(@list, taken.list)
 
   @take_step(direction)
   @dialog = none

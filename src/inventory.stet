@@ -105,6 +105,29 @@ pub spec fn differs_only_in_receipt(before: Inventory, after: Inventory, id: Ite
   }
 }
 
+// The item with this id has given `count` of its articles to a new one at the end of the list, and
+// has kept its receipt. Nothing else about any item has changed.
+pub spec fn is_split(before: Inventory, after: Inventory, id: ItemId, count: Quantity) -> Bool {
+  at = before.items.find_where(item => item.id == id) else return false
+  whole = before.items[at]
+  if count >= whole.details.facts.quantity or after.items.size != before.items.size + 1 {
+    return false
+  }
+
+  (staying, moved) = whole.details.facts.split(count)
+  added = after.items[before.items.size]
+  differs_only_in_items(before, after)
+    and (every other, item in before.items { other == at or after.items[other] == item })
+    and after.items[at] == Item { ..whole, details: Details { ..whole.details, facts: staying } }
+    and added.details == Details { ..whole.details, facts: moved }
+    and added.category == whole.category
+    and added.receipt is none
+}
+
+pub spec fn Inventory.count_articles(self) -> Int {
+  @items.sum(item => item.details.facts.quantity)
+}
+
 pub fn Inventory.new() -> Inventory {
   Inventory { places: Outline.new("Home"), categories: Outline.new("Whole policy") }
 }
@@ -176,6 +199,17 @@ pub fn Inventory.move_item(edit self, id: ItemId, side: Side, heading: HeadingId
 pub fn Inventory.split_item(edit self, id: ItemId, count: Quantity, place: HeadingId) -> ItemId {
   require @places.has(place)
   require max(count_replaced(@item(id).receipt), 1) <= @item(id).details.facts.quantity - count
+  claim is_split(old self, self, id, count)
+  claim @items[@items.size - 1].id == result and @items[@items.size - 1].place == place
+
+  // No article is gained or lost.
+  claim @count_articles() == (old self).count_articles()
+
+  // The new item is told apart from the old one, and from each listed item that the old one was.
+  claim @are_told_apart(id, result)
+  claim every item in old @items {
+    if (old self).are_told_apart(id, item.id) { @are_told_apart(item.id, result) }
+  }
 
   item = copy @item(id)
   (staying, moved) = item.details.facts.split(count)
@@ -183,10 +217,21 @@ pub fn Inventory.split_item(edit self, id: ItemId, count: Quantity, place: Headi
     .filter(pair => pair.0 == id or pair.1 == id)
     .map(pair => if pair.0 == id { pair.1 } else { pair.0 })
 
+  prove every other in @items {
+    if other.id != id and @are_told_apart(id, other.id) { partners.has(other.id) }
+  } by {
+    prove @kept_pairs().has((min(id, other.id), max(id, other.id)))
+  }
+
   @set_details(id, Details { ..item.details, facts: staying })
   new_id = @add_item(Details { ..item.details, facts: moved }, place, item.category)
   @tell_apart(id, new_id)
-  for partner in partners { @tell_apart(partner, new_id) }
+  for at, partner in partners {
+    invariant every done in partners[..at] { @are_told_apart(done, new_id) }
+
+    @tell_apart(partner, new_id)
+  }
+
   new_id
 }
 

@@ -82,6 +82,8 @@ fn App.move(edit self, entry: Entry, side: Side, target: HeadingId) {
       and @list.item(id).receipt == (old @list).item(id).receipt
   }
 
+  claim @can_undo_to(old @list)
+
   name = Text(entry.name(@list, @side))
   next = if side == @side { @next_unsorted() else entry } else { entry }
   @change("moving {name}", (edit list) => {
@@ -101,6 +103,19 @@ fn App.move(edit self, entry: Entry, side: Side, target: HeadingId) {
 type ChangesPayment {}
 
 fn App.move_some(edit self, id: ItemId, count: Quantity, place: HeadingId) {
+  spec before = old @list
+  spec is_whole = count == before.item(id).details.facts.quantity
+
+  // So by estimate's `rooms_are_ignored`, `splits_are_ignored` and `splits_pay_the_same`, it
+  // changes no total.
+  claim @list.value == before.value
+    or (is_whole and differs_only_in_rooms(before, @list))
+    or (is_split(before, @list, id, count) and @list.items.last()?.place == place)
+
+  claim @list.count_articles() == before.count_articles()
+  claim is_whole or @estimate.payout.still_held_back() == (old @estimate).payout.still_held_back()
+  claim @can_undo_to(before)
+
   item = copy @list.item(id)
   path = @list.places.path(place)
   if place == item.place {

@@ -70,6 +70,43 @@ pub proof fn Policy.more_never_pays_less(
   )
 }
 
+// `split` is this policy with one more item, which is part of the one at `at`, in the same
+// category.
+pub proof fn Policy.parts_pay_the_same(
+  self,
+  split: Policy,
+  whole: [Subtotal],
+  parts: [Subtotal],
+  at: Size,
+  earlier: Settlement,
+  later: Settlement,
+) {
+  require at < whole.size, whole.size == @homes.size, parts.size == whole.size + 1
+  require whole[at].is_sum_of(parts[at], parts[whole.size])
+  require every other in 0..whole.size { other == at or parts[other] == whole[other] }
+  require split.parents == @parents, split.limits == @limits, split.deductible == @deductible
+  require split.homes == @homes + [@homes[at]]
+  require @settles(whole, earlier), split.settles(parts, later)
+  claim earlier.paid == later.paid
+
+  totals.parts_have_same_sum(
+    whole.map(item => item.before_limit),
+    parts.map(item => item.before_limit),
+    at,
+  )
+  totals.parts_allow_the_same(
+    @parents,
+    @limits,
+    @homes,
+    whole.map(item => item.allowed),
+    parts.map(item => item.allowed),
+    at,
+    earlier.categories,
+    later.categories,
+    0,
+  )
+}
+
 pub type Payout {
   pub readonly policy: Policy,
   pub readonly items: List<Stages>,

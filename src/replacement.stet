@@ -102,6 +102,24 @@ pub fn stages(facts: Facts, terms: ItemTerms, receipt: Receipt?) -> Stages {
   }
 }
 
+// With the receipt and without it, an item's two parts count as just what it did.
+pub proof fn parts_count_alike(facts: Facts, count: Quantity, terms: ItemTerms, receipt: Receipt?) {
+  require count < facts.quantity, count_replaced(receipt) <= facts.quantity - count
+
+  spec whole = stages(facts, terms, receipt)
+  spec staying = stages(facts.split(count).0, terms, receipt)
+  spec moved = stages(facts.split(count).1, terms, none)
+  claim whole.without_receipt.is_sum_of(staying.without_receipt, moved.without_receipt)
+  claim whole.with_receipt.is_sum_of(staying.with_receipt, moved.with_receipt)
+
+  valuation.parts_add_up(facts, count, terms)
+  if receipt is some(kept) and terms.item_limit is some(limit) {
+    valuation.parts_meet_limit_alike(facts, terms, kept.replaced, limit.units)
+    valuation.parts_meet_limit_alike(facts, terms, facts.quantity - count, limit.units)
+    valuation.parts_meet_limit_alike(facts.split(count).0, terms, kept.replaced, limit.units)
+  }
+}
+
 // Each of the two parts is held to the limit per item on its own.
 fn partly_replaced(facts: Facts, terms: ItemTerms, count: Quantity, spent: Cents) -> Subtotal {
   replaced = replaced_part(facts, terms, count, spent)

@@ -11,6 +11,11 @@ pub spec fn Subtotal.is_at_most(self, other: Subtotal) -> Bool {
   @before_limit <= other.before_limit and @allowed <= other.allowed
 }
 
+pub spec fn Subtotal.is_sum_of(self, first: Subtotal, second: Subtotal) -> Bool {
+  @before_limit == first.before_limit + second.before_limit
+    and @allowed == first.allowed + second.allowed
+}
+
 pub fn Subtotal.over_limit(self) -> Cents { @before_limit - @allowed }
 
 // Returns the total for each of `count` headings, of the amounts that are directly under it.
@@ -124,6 +129,64 @@ pub proof fn more_never_allows_less(
 
   if first < parents.size {
     more_never_allows_less(parents, limits, homes, less, more, lower, higher, first + 1)
+  }
+}
+
+// Whether `parts` is `whole`, but that some of the amount at `at` has become a last one of its own.
+pub spec fn is_parted(whole: [Cents], parts: [Cents], at: Size) -> Bool {
+  at < whole.size
+    and parts.size == whole.size + 1
+    and parts[at] + parts[whole.size] == whole[at]
+    and every other in 0..whole.size { other == at or parts[other] == whole[other] }
+}
+
+pub proof fn parts_have_same_sum(whole: [Cents], parts: [Cents], at: Size) {
+  require is_parted(whole, parts, at)
+  claim parts.sum() == whole.sum()
+
+  prove parts == whole.with_item_at(at, parts[at]) + [parts[whole.size]]
+}
+
+proof fn parts_stay_under_heading(
+  homes: [Size],
+  whole: [Cents],
+  parts: [Cents],
+  at: Size,
+  heading: Int,
+) {
+  require is_parted(whole, parts, at), homes.size == whole.size
+  claim directly_under(heading, homes + [homes[at]], parts) == directly_under(heading, homes, whole)
+
+  sum_differs_at(
+    range_list(0, whole.size),
+    at,
+    i => if homes[i] == heading { whole[i] } else { 0 },
+    i => if homes[i] == heading { parts[i] } else { 0 },
+  )
+}
+
+// Parting an amount under its own heading changes nothing that's allowed, from position `first` on.
+pub proof fn parts_allow_the_same(
+  parents: [Size],
+  limits: [Cents?],
+  homes: [Size],
+  whole: [Cents],
+  parts: [Cents],
+  at: Size,
+  earlier: [Subtotal],
+  later: [Subtotal],
+  first: Size,
+) {
+  require every heading in 1..parents.size { parents[heading] < heading }
+  require is_parted(whole, parts, at), homes.size == whole.size
+  require is_rolled_up(earlier, parents, limits, homes, whole)
+  require is_rolled_up(later, parents, limits, homes + [homes[at]], parts)
+  decreases parents.size - first
+  claim every heading in first..parents.size { earlier[heading].allowed == later[heading].allowed }
+
+  if first < parents.size {
+    parts_stay_under_heading(homes, whole, parts, at, first)
+    parts_allow_the_same(parents, limits, homes, whole, parts, at, earlier, later, first + 1)
   }
 }
 

@@ -24,6 +24,8 @@ type EarlierArticles = Int where 0 <= it < 120_000
 // Returns the articles that stay, and then the `count` that are split off.
 pub fn Facts.split(self, count: Quantity) -> (Facts, Facts) {
   require count < @quantity
+  claim result.0 == Facts { ..self, quantity: @quantity - count }
+  claim result.1 == Facts { ..self, quantity: count, split_after: result.1.split_after }
 
   staying = @quantity - count
   (
@@ -168,6 +170,32 @@ pub proof fn parts_meet_limit_alike(facts: Facts, terms: ItemTerms, count: Quant
   spec each = (facts.price?.units else 0) * (120_000 - twelfths_off(facts, terms))
   rounded_alike(each, facts.split_after else 0, count, limit)
   rounded_alike(each, (facts.split_after else 0) + count, facts.quantity - count, limit)
+}
+
+// On any terms, an item's two parts are worth just what it was.
+pub proof fn parts_add_up(facts: Facts, count: Quantity, terms: ItemTerms) {
+  require count < facts.quantity
+
+  spec whole = value(facts, terms)
+  spec staying = value(facts.split(count).0, terms)
+  spec moved = value(facts.split(count).1, terms)
+  claim staying.cost_new + moved.cost_new == whole.cost_new
+  claim staying.loss + moved.loss == whole.loss
+  claim staying.estimate + moved.estimate == whole.estimate
+
+  spec each = (facts.price?.units else 0) * (120_000 - twelfths_off(facts, terms))
+  spec earlier = (facts.split_after else 0) + facts.quantity - count
+  rounding_repeats(each, earlier, 0)
+  rounding_repeats(each, earlier, count)
+  if terms.item_limit is some(limit) {
+    parts_meet_limit_alike(facts, terms, facts.quantity - count, limit.units)
+  }
+}
+
+proof fn rounding_repeats(each: Int, earlier: Int, count: Int) {
+  require 0 <= each, 0 <= earlier, 0 <= count
+  claim (each * (earlier + count) + 60_000) / 120_000
+    == (each * (earlier % 120_000 + count) + 60_000) / 120_000 + each * (earlier / 120_000)
 }
 
 // `each` is one article's exact loss, in 120,000ths of a cent, and `count` of them follow

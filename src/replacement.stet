@@ -114,8 +114,6 @@ pub proof fn parts_count_alike(facts: Facts, count: Quantity, terms: ItemTerms, 
 
   valuation.parts_add_up(facts, count, terms)
   if receipt is some(kept) and terms.item_limit is some(limit) {
-    valuation.parts_meet_limit_alike(facts, terms, kept.replaced, limit.units)
-    valuation.parts_meet_limit_alike(facts, terms, facts.quantity - count, limit.units)
     valuation.parts_meet_limit_alike(facts.split(count).0, terms, kept.replaced, limit.units)
   }
 }

@@ -143,8 +143,6 @@ pub spec fn is_parted(whole: [Cents], parts: [Cents], at: Size) -> Bool {
 pub proof fn parts_have_same_sum(whole: [Cents], parts: [Cents], at: Size) {
   require is_parted(whole, parts, at)
   claim parts.sum() == whole.sum()
-
-  prove parts == whole.with_item_at(at, parts[at]) + [parts[whole.size]]
 }
 
 proof fn parts_stay_under_heading(

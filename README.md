@@ -37,6 +37,10 @@ The list itself is saved in `inventory.json` after every change. If something el
 service, changes that file while the program is open, its version is kept in a folder such as
 `claim/set-aside-1`. Name that folder when you start the program, to see what's in it.
 
+If two of six chairs stood in another room, select the chairs, press `M`, and give the count and the
+place. The two become an item of their own, and a receipt stays with the other four. A move never
+changes a total, so in the rare case that this would change Still held back, `M` says so instead.
+
 If you chose "Keep both" by mistake, press `D` to go through the pairs that you kept, and `o` to reopen
 the one on the screen.
 
@@ -50,7 +54,9 @@ number, and names that copy on the screen.
 2. Its **loss** is that, less a percentage for each year of its age, counted by the month and up to a
    maximum. Each of those two percentages comes from the nearest category around it that gives one,
    and an item can have a yearly percentage of its own. The loss is rounded once, to the nearest
-   cent, and half a cent goes to you.
+   cent, and half a cent goes to you. Articles that `M` has split off are rounded together with the
+   ones before them: their loss is that of all those articles, less that of the earlier ones. So it
+   can be a cent from the nearest, and the parts always add up to the whole.
 3. Its **estimate** is the loss, with each article held to the lowest limit per item of the categories
    around it.
 4. Each category adds up its own items and what its inner categories allow, and holds that to its
@@ -107,6 +113,18 @@ The figures:
   their estimates as they were.
 - The figures, the possible duplicates and the rows that the screen is drawn from are always those of
   the current list, even after an undo. Drawing them is only tested.
+
+Moving some of an item:
+
+- No article is gained or lost: the two counts add up to the old one. The new item is in the place
+  that was chosen, with the same details and category, and the receipt stays with the old one. No other
+  item changes.
+- The total loss, what each category allows, Payable now and Due on receipts stay as they were, to the
+  cent. That Still held back does too is checked on every such move.
+- The two items are a kept pair, and each "Keep both" of the old one holds for the new one.
+- It's one change, and what undo puts back is the very list from before it.
+- That a fair count goes ahead, and that the count and the place are those that were typed, are only
+  tested.
 
 What's paid:
 
@@ -172,9 +190,11 @@ reads back with all that was entered is only tested.
   edited, removed or refused by the disk, to check that each edit is copied once and nothing else is.
 - On drawn lists and window widths, the tests check that from 60 columns up each row keeps the start
   of its name and its whole working, and that at any width no amount in the table is cut short.
+- Two tests type keys at random, up to 500 on each draw and 5,000 in one fixed sitting. They check that
+  no item goes without a yes, that the views agree, and that the list can be read back.
 - Reading what's typed, spotting duplicates, moving and removing headings with their contents, what
-  undo and redo put back, the warning that an estimate is out of date, and saving through a full disk
-  or a power cut are tested too, and so is a list of 10,000 items.
+  undo and redo put back after other changes, the warning that an estimate is out of date, and saving
+  through a full disk or a power cut are tested too, and so is a list of 10,000 items.
 
 ## What's checked at run time
 

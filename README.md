@@ -39,7 +39,8 @@ service, changes that file while the program is open, its version is kept in a f
 
 If two of six chairs stood in another room, select the chairs, press `M`, and give the count and the
 place. The two become an item of their own, and a receipt stays with the other four. A move never
-changes a total, so in the rare case that this would change Still held back, `M` says so instead.
+changes a total. So if a cheap receipt means that this one would change Still held back, `M` refuses,
+and says what to do.
 
 If you chose "Keep both" by mistake, press `D` to go through the pairs that you kept, and `o` to reopen
 the one on the screen.

@@ -108,7 +108,7 @@ The figures:
   and nothing else comes off an item's loss.
 - Each category's limit is applied to what its inner limits let through, and no category is allowed
   more than its limit. The claim estimate and the amounts over the limits add up to the total loss.
-- Moving an item or a place to another room, or adding, renaming or removing a place, changes no
+- Moving a whole item or a place to another room, or adding, renaming or removing a place, changes no
   item's estimate, no category's figures and nothing about what's paid.
 - Editing an item, or giving it a place or a category, leaves the other items, their losses and
   their estimates as they were.
@@ -117,15 +117,16 @@ The figures:
 
 Moving some of an item:
 
-- No article is gained or lost: the two counts add up to the old one. The new item is in the place
-  that was chosen, with the same details and category, and the receipt stays with the old one. No other
-  item changes.
+- No article is gained or lost: the two counts add up to the old one. The new item has the same
+  details and category, and the receipt stays with the old one. No other item changes.
 - The total loss, what each category allows, Payable now and Due on receipts stay as they were, to the
-  cent. That Still held back does too is checked on every such move.
+  cent. Still held back is checked on every such move, which is refused if that figure would change.
+  This covers only the figures at the time of the move. From then on each part has its own receipt, so
+  buying the same things at the same prices can bring more or less than it would have without the move.
 - The two items are a kept pair, and each "Keep both" of the old one holds for the new one.
 - It's one change, and what undo puts back is the very list from before it.
-- That a fair count goes ahead, and that the count and the place are those that were typed, are only
-  tested.
+- It's only tested that `M` moves the count that you typed to the place that you chose, and that it
+  refuses no move that it should allow.
 
 What's paid:
 
@@ -154,8 +155,8 @@ Removing:
 
 Undo:
 
-- Apart from undo and redo themselves, whatever leaves the list as it was leaves both of those as they
-  were. That an untouched form leaves the list as it was is only tested.
+- A form or a move that changes nothing in the list doesn't alter what you can undo or redo. That an
+  untouched form changes nothing is only tested.
 
 Saving:
 
@@ -170,9 +171,9 @@ Saving:
   Which versions it recognizes, and that the copy replaces no other, are only tested.
 - Both files of the estimate are made from the current list, with its own figures and possible
   duplicates. What goes on each of their lines is only tested.
-- `s` replaces a file of the estimate only if, at its last look, the file holds what was recognized as
-  the program's own or has been copied. Recognizing it, naming the copy, and that the copy replaces no
-  other, are only tested.
+- Before `s` replaces a file of the estimate, it copies it, unless it recognizes the file as one that it
+  wrote. An edit that lands in the instant before the file is replaced can be missed. Recognizing the
+  file, naming the copy, and that the copy replaces no other, are only tested.
 
 The proofs say nothing about a call that panics, as a bug could make one do. They stop at the calls
 that read a key and that read or write a file, and don't cover which file is named. That a saved list

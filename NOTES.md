@@ -1,16 +1,14 @@
 # Notes
 
 ## Open questions
-- May `M` change Still held back? Articles that move no longer average out with the old item's receipt.
-  Take six chairs at 100, each a loss of 80, with four replaced for 300. Still held back is 20.00, and
-  would be 40.00 once two had moved. A limit per item can make it fall instead. Rule 2 forbids both,
-  so for now such a count is refused. That only happens with a receipt for less than the price new.
-  Receipts that are entered after the move are each for their own item, and aren't averaged together.
+None.
 
 ## Rules that must always hold
 1. Each thing we list counts once, and both views show the same total loss, to the cent.
 2. Moving a thing, or some of its articles, to another room never changes what it's worth, what we can
-   claim, or what we're paid, now or as we replace things.
+   claim, or what we're paid, now or as we replace things. For a move of some articles, that covers the
+   figures at the time of the move. After that each part has its own receipt, so later purchases may
+   bring more or less.
 3. Inner limits apply before outer ones. No category is allowed more than its limit, and every cent
    that a limit takes off is shown.
 4. An allowance for age never makes a thing worth less than nothing, or more than it costs new.
@@ -66,6 +64,8 @@
   shown whole or not at all.
 - `M` refuses a blank, a count outside 1 to the quantity, and one that would leave fewer articles than
   the receipt has replaced, unless they all move. Choosing the place that the item is in says so.
+- `M` also refuses a count that would change Still held back. That only happens with a receipt for less
+  than the price new, which the articles that move would no longer average out with.
 - The articles that move become an item that's listed after the others, and is selected. The two are
   never joined again, but by undo. They count as a "Keep both" pair, and each "Keep both" of the old
   item is copied to the new one. Each of those pairs is reopened on its own.

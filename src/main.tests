@@ -7,7 +7,7 @@ import server/scenarios {
 }
 import json
 import system
-import ./driver { Command, Commands, Driver }
+import ./driver { Command, Commands, Driver, escape }
 import ./folder { Document }
 import ./inventory { Inventory }
 import ./sample { by, home, household, whole_policy }
@@ -767,5 +767,47 @@ test "both parts of an item are in the spreadsheet, and are there after a restar
     second = open()
     expect shows(second, "Kitchen 160.00 Chair ×2") and shows(second, "Dining room 320.00 Chair ×4")
     press(second, "D", "You kept both of these (1 of 1)")
+  })
+}
+
+// A terminal sends Alt and a key as Esc and that key together.
+fn alt(key: Str) -> Text { escape + key }
+
+// Types the keys, and waits as a person does before the next.
+fn type_and_pause(program: HostProcess, keys: Str) {
+  program.type_text(keys)
+  wait(200ms)
+}
+
+test "Alt and a key leaves a form open, with what was typed" with scenarios {
+  scenarios.run(main, autostart: false, () => {
+    program = open()
+    program.type_text("aLamp\t10\raOak table\t1200\t3\t\tFrom Grandma")
+    press(program, "{alt("b")}sturdy \r", "Total loss 1,210.00")
+    expect shows(program, "Oak table (From sturdy Grandma)")
+    expect saved_names() == ["Lamp", "Oak table"] and read_file(page_file) is none
+
+    program.type_text("aPine chest")
+    for key in ["\x7f", "f", "\r"] {
+      type_and_pause(program, alt(key))
+      expect shows(program, "New item in Home") and shows(program, "Name Pine")
+    }
+
+    type_and_pause(program, escape)
+    expect not shows(program, "New item") and saved_names() == ["Lamp", "Oak table"]
+  })
+}
+
+test "Alt and a key runs no command, and answers no question" with scenarios {
+  scenarios.run(main, autostart: false, () => {
+    program = open()
+    type_and_pause(program, "aLamp\t10\r{alt("s")}{alt("q")}")
+    expect read_file(page_file) is none
+    press(program, "x", "Remove Lamp?")
+    type_and_pause(program, alt("y"))
+    expect shows(program, "Remove Lamp?")
+    program.type_text("n")
+    quit(program)
+    expect saved_names() == ["Lamp"]
   })
 }

@@ -14,11 +14,15 @@ import ./sample { by, home, household, whole_policy }
 
 const list_file = "claim/inventory.json"
 
-// The text may wrap from one line to the next.
-fn shows(program: HostProcess, text: Str, columns: tui.Dimension = 80) -> Bool {
+fn screen_of(program: HostProcess, columns: tui.Dimension = 80) -> tui.Frame {
   var pane = tui.Pane.new(columns, 24, 0)
   _ = pane.push(program.terminal_output().bytes)
-  pane.frame(0).text().words().list().join(" ").contains(text)
+  pane.frame(0)
+}
+
+// The text may wrap from one line to the next.
+fn shows(program: HostProcess, text: Str, columns: tui.Dimension = 80) -> Bool {
+  screen_of(program, columns).text().words().list().join(" ").contains(text)
 }
 
 // Types the keys, and waits for the screen to show the text.
@@ -809,5 +813,54 @@ test "Alt and a key runs no command, and answers no question" with scenarios {
     program.type_text("n")
     quit(program)
     expect saved_names() == ["Lamp"]
+  })
+}
+
+// Every ASCII key, Esc and those with Ctrl among them, and then the keys that send a sequence. Some
+// terminals put Esc before that, and others put Alt inside it.
+fn every_key_with_alt() -> List<Text> {
+  var keys = List.filled_by(128, code => alt("{Char(u8(code))}")) + [alt("é")]
+  for last in ["A", "B", "C", "D", "F", "H", "Z"] {
+    keys.append([alt("\x1b[{last}"), alt("\x1bO{last}"), "\x1b[1;3{last}"])
+  }
+
+  for number in 1..=6 { keys.append([alt("\x1b[{number}~"), "\x1b[{number};3~"]) }
+  keys
+}
+
+test "no key with Alt changes any screen or any file" with scenarios {
+  set_time_limit(120s)
+
+  // The cursor is in a blank field, where there's no word to move by or delete.
+  (keys, title) = each(
+    ("k", "Total loss"),
+    ("aOak table\t", "New item"),
+    ("R", "Receipt for"),
+    ("w", "Who is listing?"),
+    ("p", "Which place"),
+    ("/", "Find"),
+    ("x", "Remove Sofa?"),
+    ("u", "Undo adding Sofa?"),
+    ("d", "listed twice?"),
+    ("D", "You kept both"),
+    ("P", "What the insurer pays"),
+    ("?", "Keys"),
+    ("aLamp\rq", "Quit anyway?"),
+  )
+  scenarios.run(main, autostart: false, () => {
+    (program, _) = open_with_twin()
+    type_and_pause(program, "aSofa\raSofa\rdk{escape}")
+    type_and_pause(program, "aSofa\r")
+    if title == "Quit anyway?" { set_disk_fault(:full) }
+    type_and_pause(program, keys)
+    expect shows(program, title)
+    (screen, saved) = (screen_of(program).runs(), read_file(list_file))
+    culprit = every_key_with_alt().first_where(key => {
+      type_and_pause(program, key)
+      screen_of(program).runs() != screen or program.exit_code() is not none
+    })
+
+    expect culprit is none
+    expect read_file(list_file) == saved and read_file(page_file) is none
   })
 }

@@ -22,6 +22,7 @@ None.
 10. Receipts never get us past a limit, or more than we'd be paid if everything had been new.
 11. Moving some of an item's articles gains or loses none: the two counts add up to the old one.
 12. One undo puts the list back just as it was before that move.
+13. A key pressed with Alt never closes a form, answers a question or runs a command.
 
 ## Other rules
 - An amount has two decimal places and no currency, and is at most 999,999,999.99. A comma can only

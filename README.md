@@ -33,6 +33,11 @@ Press `?` for all the keys. In a form, Tab goes to the next field and Enter fini
 5. Select the ring, press `m` and choose Jewelry. The limit bites by 800.00.
 6. Press `s` to save `estimate.txt` for printing and `estimate.csv` for a spreadsheet, and `q` to quit.
 
+Esc by itself cancels. In a field, Alt-B and Alt-F move by a word, and Alt-Backspace and Alt-D delete
+one. Alt never closes or answers anything, or runs a command. A terminal sends Alt and a key as Esc and
+that key, so a key that comes within a twentieth of a second of Esc is taken as Alt. So is one that
+follows an Esc while the program is still busy.
+
 The list itself is saved in `inventory.json` after every change. If something else, such as a syncing
 service, changes that file while the program is open, its version is kept in a folder such as
 `claim/set-aside-1`. Name that folder when you start the program, to see what's in it.
@@ -194,6 +199,8 @@ reads back with all that was entered is only tested.
   of its name and its whole working, and that at any width no amount in the table is cut short.
 - Two tests type keys at random, up to 500 on each draw and 5,000 in one fixed sitting. They check that
   no item goes without a yes, that the views agree, and that the list can be read back.
+- Each ASCII key, the arrows and the editing keys are sent with Alt to the whole program, on the main
+  screen and in each kind of dialog, to check that none closes it, answers it or runs a command.
 - Reading what's typed, spotting duplicates, moving and removing headings with their contents, what
   undo and redo put back after other changes, the warning that an estimate is out of date, and saving
   through a full disk or a power cut are tested too, and so is a list of 10,000 items.

@@ -24,6 +24,7 @@ pub fn Driver.new(list: Inventory, size: (Int, Int) = (80, 24)) -> Driver {
   driver
 }
 
+// Each Esc here is pressed by itself, whatever follows it. Alt is tested on the real main.
 pub fn Driver.press(edit self, keys: Str) {
   @session.send_keys(keys, uses_alt: false)
   edit app = @app

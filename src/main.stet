@@ -11,6 +11,7 @@ import ./app { App }
 import ./duplicates
 import ./estimate { Estimate }
 import ./folder { Outcome, Unusable }
+import ./keyboard
 import ./report
 import ./view
 
@@ -124,12 +125,12 @@ fn run_on_screen(path: Path, edit app: App) -> ui.Ending {
   claim never uses view.show except [show_and_save]
   claim never uses App.new
 
-  // Esc and a quick letter are two keys, since nothing here uses Alt.
-  options = ui.Options { uses_alt: false }
   (ending, received) = terminal.full_screen(time_to_stop, screen => with ScreenIo = screen.io() {
-    ui.run(edit app, options, (edit draft, edit provider) => with ui.View = edit provider {
-      show_and_save(path, edit draft)
-    })
+    with ScreenIo = keyboard.WithoutStrayEscapes {} {
+      ui.run(edit app, (edit draft, edit provider) => with ui.View = edit provider {
+        show_and_save(path, edit draft)
+      })
+    }
   })
 
   // If a signal stopped the program, it exits by that signal once main has returned.

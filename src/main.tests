@@ -31,6 +31,12 @@ fn press(program: HostProcess, keys: Str, expected: Str) {
   expect becomes_true(5s, () => shows(program, expected))
 }
 
+// Types the keys, and pauses before any more. Without that, an Esc at the end would be read as Alt.
+fn type_and_pause(program: HostProcess, keys: Str) {
+  program.type_text(keys)
+  wait(200ms)
+}
+
 fn open(arguments: Str = "") -> HostProcess {
   program = start_command(arguments, has_terminal: true)
   press(program, "", "Who is listing?")
@@ -225,7 +231,8 @@ test "s saves the estimate, and one that's out of date is pointed out" with scen
 test "s writes both files from the list as it's saved" (commands: Commands) with scenarios {
   scenarios.run(main, autostart: false, () => {
     (program, _) = open_with_twin()
-    program.type_text("s" + commands.map(command => command.typed()).join(""))
+    program.type_text("s")
+    for command in commands { type_and_pause(program, command.typed()) }
 
     // This leaves a possible duplicate, whatever came before.
     program.type_text("aPiano\raPiano\rsq")
@@ -654,10 +661,12 @@ test "a pair that was kept can be reopened after a restart" with scenarios {
     expect duplicates.find(json.decode_saved<Inventory>(read_file(list_file) else "")).size == 1
     press(second, "d", "Is this one thing, listed twice? (1 of 1)")
 
-    press(second, "\x1bu", "Undid")
+    type_and_pause(second, escape)
+    press(second, "u", "Undid")
     expect not shows(second, "duplicate?")
     press(second, "D", "listed by Bo")
-    press(second, "\x1b/couch\rxyD", "no pair to show")
+    type_and_pause(second, escape)
+    press(second, "/couch\rxyD", "no pair to show")
   })
 }
 
@@ -777,12 +786,6 @@ test "both parts of an item are in the spreadsheet, and are there after a restar
 // A terminal sends Alt and a key as Esc and that key together.
 fn alt(key: Str) -> Text { escape + key }
 
-// Types the keys, and waits as a person does before the next.
-fn type_and_pause(program: HostProcess, keys: Str) {
-  program.type_text(keys)
-  wait(200ms)
-}
-
 test "Alt and a key leaves a form open, with what was typed" with scenarios {
   scenarios.run(main, autostart: false, () => {
     program = open()
@@ -794,7 +797,7 @@ test "Alt and a key leaves a form open, with what was typed" with scenarios {
     program.type_text("aPine chest")
     for key in ["\x7f", "f", "\r"] {
       type_and_pause(program, alt(key))
-      expect shows(program, "New item in Home") and shows(program, "Name Pine")
+      expect shows(program, "New item in Home") and shows(program, "Name Pine │")
     }
 
     type_and_pause(program, escape)

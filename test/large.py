@@ -80,7 +80,8 @@ opened = time.time()
 # Add an item, move another to a new room, look at its form, keep two pairs of suspects and reopen
 # one. Then have the policy pay replacement, with a deductible and a higher limit, give an item a
 # receipt, move some of another, undo and redo that, look at what's paid, and save the estimate twice.
-os.write(keyboard, b"Di\raPiano\t5000\r/ 7777,\rmInner 3.4\re\rdkk\x1bDo\x1bb\t\t"
+# Esc is sent as a sequence of its own, since with the next key behind it, it would be read as Alt.
+os.write(keyboard, b"Di\raPiano\t5000\r/ 7777,\rmInner 3.4\re\rdkk\x1b[27uDo\x1b[27ub\t\t"
          b"/whole\re\t\x1599000000\t\t\t\tyes\t1500000\r/ 7778,\rR123\t1\tBlue folder\r"
          b"/ 7779,\rM6\rInner 3.4\ruyrjjjPPssq")
 limits[1], deductible = 99_000_000, 1_500_000

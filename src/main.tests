@@ -867,3 +867,31 @@ test "no key with Alt changes any screen or any file" with scenarios {
     expect read_file(list_file) == saved and read_file(page_file) is none
   })
 }
+
+fn set_aside_file(number: Int) -> Text { "claim/set-aside-{number}/inventory.json" }
+
+test "the previous version of the list is kept if it's put back" with scenarios {
+  (keys, names) = each(("q", "Ring"), ("aVase\rq", "Ring Vase"))
+  scenarios.run(main, autostart: false, () => {
+    program = open()
+    press(program, "aRing\t10\raLamp\t20\r", "Total loss 30.00")
+    backup = read_file(list_file) else ""
+    press(program, "xy", "Total loss 10.00")
+    write_file(list_file, backup)
+    program.type_text(keys)
+    expect program.wait_for_exit(5s) == 0 and saved_names().join(" ") == names
+    expect read_file(set_aside_file(1)) == backup and backup.contains("Lamp")
+    expect program.terminal_output().contains("open the folder claim/set-aside-1")
+  })
+}
+
+test "a list that's replaced by an exact copy of itself isn't set aside" with scenarios {
+  scenarios.run(main, autostart: false, () => {
+    program = open()
+    press(program, "aRing\t10\raLamp\t20\rxy", "Removed Lamp")
+    write_file(list_file, read_file(list_file) else "")
+    program.type_text(each("q", "aVase\rq"))
+    expect program.wait_for_exit(5s) == 0 and count_files_containing("Ring") == 1
+    expect not program.terminal_output().contains("set-aside")
+  })
+}

@@ -895,3 +895,73 @@ test "a list that's replaced by an exact copy of itself isn't set aside" with sc
     expect not program.terminal_output().contains("set-aside")
   })
 }
+
+// Before an item is added, or that's undone, the list of so many turns ago may be put back in the
+// file, even if it was never saved.
+data Turn { put_back: TurnsAgo? = none, is_undo: Bool = false, is_disk_full: Bool = false }
+type TurnsAgo = Int where 0 <= it <= 4
+
+// What the files should hold. `kept` is in the order of the folders' numbers.
+data Files { list: Text, last_saved: Text, kept: List<Text> = [], last_kept: Text? = none }
+
+fn Files.save(edit self, list: Str) {
+  if @list != @last_saved {
+    _ = @kept.push_unique(@list)
+    @last_kept = @list
+  }
+
+  (@list, @last_saved) = (list, list)
+}
+
+fn expect_files(files: Files) {
+  expect read_file(list_file) == files.list
+  for at, version in files.kept { expect read_file(set_aside_file(at + 1)) == version }
+  expect read_file(set_aside_file(files.kept.size + 1)) is none
+}
+
+fn expect_versions_kept(turns: [Turn]) {
+  var (program, twin) = open_with_twin()
+  first = folder.encode(household())
+  var versions: List<Text> = [first], files = Files { list: first, last_saved: first }
+  for turn in [Turn {}] + turns + [Turn {}] {
+    if turn.put_back is some(ago) {
+      files.list = versions.last_items(ago + 1)[0]
+      write_file(list_file, files.list)
+    }
+
+    set_disk_fault(if turn.is_disk_full { :full } else { :ok }, optional: true)
+    keys = if turn.is_undo { "uy" } else { "aLamp\r" }
+    program.type_text(keys)
+    twin.press(keys)
+    versions.push(folder.encode(twin.app.list))
+    wait(time_between_tries + 1s)
+    if twin.app.saving is :due and not turn.is_disk_full {
+      files.save(folder.encode(twin.app.list))
+      twin.app.mark_saved()
+    }
+
+    expect_files(files)
+    if files.kept.find_where(version => files.last_kept == version) is some(at) {
+      expect shows(program, "That version is now in set-aside-{at + 1}.")
+    }
+  }
+
+  quit(program)
+  expect_files(files)
+  expect program.terminal_output().count("open the folder") == files.kept.size
+}
+
+test "whatever is put in the file, all but the last list saved is kept and named" (turns: [Turn; 6])
+    with scenarios {
+  scenarios.run(main, autostart: false, () => expect_versions_kept(turns))
+}
+
+test "so is a list that couldn't be saved, and one that comes back a second time" with scenarios {
+  turns: List<Turn> = if each(true, false) {
+    [Turn { is_undo: true, is_disk_full: true }, Turn { put_back: 0 }]
+  } else {
+    [Turn {}, Turn { put_back: 2 }, Turn { put_back: 2 }, Turn { put_back: 4 }]
+  }
+
+  scenarios.run(main, autostart: false, () => expect_versions_kept(turns))
+}

@@ -23,6 +23,8 @@ None.
 11. Moving some of an item's articles gains or loses none: the two counts add up to the old one.
 12. One undo puts the list back just as it was before that move.
 13. A key pressed with Alt never closes a form, answers a question or runs a command.
+14. A version of our list that something else put in its file is kept before it's written over, even one
+    that we once saved.
 
 ## Other rules
 - An amount has two decimal places and no currency, and is at most 999,999,999.99. A comma can only
@@ -90,7 +92,9 @@ None.
   the new file takes its place goes unnoticed.
 - Only one copy of the program on a computer can have a folder open. If something else changes
   `inventory.json` meanwhile, such as a syncing service, the next save first copies that version to
-  `set-aside-1`, or the next free number. The program says so until it ends, and again as it ends.
+  `set-aside-1`, or the next free number, unless one of those folders has that very version. The
+  program names the folder until it ends, and again as it ends. Only the list that it last saved, or
+  else the one that it opened, needs no copy, however that's laid out.
   A change that lands between that look and the save itself is still written over. Lists aren't
   merged, and the one on the screen wins, even if the other is newer.
 - If the list was changed in this sitting and its file no longer holds it, it's saved again at the

@@ -40,7 +40,8 @@ follows an Esc while the program is still busy.
 
 The list itself is saved in `inventory.json` after every change. If something else, such as a syncing
 service, changes that file while the program is open, its version is kept in a folder such as
-`claim/set-aside-1`. Name that folder when you start the program, to see what's in it.
+`claim/set-aside-1`. So is an earlier copy that you put back. Name that folder when you start the
+program, to see what's in it.
 
 If two of six chairs stood in another room, select the chairs, press `M`, and give the count and the
 place. The two become an item of their own, and a receipt stays with the other four. A move never
@@ -172,8 +173,9 @@ Saving:
   its file has since been replaced or removed. Telling that you changed it is only tested.
 - The list is never saved unless it was first read without error, or there wasn't one yet, and you
   carry on from the very list that was read.
-- Before each save, a version in the file that the program doesn't recognize is copied elsewhere.
-  Which versions it recognizes, and that the copy replaces no other, are only tested.
+- Before each save, what's in the file is copied elsewhere, unless it's recognized as one list, which
+  after any save that works is the list just saved. Comparing the two, which list that is after a save
+  that fails, and that the copy replaces no other and is named, are only tested.
 - Both files of the estimate are made from the current list, with its own figures and possible
   duplicates. What goes on each of their lines is only tested.
 - Before `s` replaces a file of the estimate, it copies it, unless it recognizes the file as one that it
@@ -193,8 +195,9 @@ reads back with all that was entered is only tested.
   bring. A list from before receipts is tested to give the very same page and spreadsheet.
 - The whole program is run on drawn commands, to check that `inventory.json` holds the current list
   after each one, and that `s` writes the estimate of that list. It's also run while something else
-  replaces or removes that file, to check that no version is lost, and while the estimate's files are
-  edited, removed or refused by the disk, to check that each edit is copied once and nothing else is.
+  replaces or removes that file or puts an earlier list back, to check that no version is lost, and
+  while the estimate's files are edited, removed or refused by the disk, to check that each edit is
+  copied once and nothing else is.
 - On drawn lists and window widths, the tests check that from 60 columns up each row keeps the start
   of its name and its whole working, and that at any width no amount in the table is cut short.
 - Two tests type keys at random, up to 500 on each draw and 5,000 in one fixed sitting. They check that

@@ -2,7 +2,6 @@
 import ./duplicates { Pair }
 import ./estimate { Estimate }
 import ./explain
-import ./folder { Known }
 import ./form { Form, Mistake }
 import ./inventory {
   Details, Inventory, Item, ItemId, Side, Terms, differs_only_in_item, differs_only_in_items,
@@ -45,8 +44,10 @@ pub type App {
   // A message that's shown until the next key.
   pub notice: Text = "",
   pub readonly saving: Saving = :saved,
-  pub known_versions: Known,
-  // The folders that hold versions of the list that something else wrote during this sitting.
+  // What this sitting last put in the list's file, or else what it first read there.
+  pub readonly last_saved: Frozen<Inventory>,
+  // The folders that hold versions of the list that something else wrote during this sitting,
+  // with the latest last.
   pub set_aside: List<Text> = [],
   pub wants_estimate_saved: Bool = false,
   pub dialog: Dialog? = none,
@@ -62,6 +63,10 @@ pub type App {
   claim every method except [mark_saved] {
     if @saving is :saved { old @saving is :saved and identical(@list, old @list) }
   }
+
+  // An earlier list is no longer taken for the program's own, once a later one has been written.
+  claim if @saving is :saved { identical(@last_saved, @list) }
+  claim every method except [mark_written, mark_saved] { identical(@last_saved, old @last_saved) }
 
   // Only a confirmed removal, undo or redo can drop an item. The other three are their helpers.
   claim every method except [confirm_removal, confirm_retrace, change, show_list, take_step] {
@@ -85,12 +90,13 @@ fn folded_in(folded: Map<Side, Set<HeadingId>>, side: Side) -> Set<HeadingId> {
 }
 
 pub fn App.new(take list: Inventory) -> App {
+  first = Frozen.of(list)
   App {
-    estimate: Frozen.of(Estimate.of(list)),
-    suspects: Frozen.of(duplicates.find(list)),
-    rows: Frozen.of(rows.of(list, :rooms)),
-    known_versions: Known(list),
-    list: Frozen.of(list),
+    estimate: Frozen.of(Estimate.of(first)),
+    suspects: Frozen.of(duplicates.find(first)),
+    rows: Frozen.of(rows.of(first, :rooms)),
+    last_saved: first,
+    list: first,
   }
 }
 
@@ -115,7 +121,13 @@ fn App.show_list(edit self, take list: Frozen<Inventory>, side: Side, entry: Ent
   @saving = :due
 }
 
-pub fn App.mark_saved(edit self) { @saving = :saved }
+// The list is in its file, though it may not outlast a power cut until it's marked as saved.
+pub fn App.mark_written(edit self) { @last_saved = @list }
+
+pub fn App.mark_saved(edit self) {
+  @mark_written()
+  @saving = :saved
+}
 
 pub fn App.mark_failed(edit self, reason: Str) { @saving = :failed(reason) }
 

@@ -59,38 +59,26 @@ pub fn holds(folder: Path, list: Inventory) -> Bool {
   saved == encode(list).bytes
 }
 
-// The contents of the list's file that can be written over with nothing lost, since this sitting
-// read them, wrote them or has set them aside.
-pub type Known { versions: Frozen<List<List<u8>>> }
-
-pub fn Known.new(list: Inventory) -> Known {
-  Known { versions: Frozen.of([encode(list).into_bytes()]) }
-}
-
 // A list that's only laid out differently, as with other line endings, is the same version.
-fn Known.has(self, saved: [u8]) -> Bool {
-  if @versions.any(version => version == saved) { return true }
-  list = json.decode_saved<Inventory>(saved) catch _ { return false }
-  tidied = encode(list)
-  @versions.any(version => version == tidied.bytes)
+fn is_version(saved: [u8], list: Inventory) -> Bool {
+  encoded = encode(list)
+  if saved == encoded.bytes { return true }
+  decoded = json.decode_saved<Inventory>(saved) catch _ { return false }
+  encode(decoded) == encoded
 }
 
-// Gets ready to save `next`. The lock doesn't keep out a syncing service or an editor, so a version
-// that one of those wrote is first copied to a folder of its own. Returns what's known from now on,
-// whether or not the save works, and the name of any such folder.
-pub fn make_way(folder: Path, known: Known, next: Inventory) -> (Known, Text?) {
+// Gets ready to save. The lock doesn't keep out a syncing service or an editor, so anything in the
+// file but the list that was last saved is first copied to a folder of its own, whose name is
+// returned.
+pub fn make_way(folder: Path, last_saved: Inventory) -> Text? {
   claim if succeeds {
     io.read failed io.Error { reason: :missing, .. } or any io.read returned found {
-      known.has(found) or any io.save(_, kept, _) returned _ { kept == found }
+      is_version(found, last_saved) or any io.save(_, kept, _) returned _ { kept == found }
     }
   }
 
-  saved = io.read("{folder}/{list_name}") catch io.Error { reason: :missing, .. } {
-    return (Known(next), none)
-  }
-
-  kept_in = if known.has(saved) { none } else { some(set_aside(folder, saved)) }
-  (Known { versions: Frozen.of([saved, encode(next).into_bytes()]) }, kept_in)
+  saved = io.read("{folder}/{list_name}") catch io.Error { reason: :missing, .. } { return none }
+  if is_version(saved, last_saved) { none } else { set_aside(folder, saved) }
 }
 
 // If a try fails after making its copy, the next uses the same folder, so copies don't pile up.

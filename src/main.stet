@@ -29,6 +29,7 @@ const time_between_tries = 2s
 
 // The list is marked as saved only once that very list has been written.
 claim never uses App.mark_saved except [save_list]
+claim never uses App.mark_written except [save_list]
 claim never uses folder.save except [save_list]
 
 fn save_list(path: Path, edit app: App) {
@@ -37,14 +38,22 @@ fn save_list(path: Path, edit app: App) {
   }
 
   // What something else wrote to the file is set aside before it's written over.
-  claim before folder.save(_, _) { folder.make_way returned _ }
+  claim before folder.save(_, _) {
+    any folder.make_way(_, own) returned _ { identical(own, (old app).last_saved.value) }
+  }
 
   // A panic here has to count as a failed save. Otherwise the screen's loop would take back the key
   // that made the change.
-  (known, kept_in) = tasks.isolated(() => folder.make_way(path, app.known_versions, app.list))
-  app.known_versions = known
-  if kept_in is some(name) { _ = app.set_aside.push_unique(name) }
-  tasks.isolated(() => folder.save(path, app.list))
+  if tasks.isolated(() => folder.make_way(path, app.last_saved)) is some(name) {
+    app.set_aside = app.set_aside.filter(earlier => earlier != name) + [name]
+  }
+
+  tasks.isolated(() => folder.save(path, app.list)) catch e {
+    // A save can fail after the new file has taken its place.
+    if tasks.isolated(() => folder.holds(path, app.list)) { app.mark_written() }
+    fail e
+  }
+
   app.mark_saved()
 }
 

@@ -934,7 +934,9 @@ fn expect_versions_kept(turns: [Turn]) {
     program.type_text(keys)
     twin.press(keys)
     versions.push(folder.encode(twin.app.list))
-    wait(time_between_tries + 1s)
+
+    // This is long enough for another try at saving, and never ends in the middle of one.
+    wait(time_between_tries + 100ms)
     if twin.app.saving is :due and not turn.is_disk_full {
       files.save(folder.encode(twin.app.list))
       twin.app.mark_saved()
@@ -964,4 +966,22 @@ test "so is a list that couldn't be saved, and one that comes back a second time
   }
 
   scenarios.run(main, autostart: false, () => expect_versions_kept(turns))
+}
+
+test "a save that fails, or is stopped by a signal, isn't taken for another program's"
+    with scenarios {
+  (fault, is_stopped) = (each(0, 1, 2), each(true, false))
+  scenarios.run(main, autostart: false, () => {
+    (program, _) = open_with_twin()
+
+    // Either way, this falls before, between or after the save's two syncs.
+    set_disk_fault(if is_stopped { :slow(1s) } else { :error_after(fault) }, optional: true)
+    program.type_text("aLamp\r")
+    wait(500ms + 1s * fault)
+    if is_stopped { program.signal(:term) }
+    set_disk_fault(:ok)
+    if not is_stopped { program.type_text("aRug\rq") }
+    expect program.wait_for_exit(10s) == if is_stopped { 143 } else { 0 }
+    expect saved_names().has("Lamp") and read_file(set_aside_file(1)) is none
+  })
 }

@@ -985,3 +985,18 @@ test "a save that fails, or is stopped by a signal, isn't taken for another prog
     expect saved_names().has("Lamp") and read_file(set_aside_file(1)) is none
   })
 }
+
+test "a list that arrives while another is being set aside, or during the save, is kept too"
+    with scenarios {
+  scenarios.run(main, autostart: false, () => {
+    (program, _) = open_with_twin()
+    if each(true, false) { write_file(list_file, synced_list("Piano")) }
+    set_disk_fault(:slow(2s))
+    program.type_text("aLamp\r")
+    wait(1s)
+    write_file(list_file, synced_list("Harp"))
+    set_disk_fault(:ok)
+    wait(10s)
+    expect saved_names().has("Lamp") and count_files_containing("Harp") == 1
+  })
+}

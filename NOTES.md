@@ -95,8 +95,9 @@ None.
   `set-aside-1`, or the next free number, unless one of those folders has that very version. The
   program names the folder until it ends, and again as it ends. Only the list that it last saved, or
   else the one that it opened, needs no copy, however that's laid out.
-  A change that lands between that look and the save itself is still written over. Lists aren't
-  merged, and the one on the screen wins, even if the other is newer.
+  If the file changes again during a save, that save fails and is tried again. Only a change in the
+  instant before the new file takes its place goes unnoticed. Lists aren't merged, and the one on the
+  screen wins, even if the other is newer.
 - If the list was changed in this sitting and its file no longer holds it, it's saved again at the
   end.
 - If the list still can't be saved as the program ends, it's printed, and the exit code is 1.

@@ -175,7 +175,8 @@ Saving:
   carry on from the very list that was read.
 - Before each save, what's in the file is copied elsewhere, unless it's recognized as one list, which
   after any save that works is the list just saved. Comparing the two, which list that is after a save
-  that fails, and that the copy replaces no other and is named, are only tested.
+  that fails, and that the copy replaces no other and is named, are only tested. A version that lands
+  in the instant before the file is replaced can be missed.
 - Both files of the estimate are made from the current list, with its own figures and possible
   duplicates. What goes on each of their lines is only tested.
 - Before `s` replaces a file of the estimate, it copies it, unless it recognizes the file as one that it

@@ -68,17 +68,16 @@ fn is_version(saved: [u8], list: Inventory) -> Bool {
 }
 
 // Gets ready to save. The lock doesn't keep out a syncing service or an editor, so anything in the
-// file but the list that was last saved is first copied to a folder of its own, whose name is
-// returned.
-pub fn make_way(folder: Path, last_saved: Inventory) -> Text? {
-  claim if succeeds {
-    io.read failed io.Error { reason: :missing, .. } or any io.read returned found {
-      is_version(found, last_saved) or any io.save(_, kept, _) returned _ { kept == found }
-    }
+// file but the list that was last saved is first copied to a folder of its own. Returns what's in
+// the file, and the name of any such folder.
+pub fn make_way(folder: Path, last_saved: Inventory) -> (List<u8>?, Text?) {
+  claim if succeeds and result.0 is some(found) {
+    is_version(found, last_saved) or any io.save(_, kept, _) returned _ { kept == found }
   }
 
-  saved = io.read("{folder}/{list_name}") catch io.Error { reason: :missing, .. } { return none }
-  if is_version(saved, last_saved) { none } else { set_aside(folder, saved) }
+  saved = read_if_there("{folder}/{list_name}") else return (none, none)
+  kept_in = if is_version(saved, last_saved) { none } else { some(set_aside(folder, saved)) }
+  (saved, kept_in)
 }
 
 // If a try fails after making its copy, the next uses the same folder, so copies don't pile up.
@@ -95,12 +94,17 @@ fn set_aside(folder: Path, contents: [u8]) -> Text {
   name
 }
 
-pub fn save(folder: Path, list: Inventory) {
+// Fails unless the file still holds what was `found` in it.
+pub fn save(folder: Path, found: [u8]?, list: Inventory) {
   claim if succeeds {
-    any io.save(_, contents, _) returned _ { contents == encode(list).bytes }
+    any write_over(_, replaced, contents) returned _ {
+      replaced == found and contents == encode(list)
+    }
   }
 
-  io.save("{folder}/{list_name}", encode(list))
+  claim never uses files except [write_over]
+
+  write_over("{folder}/{list_name}", found, encode(list))
 }
 
 // What came of saving one file of the estimate. `kept_as` names the copy of what it held before,

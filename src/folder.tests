@@ -11,7 +11,7 @@ fn write(contents: Str) { Fs.files["claim/inventory.json"] = copy contents.bytes
 test "a list reads back as it was saved" {
   _lock = lock("claim")
   expect load("claim").items.is_empty()
-  save("claim", household())
+  save("claim", none, household())
   expect encode(load("claim")) == encode(household())
 }
 
@@ -22,7 +22,7 @@ test "any list reads back with all that was entered" (steps: Steps, details: Det
   list.tell_apart(id, list.items[0].id)
 
   _lock = lock("claim")
-  save("claim", list)
+  save("claim", none, list)
   expect load("claim") == list
 }
 
@@ -52,7 +52,7 @@ test "a file that's empty or cut short is refused" {
 
 test "a file that's there but can't be read isn't taken for a new list" {
   _lock = lock("claim")
-  save("claim", household())
+  save("claim", none, household())
   Fs.denied = ["claim/inventory.json"]
   expect load("claim") fails Unusable { .. }
 }

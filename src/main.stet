@@ -34,21 +34,24 @@ claim never uses folder.save except [save_list]
 
 fn save_list(path: Path, edit app: App) {
   claim before App.mark_saved(marked) {
-    any folder.save(_, written) returned _ { identical(written, marked.list.value) }
+    any folder.save(_, _, written) returned _ { identical(written, marked.list.value) }
   }
 
   // What something else wrote to the file is set aside before it's written over.
-  claim before folder.save(_, _) {
-    any folder.make_way(_, own) returned _ { identical(own, (old app).last_saved.value) }
+  claim before folder.save(_, replaced, _) {
+    any folder.make_way(_, own) returned (found, _) {
+      identical(own, (old app).last_saved.value) and replaced == found
+    }
   }
 
   // A panic here has to count as a failed save. Otherwise the screen's loop would take back the key
   // that made the change.
-  if tasks.isolated(() => folder.make_way(path, app.last_saved)) is some(name) {
+  (found, kept_in) = tasks.isolated(() => folder.make_way(path, app.last_saved))
+  if kept_in is some(name) {
     app.set_aside = app.set_aside.filter(earlier => earlier != name) + [name]
   }
 
-  tasks.isolated(() => folder.save(path, app.list)) catch e {
+  tasks.isolated(() => folder.save(path, found, app.list)) catch e {
     // A save can fail after the new file has taken its place.
     if tasks.isolated(() => folder.holds(path, app.list)) { app.mark_written() }
     fail e
@@ -149,7 +152,7 @@ fn run_on_screen(path: Path, edit app: App) -> ui.Ending {
 
 fn run(path: Path) -> ui.Ending {
   // A list that couldn't be read is never written over.
-  claim before folder.save(_, _) { folder.load returned _ }
+  claim before folder.save(_, _, _) { folder.load returned _ }
 
   // Nor is one that could: the family carries on from that very list.
   claim before run_on_screen(_, started) {

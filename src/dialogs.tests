@@ -1,4 +1,8 @@
-import ./driver { Driver }
+import unicode
+import ./driver { Driver, escape }
+import ./inventory { Side }
+import ./sample { by }
+import ./valuation { Facts }
 
 // What's inside the open dialog's border, a line at a time.
 fn Driver.dialog_lines(self) -> List<Text> {
@@ -43,4 +47,89 @@ test "two categories under one long heading can be told apart" {
   expect screen.dialog_lines().any(line => line.starts_with("…") and line.ends_with("Jewelry"))
   expect screen.has_line_ending("Silverware")
   expect screen.dialog_lines().has("Personal property at home")
+}
+
+type NameLength = Int where 0 <= it <= 70
+type Columns = Int where 50 <= it <= 80
+
+// Each of the Japanese letters takes two columns, and each é is two characters in one.
+fn drawn_name(depth: Int, length: NameLength, is_wide: Bool) -> Text {
+  letters = if is_wide { "おばあちゃんのたんす" } else { "-che\u{301}st-of-drawers" }
+  "{depth}{unicode.first_graphemes(letters.repeat(7), length)}"
+}
+
+// Checks a path against the ticket's words. A wide letter may leave a column unused.
+fn expect_path(shown: Str, names: [Text], room: Int) {
+  (path, last) = (names.join(" › "), names[names.size - 1])
+  if tui.display_width(path) <= room {
+    expect shown == path
+    return
+  }
+
+  unused = room - tui.display_width(shown)
+  expect unused == 0 or (unused == 1 and path.contains("お"))
+  expect shown.starts_with("…") == (names.size > 1)
+  kept = shown.trim_prefix("…")
+  if tui.display_width("…{last}") <= room {
+    expect path.ends_with(kept) and kept.ends_with(last)
+  } else {
+    expect kept.ends_with("…") and last.starts_with(kept.trim_suffix("…"))
+  }
+}
+
+// In a review, a path may go on the line below, but only to keep more of its last name.
+fn expect_path_after(lead: Str, lines: [Text], names: [Text], room: Int) {
+  at = lines.find_where(line => line.starts_with(lead)) else panic("a line starts with {lead}")
+  beside = room - tui.display_width("{lead} ")
+  if tui.display_width("…{names[names.size - 1]}") <= beside {
+    expect_path(lines[at].trim_prefix("{lead} "), names, beside)
+  } else {
+    expect lines[at] == lead
+    expect_path(lines[at + 1], names, room)
+  }
+}
+
+test "each list and review shows as much of the end of a path as fits" (
+  drawn: [(NameLength, Bool); 3],
+  columns: Columns,
+) {
+  names = List.filled_by(3, at => drawn_name(at, drawn[at].0, drawn[at].1))
+  var list = Inventory.new(), place = list.places.top(), category = list.categories.top()
+  for name in names {
+    place = list.add_heading(:rooms, place, name)
+    category = list.add_heading(:policy, category, name)
+  }
+
+  for lister in ["Ann", "Bo"] {
+    _ = list.add_item(by(lister, "Scarf", Facts { quantity: 2 }), place, category)
+  }
+
+  // The border and its padding take six columns, and a review's numbers three more.
+  room = min(columns, 72) - 6
+  var screen = Driver(list, (columns, 24))
+  screen.press("jjjj")
+  for _ in Side.all {
+    for keys in ["p", "c", "m", "M1\r", "/"] {
+      screen.press(keys)
+
+      // These come after the query, a rule and the top line.
+      choices = screen.dialog_lines()[3..]
+      for at in 0..names.size { expect_path(choices[at], names[..=at], room) }
+      if keys == "/" {
+        expect choices[3].starts_with("Scarf, in ")
+        expect_path(choices[3].trim_prefix("Scarf, in "), names, room - 10)
+      }
+
+      screen.press(escape)
+    }
+
+    screen.press("\t")
+  }
+
+  for (keys, width) in [("d", room - 3), ("kD", room)] {
+    screen.press(keys)
+    for lead in ["listed by Ann in", "listed by Bo in", "no price, no age, under"] {
+      expect_path_after(lead, screen.dialog_lines(), names, width)
+    }
+  }
 }

@@ -65,6 +65,11 @@ None.
   row's whole working. To make room, the room view leaves out Listed by, then Age, then Cost new, and
   the policy view Limit, then Over, then Loss. In a window of any size, an amount in the table is
   shown whole or not at all.
+- In a list to choose from, and under `d` and `D`, a path that doesn't fit loses its start, marked by
+  "…". Its last name is cut, at its end, only if there's no room for it and that mark. Typing narrows a
+  list by the whole path, even the part that isn't shown.
+- `/` gives each item's name and then its whole path. A long name is cut to make room for the path's
+  last name, but keeps at least half of the room. Under `d` and `D`, such a path gets a line of its own.
 - `M` refuses a blank, a count outside 1 to the quantity, and one that would leave fewer articles than
   the receipt has replaced, unless they all move. Choosing the place that the item is in says so.
 - `M` also refuses a count that would change Still held back. That only happens with a receipt for less

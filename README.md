@@ -201,6 +201,8 @@ reads back with all that was entered is only tested.
   copied once and nothing else is.
 - On drawn lists and window widths, the tests check that from 60 columns up each row keeps the start
   of its name and its whole working, and that at any width no amount in the table is cut short.
+- On drawn names and window widths, the tests check that each list to choose from, and each review of
+  duplicates, shows as much of the end of a path as fits.
 - Two tests type keys at random, up to 500 on each draw and 5,000 in one fixed sitting. They check that
   no item goes without a yes, that the views agree, and that the list can be read back.
 - Each ASCII key, the arrows and the editing keys are sent with Alt to the whole program, on the main

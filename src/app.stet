@@ -11,6 +11,7 @@ import ./outline { HeadingId }
 import ./picker { Choice, Picker }
 import ./replacement { count_replaced }
 import ./rows { Entry, Row }
+import ./trail { Trail }
 import ./valuation { Facts, Quantity }
 
 part editing, history, moving, removing, reviewing

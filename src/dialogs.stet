@@ -10,6 +10,7 @@ import ./keys
 import ./money
 import ./replacement { Receipt }
 import ./rows { Entry }
+import ./trail { Trail }
 
 // Whether each item that has left the list was named in a question that got a yes.
 pub spec fn drops_only_confirmed(before: Inventory, after: Inventory) -> Bool {
@@ -98,7 +99,10 @@ fn show_picker(edit app: App, title: Str) {
       open.selected,
       takes_focus: false,
       height: :fixed(10),
-      row => { ui.label(open.choice(matches[row]).label) },
+      row => {
+        choice = open.choice(matches[row])
+        ui.with_size(height: :fixed(1), (width, _) => ui.label(choice.label(width)))
+      },
     )
     keys.show([("↑↓", "choose"), ("Enter", "done"), ("Esc", "cancel")])
     if is_sent { current.pick() }
@@ -200,10 +204,26 @@ fn item_summary(app: App, id: ItemId) {
   how_old = facts.age.map(months => "{age.show(months)} old") else "no age"
   ui.column(width: :fill, () => {
     ui.label(explain.name_and_count(item.details), style: Style { bold: true })
-    ui.label(explain.origin(app.list, item))
-    ui.label("{price}, {how_old}, under {explain.category_of(app.list, item)}")
+    path_after(explain.listed_in(item), Trail(app.list.places, item.place))
+    lead = "{price}, {how_old}, under"
+    if item.category == app.list.categories.top() {
+      ui.label("{lead} {explain.category_of(app.list, item)}")
+    } else {
+      path_after(lead, Trail(app.list.categories, item.category))
+    }
+
     if item.receipt is some(kept) { ui.label(has_receipt(kept), style: Style { color: :yellow }) }
     ui.label(item.details.note)
+  })
+}
+
+// The path has a line of its own if there's no room for its last name after the lead.
+fn path_after(lead: Str, trail: Trail) {
+  ui.with_size(height: :fit, (width, _) => {
+    room = width - tui.display_width(lead) - 1
+    if trail.least_width() <= room { return ui.label("{lead} {trail.fitted(room)}") }
+    ui.label(lead)
+    ui.label(trail.fitted(width))
   })
 }
 

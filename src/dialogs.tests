@@ -104,7 +104,8 @@ test "each list and review shows as much of the end of a path as fits" (
     _ = list.add_item(by(lister, "Scarf", Facts { quantity: 2 }), place, category)
   }
 
-  // The border and its padding take six columns, and a review's numbers three more.
+  // The border and its padding take six columns. A list keeps one more for its scrollbar, and a
+  // review's numbers take three.
   room = min(columns, 72) - 6
   var screen = Driver(list, (columns, 24))
   screen.press("jjjj")
@@ -114,10 +115,10 @@ test "each list and review shows as much of the end of a path as fits" (
 
       // These come after the query, a rule and the top line.
       choices = screen.dialog_lines()[3..]
-      for at in 0..names.size { expect_path(choices[at], names[..=at], room) }
+      for at in 0..names.size { expect_path(choices[at], names[..=at], room - 1) }
       if keys == "/" {
         expect choices[3].starts_with("Scarf, in ")
-        expect_path(choices[3].trim_prefix("Scarf, in "), names, room - 10)
+        expect_path(choices[3].trim_prefix("Scarf, in "), names, room - 11)
       }
 
       screen.press(escape)
@@ -132,4 +133,27 @@ test "each list and review shows as much of the end of a path as fits" (
       expect_path_after(lead, screen.dialog_lines(), names, width)
     }
   }
+}
+
+test "a list that scrolls leaves the end of each path clear of its scrollbar" {
+  var screen = with_two_scarves(each(60, 80))
+  screen.press("NShelf 1\rNShelf 2\rNShelf 3\rNShelf 4\r/")
+  for keys in ["", "drawer", "\x15"] {
+    screen.press(keys)
+    lines = screen.dialog_lines().map(line => Text(line.trim_suffix("┃").trim()))
+    expect lines.count(line => line.ends_with("› Top drawer")) == 2
+    expect not lines.any(line => line.ends_with("…"))
+  }
+}
+
+test "Find keeps an item's name in front of its path, and narrows by all of both" {
+  var screen = with_two_scarves(60)
+  screen.press("aGrandma's long blue scarf that she knitted in the winter of 1962\r/upstairs scarf")
+  expect screen.dialog_lines()[2..5] == [
+    "Scarf, in …closet › Oak chest of drawers › Top drawer",
+    "Scarf, in …set › Oak chest of drawers › Bottom drawer",
+    "Grandma's long blue scarf that sh…, in …Bottom drawer",
+  ]
+  screen.press(" 1962\r")
+  expect screen.selected_name().starts_with("Grandma's")
 }

@@ -12,8 +12,13 @@ pub fn name_and_count(details: Details) -> Text {
 
 // Tells one item from another of the same name.
 pub fn origin(list: Inventory, listed: Item) -> Text {
+  "{listed_in(listed)} {list.places.path(listed.place)}"
+}
+
+// The words before the place.
+pub fn listed_in(listed: Item) -> Text {
   lister = listed.details.listed_by
-  "listed {if lister.is_empty() { "" } else { "by {lister} " }}in {list.places.path(listed.place)}"
+  if lister.is_empty() { "listed in" } else { "listed by {lister} in" }
 }
 
 pub fn category_of(list: Inventory, listed: Item) -> Text {

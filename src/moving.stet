@@ -25,7 +25,7 @@ pub fn App.begin_move(edit self, side: Side) {
     }
   }
 
-  choices = targets.map(target => Choice(:heading(target), outline.path(target)))
+  choices = targets.map(target => Choice(:heading(target), Trail(outline, target)))
   title = "Which {side.noun} for {row.name(@list, @side)}?"
   @dialog = :picker(:move(row.entry, side), Picker(title, choices, :heading(current)))
 }
@@ -39,7 +39,7 @@ pub fn App.begin_move_some(edit self) {
 fn App.ask_where_to(edit self, id: ItemId, count: Quantity) {
   item = @list.item(id)
   choices =
-    @list.places.headings.map(place => Choice(:heading(place.id), @list.places.path(place.id)))
+    @list.places.headings.map(place => Choice(:heading(place.id), Trail(@list.places, place.id)))
   title = "Which place for {some_of(item.details, count)}?"
   @dialog = :picker(:move_some(id, count), Picker(title, choices, :heading(item.place)))
 }
@@ -49,13 +49,15 @@ fn some_of(details: Details, count: Quantity) -> Text {
 }
 
 pub fn App.begin_find(edit self) {
-  choices = rows.of(@list, @side).map(row => Choice(row.entry, match row.entry {
-    :heading(id) => @list.outline(@side).path(id)
+  outline = @list.outline(@side)
+  trails = outline.headings.map(heading => Trail(outline, heading.id))
+  choices = rows.of(@list, @side).map(row => match row.entry {
+    :heading(_) => Choice(row.entry, trails[row.at])
     :item(_) => {
       item = @list.items[row.at]
-      "{item.details.name}, in {@list.outline(@side).name(item.heading(@side))}"
+      Choice(row.entry, trails[outline.position(item.heading(@side))], item.details.name)
     }
-  }))
+  })
 
   @dialog = :picker(:find, Picker("Find", choices, @row().entry))
 }

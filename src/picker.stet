@@ -1,11 +1,25 @@
 // A list to choose from, which narrows as words are typed.
 import unicode
+import extra/tui
 import ./rows { Entry }
+import ./trail { Trail }
 
-pub type Choice { pub readonly entry: Entry, pub readonly label: Text, key: Text }
+// A heading, or an item and the heading that it's in.
+pub type Choice { pub readonly entry: Entry, item_name: Text?, trail: Trail, key: Text }
 
-pub fn Choice.new(entry: Entry, label: Str) -> Choice {
-  Choice { entry, label, key: unicode.name_key(label) }
+const after_name = ", in "
+
+pub fn Choice.new(entry: Entry, take trail: Trail, item_name: Str? = none) -> Choice {
+  lead = item_name.map(name => name + after_name) else ""
+  Choice { entry, item_name, key: unicode.name_key(lead + trail.path), trail }
+}
+
+// A long name gives way to the last name of its path, but keeps at least half of the room.
+pub fn Choice.label(self, width: Size) -> Text {
+  name = @item_name else return @trail.fitted(width)
+  room = max(width - after_name.size, 0)
+  shown = tui.truncate(name, max(room - @trail.least_width(), room / 2))
+  shown + after_name + @trail.fitted(room - tui.display_width(shown))
 }
 
 pub type Picker {
@@ -21,7 +35,8 @@ pub fn Picker.new(title: Str, take choices: List<Choice>, first: Entry) -> Picke
   Picker { title, choices: Frozen.of(choices), selected }
 }
 
-// Returns the positions of the choices that have every word of the query.
+// Returns the positions of the choices that have every word of the query, whether or not it's
+// shown.
 pub fn Picker.matches(self) -> List<Size> {
   words = unicode.words(@query).map(word => unicode.name_key(word))
   var matches = List<Size>()

@@ -1,5 +1,7 @@
+import ./estimate { Estimate }
 import ./outline { HeadingId }
-import ./sample { bedroom, by, household, lounge, sofa, whole_policy }
+import ./report
+import ./sample { bedroom, by, home, household, lounge, sofa, whole_policy }
 
 fn Inventory.with_item(self, lister: Str, name: Str, place: HeadingId = lounge) -> Inventory {
   var list = copy self
@@ -36,6 +38,28 @@ test "a slip or a plural doesn't hide a thing that two relatives listed" {
     ("Axe", "Axes"),
   )
   expect names(household().with_item("Ann", first).with_item("Bo", second)) == ["{first}/{second}"]
+}
+
+// Whether the estimate warns of the two, when Ann lists the first and Bo the second.
+fn is_warned_of(first: Str, second: Str) -> Bool {
+  list = Inventory.new().with_item("Ann", first, home).with_item("Bo", second, home)
+  report.page(list, Estimate.of(list), find(list)).contains("may be one thing")
+}
+
+test "nor does an irregular plural" {
+  (first, second) = each(
+    ("Man's watch", "Men's watch"),
+    ("Child's books", "Children's books"),
+    ("Woman's coat", "Women's coats"),
+    ("Toy wolf", "Toy wolves"),
+    ("Cactus", "Cacti"),
+  )
+  expect is_warned_of(first, second)
+}
+
+test "names that are only nearly alike still aren't suspected" {
+  (first, second) = each(("Men's watch", "Women's watch"), ("Pen", "Pan"), ("PS4", "PS5"))
+  expect not is_warned_of(first, second)
 }
 
 // Commas separate the things, and each of a thing's names is in the singular and the plural. They

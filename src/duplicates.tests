@@ -120,6 +120,55 @@ test "any two names for one thing are suspected, in the singular or the plural" 
   }
 }
 
+// Those that README.md lists, but for mice, which isn't known at the end of a longer word.
+const irregular_plurals = """
+  man/men woman/women child/children person/people foot/feet tooth/teeth goose/geese
+  cactus/cacti hero/heroes potato/potatoes tomato/tomatoes knife/knives wife/wives
+  calf/calves elf/elves half/halves hoof/hooves leaf/leaves loaf/loaves scarf/scarves shelf/shelves
+  wolf/wolves
+  """
+
+// One person has to share every word to be suspected, so this asks whether the names are the same.
+fn expect_same_in_any_form(one: Str, many: Str) {
+  owners = if many.ends_with("s") { "{many}'" } else { "{many}'s" }
+  forms: List<Text> = [one, many, "{one}'s", "{one}’s", owners]
+  for first in forms {
+    expect forms.filter_map(second => missed(first, "Ann", second)) == []
+  }
+}
+
+test "an irregular plural is the same name, as an owner too, and at the end of a longer word" {
+  start = each("", "toy ", "grand", "snow")
+  for pair in irregular_plurals.words() {
+    (one, some(many)) = pair.cut('/') else panic("each has both forms")
+    expect_same_in_any_form(start + one, start + many)
+  }
+}
+
+// These make words that end as a plural or its singular may, and some that say nothing by
+// themselves.
+type Piece = a | e | i | o | s | x | y | ch | sh | men | leave | set | pair | tv | pc | bo
+
+test "any regular plural is the same name" (start: Piece, middle: Piece?, end: Piece?) {
+  one = start.name + (middle?.name else "") + (end?.name else "")
+  if one.size < 3 { return }
+  is_hissed = ["s", "x", "ch", "sh"].any(ending => one.ends_with(ending))
+  expect_same_in_any_form(one, if is_hissed { one + "es" } else { one + "s" })
+  if one.strip_suffix("y") is some(stem) { expect_same_in_any_form(one, stem + "ies") }
+}
+
+test "a slip in a long irregular plural is forgiven" {
+  (one, many) = each(
+    ("child", "children"),
+    ("fisherman", "fishermen"),
+    ("bookshelf", "bookshelves"),
+    ("specimen", "specimen"),
+  )
+  for first in [one, many] {
+    expect slips_in(many).filter_map(slip => missed(first, "Bo", slip)) == []
+  }
+}
+
 test "a slip in a long name is forgiven, whichever name the other relative used" {
   every_name = things.flat_map(thing => names_of(thing))
   for thing in things {

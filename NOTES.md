@@ -53,10 +53,10 @@ None.
   Beside the three figures, a blank deductible is shown as 0.00.
 - What a category's limit takes off is shown on the category, and isn't shared among its items.
 - Two items are possible duplicates if they share two thirds of the words in the shorter name, in
-  whatever rooms. Case, accents, plurals, a few English synonyms and a slip in a long word don't
-  matter. A word is long at six letters from a to z, not counting a final s or a plural's ending,
-  and its first letter has to be right. If one named person listed both, they need to share every
-  word, and the place.
+  whatever rooms. If one named person listed both, they need to share every word, and the place.
+- In a name, these don't matter: case, accents, a few English synonyms, and the plurals that README.md
+  gives, in a word of three letters or more.
+- Most single slips in a long word are forgiven too, but not all. README.md says which are missed.
 - Possible duplicates both count until one is removed. "Keep both" is remembered, even after a rename,
   until the pair is reopened or one of the two is removed. A reopened pair is judged as if it had
   never been answered, so it's marked only if it's still a possible duplicate.

@@ -55,6 +55,24 @@ You can add your own notes to `estimate.txt` or `estimate.csv`. Before `s` repla
 edited, it keeps it as `estimate-edited-1.txt` or `estimate-edited-1.csv`, or under the next free
 number, and names that copy on the screen.
 
+## Spotting duplicates
+
+Names are compared by their words, as NOTES.md says. It's a help, and it misses some things, so read
+through the list before you send it.
+
+- **Plurals.** It knows a final s, es after s, x, ch or sh, and ies for y. The only others that it knows
+  are men, women, children, people, feet, teeth, geese, mice, cacti, heroes, potatoes, tomatoes, knives,
+  wives, calves, elves, halves, leaves, loaves, scarves, shelves and wolves. All but mice count
+  at the end of a longer word too, as in snowmen. Any other can be missed, such as Oxen for Ox.
+- **A word written in two parts** is missed: Book shelf for Bookshelf, X-box for Xbox, or PS 5 for PS5.
+- **Slips.** One letter that's dropped, added, mistyped or swapped with the next is forgiven in a long
+  word, which has 6 to 30 letters, all from a to z. These can be missed:
+  - A slip in a shorter word. A final s or a plural's ending isn't counted, and a final ie counts as one
+    letter. So Hodie for Hoodie is missed, and so is Cnvas for Canvas.
+  - A slip that gives the word an ending like a plural's, or ie, as in Washes for Washer, or Kettie for
+    Kettle.
+  - A slip in the first letter, one that isn't a letter, two slips in a word, or one in a model number.
+
 ## How the estimate is worked out
 
 1. An item's **cost new** is its price times how many there were.

@@ -58,7 +58,13 @@ test "nor does an irregular plural" {
 }
 
 test "names that are only nearly alike still aren't suspected" {
-  (first, second) = each(("Men's watch", "Women's watch"), ("Pen", "Pan"), ("PS4", "PS5"))
+  (first, second) = each(
+    ("Men's watch", "Women's watch"),
+    ("Pen", "Pan"),
+    ("PS4", "PS5"),
+    ("Command", "Comment"),
+    ("Shelf", "Self"),
+  )
   expect not is_warned_of(first, second)
 }
 
@@ -124,7 +130,7 @@ test "any two names for one thing are suspected, in the singular or the plural" 
 const irregular_plurals = """
   man/men woman/women child/children person/people foot/feet tooth/teeth goose/geese
   cactus/cacti hero/heroes potato/potatoes tomato/tomatoes knife/knives wife/wives
-  calf/calves elf/elves half/halves hoof/hooves leaf/leaves loaf/loaves scarf/scarves shelf/shelves
+  calf/calves elf/elves half/halves leaf/leaves loaf/loaves scarf/scarves shelf/shelves
   wolf/wolves
   """
 
@@ -181,6 +187,20 @@ test "a slip in a long name is forgiven, whichever name the other relative used"
       expect slips.filter_map(slip => missed(first, "Bo", slip)) == []
     }
   }
+}
+
+test "README.md's examples of what's missed are missed" {
+  (first, second) = each(
+    ("Ox", "Oxen"),
+    ("Bookshelf", "Book shelf"),
+    ("Xbox", "X-box"),
+    ("PS5", "PS 5"),
+    ("Hoodie", "Hodie"),
+    ("Canvas", "Cnvas"),
+    ("Washer", "Washes"),
+    ("Kettle", "Kettie"),
+  )
+  expect missed(first, "Bo", second) is not none
 }
 
 test "no two different things are suspected" {

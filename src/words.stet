@@ -23,11 +23,23 @@ const synonyms: List<(Text, List<Text>)> = [
 
 // The endings of a plural and of its singular, which also suit a word such as "bookshelves".
 const irregular_endings: List<(Text, Text)> = [
-  ("knives", "knife"),
-  ("shelves", "shelf"),
-  ("scarves", "scarf"),
-  ("leaves", "leaf"),
+  ("men", "man"),
+  ("children", "child"),
+  ("people", "person"),
+  ("feet", "foot"),
+  ("teeth", "tooth"),
+  ("geese", "goose"),
+  ("cacti", "cactus"),
+  ("heroes", "hero"),
   ("atoes", "ato"),
+  ("knives", "knife"),
+  ("wives", "wife"),
+  ("alves", "alf"),
+  ("elves", "elf"),
+  ("leaves", "leaf"),
+  ("loaves", "loaf"),
+  ("scarves", "scarf"),
+  ("wolves", "wolf"),
 ]
 
 fn usual_word(word: Str) -> Text {
@@ -41,19 +53,16 @@ fn usual_word(word: Str) -> Text {
 // The words are sorted, and each is there once. A name with no other words is its own word.
 pub fn of(name: Str) -> List<Text> {
   var bare = ""
-  for char in unicode.nfkd(unicode.fold_full(name)).chars {
+  for char in unicode.nfkd(unicode.fold_full(name)).replace("’", "'").replace("s's", "s").chars {
     is_accent = char is '\u{300}'..='\u{36f}'
-    if is_accent or char is '\'' | '’' { continue }
+    if is_accent or char == '\'' { continue }
     bare.push_char(if unicode.is_punctuation_or_symbol(char) { ' ' } else { char })
   }
 
-  var words = List<Text>()
-  for typed in unicode.words(bare) {
-    word = singular(typed)
-    if not fillers.has(word) { words.push(usual_word(word)) }
-  }
-
-  if words.is_empty() { return [unicode.name_key(name)] }
+  typed = unicode.words(bare).map(word => singular(word))
+  if typed.is_empty() { return [unicode.name_key(name)] }
+  var words = typed.filter(word => not fillers.has(word)).map(word => usual_word(word))
+  if words.is_empty() { return [typed.join(" ")] }
   words.sort()
   words.dedup()
   words
@@ -62,10 +71,18 @@ pub fn of(name: Str) -> List<Text> {
 // This needn't be a real word, as long as a singular and its plural give the same one. Where the
 // ending leaves that in doubt, `readings` makes up for it.
 fn singular(word: Str) -> Text {
+  // A final s is set aside, since "men's" has lost its apostrophe by now.
+  stem = word.trim_suffix("s")
   for (many, one) in irregular_endings {
-    if word.strip_suffix(many) is some(start) { return start + one }
+    if stem.strip_suffix(many.trim_suffix("s")) is some(start) {
+      return regular_singular(start + one)
+    }
   }
 
+  regular_singular(word)
+}
+
+fn regular_singular(word: Str) -> Text {
   if word.size <= 2 or word.ends_with("ss") { return word }
   if ["sses", "xes", "ches", "shes"].any(ending => word.ends_with(ending)) {
     return word.trim_suffix("es")
@@ -95,6 +112,12 @@ fn readings(word: Str) -> List<Text> {
     if ["ss", "x", "ch", "sh"].any(ending => word.ends_with(ending)) { found.push(word + "e") }
   }
 
+  for (many, one) in irregular_endings {
+    if word.strip_suffix(one) is some(start) and is_long(start + many.trim_suffix("es")) {
+      found.push(start + many.trim_suffix("s"))
+    }
+  }
+
   found
 }
 
@@ -105,10 +128,13 @@ pub fn spellings(word: Str) -> List<Text> {
   for reading in readings(word) {
     _ = found.push_unique(reading)
 
-    // A slip can leave what looks like a plural, as in "mattres".
+    // A slip can leave what looks like a plural, as in "mattres". It takes an s to make one that's
+    // irregular, or "comment" would meet "command" by way of "commen".
     for shorter in without_a_letter(reading) {
       _ = found.push_unique(shorter)
-      _ = found.push_unique(singular(shorter))
+      _ = found.push_unique(
+        if shorter.ends_with("s") { singular(shorter) } else { regular_singular(shorter) }
+      )
     }
   }
 

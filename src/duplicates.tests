@@ -57,6 +57,17 @@ test "nor does an irregular plural" {
   expect is_warned_of(first, second)
 }
 
+test "nor does an invisible character, a ™ or a stroked letter" {
+  (first, second) = each(
+    ("Samsung TV", "\u{200e}Samsung TV"),
+    ("Samsung TV", "Sam\u{200b}sung TV"),
+    ("Thermos™", "Thermos"),
+    ("Łóżko", "Lozko"),
+    ("Søren's watch", "Soren's watch"),
+  )
+  expect is_warned_of(first, second)
+}
+
 test "names that are only nearly alike still aren't suspected" {
   (first, second) = each(
     ("Men's watch", "Women's watch"),

@@ -1000,3 +1000,23 @@ test "a list that arrives while another is being set aside, or during the save, 
     expect saved_names().has("Lamp") and count_files_containing("Harp") == 1
   })
 }
+
+test "names that only look or read alike are marked, and are counted and saved as they were entered"
+    with scenarios {
+  names: List<Text> = [
+    "Thermos™",
+    "Thermos",
+    "Łóżko",
+    "Lozko",
+    "\u{200e}Sam\u{200b}sung",
+    "Samsung",
+  ]
+  scenarios.run(main, autostart: false, () => {
+    program = open()
+    for name in names { program.type_text("a\x1b[200~{name}\x1b[201~\t10\r") }
+    press(program, "s", "Saved estimate.txt")
+    expect shows(program, "Total loss 60.00") and shows(program, "3 possible duplicates")
+    expect saved_names() == names
+    expect csv.rows(read_file(sheet_file) else "", ',')[1..].map(row => row[0]) == names
+  })
+}

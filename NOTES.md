@@ -25,6 +25,7 @@ None.
 13. A key pressed with Alt never closes a form, answers a question or runs a command.
 14. A version of our list that something else put in its file is kept before it's written over, even one
     that we once saved.
+15. Two names that differ only in what these notes say doesn't matter are treated as the same name.
 
 ## Other rules
 - An amount has two decimal places and no currency, and is at most 999,999,999.99. A comma can only
@@ -54,8 +55,10 @@ None.
 - What a category's limit takes off is shown on the category, and isn't shared among its items.
 - Two items are possible duplicates if they share two thirds of the words in the shorter name, in
   whatever rooms. If one named person listed both, they need to share every word, and the place.
-- In a name, these don't matter: case, accents, a few English synonyms, and the plurals that README.md
-  gives, in a word of three letters or more.
+- In an item's name, these don't matter: case, accents on Latin, Greek or Cyrillic letters, invisible
+  characters, ™ and ℠, and the plurals that README.md gives, in a word of three letters or more. The
+  strokes of ø, ł and đ count as accents. A name is still saved as it was entered.
+- A few English synonyms, such as sofa and couch, count as one word.
 - Most single slips in a long word are forgiven too, but not all. README.md says which are missed.
 - Possible duplicates both count until one is removed. "Keep both" is remembered, even after a rename,
   until the pair is reopened or one of the two is removed. A reopened pair is judged as if it had

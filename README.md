@@ -57,8 +57,8 @@ number, and names that copy on the screen.
 
 ## Spotting duplicates
 
-Names are compared by their words, as NOTES.md says. It's a help, and it misses some things, so read
-through the list before you send it.
+Names are compared by their words, as NOTES.md says, and case, accents, invisible characters and ™ don't
+matter. It misses some things, so read through the list before you send it.
 
 - **Plurals.** It knows a final s, es after s, x, ch or sh, and ies for y. The only others that it knows
   are men, women, children, people, feet, teeth, geese, mice, cacti, heroes, potatoes, tomatoes, knives,

@@ -50,17 +50,51 @@ fn usual_word(word: Str) -> Text {
   word
 }
 
+// These go before a name is decomposed, which would spell ™ out in letters.
+fn is_ignored(char: Char) -> Bool {
+  unicode.is_default_ignorable(char)
+    or (unicode.category(char) is :format | :control and not char.is_space())
+    or char is '™' | '℠'
+}
+
+// Unicode's own rules leave these as they are.
+table plain_char(char: Char) -> Char {
+  'ø'  => 'o'
+  'ł'  => 'l'
+  'đ'  => 'd'
+  'ı'  => 'i'
+  '’'  => '\''
+  else => char
+}
+
+// Returns the name in lower case, with no accents and nothing that's ignored.
+fn plain_text(name: Str) -> Text {
+  var seen = "", plain = ""
+  for char in name.chars {
+    if not is_ignored(char) { seen.push_char(char) }
+  }
+
+  for char in unicode.fold_full(unicode.nfkd(seen)).chars {
+    is_accent = char is '\u{300}'..='\u{36f}'
+    if not is_accent { plain.push_char(plain_char(char)) }
+  }
+
+  plain
+}
+
 // The words are sorted, and each is there once. A name with no other words is its own word.
 pub fn of(name: Str) -> List<Text> {
+  plain = plain_text(name)
   var bare = ""
-  for char in unicode.nfkd(unicode.fold_full(name)).replace("’", "'").replace("s's", "s").chars {
-    is_accent = char is '\u{300}'..='\u{36f}'
-    if is_accent or char == '\'' { continue }
+
+  // "Boss's" is read as "boss", since "bosss" wouldn't lose its last s as "mums" does.
+  for char in plain.replace("s's", "s").chars {
+    if char == '\'' { continue }
     bare.push_char(if unicode.is_punctuation_or_symbol(char) { ' ' } else { char })
   }
 
   typed = unicode.words(bare).map(word => singular(word))
-  if typed.is_empty() { return [unicode.name_key(name)] }
+  if typed.is_empty() { return [unicode.words(plain).join(" ")] }
   var words = typed.filter(word => not fillers.has(word)).map(word => usual_word(word))
   if words.is_empty() { return [typed.join(" ")] }
   words.sort()

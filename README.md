@@ -191,10 +191,10 @@ Saving:
   its file has since been replaced or removed. Telling that you changed it is only tested.
 - The list is never saved unless it was first read without error, or there wasn't one yet, and you
   carry on from the very list that was read.
-- Before each save, what's in the file is copied elsewhere, unless it's recognized as one list, which
-  after any save that works is the list just saved. Comparing the two, which list that is after a save
-  that fails, and that the copy replaces no other and is named, are only tested. A version that lands
-  in the instant before the file is replaced can be missed.
+- Before each save, what's in the file is copied elsewhere, unless it's recognized as the list that was
+  last saved. A version that lands in the instant before the file is replaced can be missed. Comparing
+  the two lists, telling whether a failed save reached the file, and that the copy is named and replaces
+  no other, are only tested.
 - Both files of the estimate are made from the current list, with its own figures and possible
   duplicates. What goes on each of their lines is only tested.
 - Before `s` replaces a file of the estimate, it copies it, unless it recognizes the file as one that it

@@ -1,11 +1,9 @@
 import json
 import random
-import ./driver { Commands, Driver, down, escape, left, right }
+import ./driver { Commands, Driver, clear, down, escape, left, right }
 import ./explain
 import ./replacement { Receipt }
 import ./sample { by, furniture, home, household, sofa, towels, whole_policy }
-
-const clear = "\x15"
 
 test "a family walks through a room and lists what was there" {
   var screen = Driver(Inventory.new())

@@ -1,5 +1,5 @@
 import unicode
-import ./driver { Driver, escape }
+import ./driver { Driver, clear, escape }
 import ./inventory { Side }
 import ./sample { by }
 import ./valuation { Facts }
@@ -138,7 +138,7 @@ test "each list and review shows as much of the end of a path as fits" (
 test "a list that scrolls leaves the end of each path clear of its scrollbar" {
   var screen = with_two_scarves(each(60, 80))
   screen.press("NShelf 1\rNShelf 2\rNShelf 3\rNShelf 4\r/")
-  for keys in ["", "drawer", "\x15"] {
+  for keys in ["", "drawer", clear] {
     screen.press(keys)
     lines = screen.dialog_lines().map(line => Text(line.trim_suffix("┃").trim()))
     expect lines.count(line => line.ends_with("› Top drawer")) == 2

@@ -2,7 +2,7 @@
 import extra/term_ui as ui
 import extra/tui
 import ./app { App }
-import ./inventory { Inventory }
+import ./inventory { Inventory, ItemId }
 import ./view
 
 pub const up = "\x1b[A"
@@ -10,6 +10,12 @@ pub const down = "\x1b[B"
 pub const right = "\x1b[C"
 pub const left = "\x1b[D"
 pub const escape = "\x1b"
+
+// Ctrl-U, which empties a field.
+pub const clear = "\x15"
+
+// The text's words, with one space between them however they were laid out.
+pub fn squeezed(text: Str) -> Text { text.words().list().join(" ") }
 
 pub data Driver { app: App, session: ui.Session, frame: tui.Frame }
 
@@ -33,13 +39,17 @@ pub fn Driver.press(edit self, keys: Str) {
 
 // Whether a line of the screen has this text, however many spaces there are between its words.
 pub fn Driver.shows(self, text: Str) -> Bool {
-  @frame.text().lines().any(line => line.words().list().join(" ").contains(text))
+  @frame.text().lines().any(line => squeezed(line).contains(text))
 }
 
 // All the screen's words in order, for text that wraps.
-pub fn Driver.prose(self) -> Text { @frame.text().words().list().join(" ") }
+pub fn Driver.prose(self) -> Text { squeezed(@frame.text()) }
 
 pub fn Driver.selected_name(self) -> Str { @app.row().name(@app.list, @app.side) }
+
+pub fn Driver.select_item(edit self, id: ItemId) {
+  @app.select(@app.rows.find_where(row => row.entry == :item(id)) else panic("it has a row"))
+}
 
 // Whole commands, for drawn tests that have to get further than single keys do.
 pub table Command | keys: Str {

@@ -7,7 +7,7 @@ import server/scenarios {
 }
 import json
 import system
-import ./driver { Command, Commands, Driver, escape }
+import ./driver { Command, Commands, Driver, clear, escape, squeezed }
 import ./folder { Document }
 import ./inventory { Inventory }
 import ./sample { by, home, household, whole_policy }
@@ -22,7 +22,7 @@ fn screen_of(program: HostProcess, columns: tui.Dimension = 80) -> tui.Frame {
 
 // The text may wrap from one line to the next.
 fn shows(program: HostProcess, text: Str, columns: tui.Dimension = 80) -> Bool {
-  screen_of(program, columns).text().words().list().join(" ").contains(text)
+  squeezed(screen_of(program, columns).text()).contains(text)
 }
 
 // Types the keys, and waits for the screen to show the text.
@@ -486,7 +486,7 @@ test "an estimate that's as the program wrote it is replaced with no copy" with 
     second = open()
     press(second, "aRug\t200\rss", "Saved estimate.txt")
     quit(second)
-    lines = (read_file(page_file) else "").lines().map(line => line.words().list().join(" "))
+    lines = (read_file(page_file) else "").lines().map(line => squeezed(line))
     expect lines.has("Claim estimate 1,150.00") and edited_copies() == []
   })
 }
@@ -755,14 +755,14 @@ test "s saves the three figures, and a receipt with its item" with scenarios {
     program = open()
     program.type_text("\te\t\t\t10\t\tyes\rnFurniture\rNAntiques\t\t\t\t\tno\r")
     press(program, "aClock\t1000\t3\rR950\t\tBlue folder\rmfurn\rs", "Saved estimate.txt")
-    page = (read_file(page_file) else "").words().list().join(" ")
+    page = squeezed(read_file(page_file) else "")
     expect page.contains("Payable now 700.00 Due on receipts 250.00 Still held back 0.00")
     expect page.contains("Receipt: 1 of 1 replaced for 950.00 Receipt note: Blue folder")
     expect not page.contains("No deductible")
     clock = csv.rows(read_file(sheet_file) else "", ',')[1]
     expect clock[12..] == ["700.00", "", "1", "950.00", "Blue folder"]
 
-    press(program, "R\x15960\r", "replaced for 960.00")
+    press(program, "R{clear}960\r", "replaced for 960.00")
     quit(program)
     expect program.terminal_output().contains("no longer matches")
   })

@@ -1,12 +1,10 @@
 import json
-import ./driver { Commands, Driver, down, escape, right, up }
+import ./driver { Commands, Driver, clear, down, escape, right, up }
 import ./explain
 import ./inventory { Inventory }
 import ./model { Step, Steps }
 import ./replacement { Receipt }
 import ./sample { household }
-
-const clear = "\x15"
 
 // Ann's six chairs are selected, in the smallest window that has to show everything.
 fn with_chairs() -> Driver {
@@ -143,9 +141,7 @@ test "whatever the receipts and the terms, M never changes the estimate or what'
   for item in list.items {
     if item.details.facts.quantity == 1 { continue }
     var screen = Driver(list)
-    screen.app.select(
-      screen.app.rows.find_where(row => row.entry == :item(item.id)) else panic("it has a row")
-    )
+    screen.select_item(item.id)
     elsewhere = if item.place == list.places.top() { down } else { up }
     screen.press("M{1 + count % item.details.facts.quantity}\r{elsewhere}\r{escape}")
     after = screen.app.list

@@ -1,11 +1,9 @@
-import ./driver { Driver, escape }
+import ./driver { Driver, clear, escape }
 import ./inventory { Inventory }
 import ./model { Steps, amounts_in }
 import ./estimate { Estimate }
 import ./sample { by }
 import ./valuation { Facts }
-
-const clear = "\x15"
 
 // A new list in the policy view, in the smallest window that has to show everything.
 fn new_list() -> Driver {

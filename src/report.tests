@@ -1,3 +1,4 @@
+import ./driver { squeezed }
 import ./inventory { Terms }
 import ./model { Steps, amounts_in }
 import ./sample { by, furniture, household, lounge, sofa, valuables }
@@ -10,7 +11,7 @@ fn sheet_of(list: Inventory) -> List<List<Text>> {
 }
 
 fn has_lines(text: Str, lines: [Str]) -> Bool {
-  text.lines().map(line => line.words().list().join(" ")).join("\n").contains(lines.join("\n"))
+  text.lines().map(line => squeezed(line)).join("\n").contains(lines.join("\n"))
 }
 
 test "the summary goes from the cost new to the estimate, inner limits first" {
@@ -138,8 +139,7 @@ test "the summary's figures agree with a slow model, and show every cent that co
   }
 
   cuts.retain(cut => cut.1 > 0)
-  shown =
-    lines.filter(line => line.starts_with("  Over")).map(line => line.words().list().join(" "))
+  shown = lines.filter(line => line.starts_with("  Over")).map(line => squeezed(line))
   expect shown == cuts.map(((label, amount)) => "{label} -{show(amount)}")
   expect loss - cuts.sum(cut => cut.1) == model.allowed(list, 0)
 }

@@ -1,7 +1,7 @@
 import unicode
 import ./age
 import ./explain
-import ./driver { Command, Commands, Driver, down, escape, left, right }
+import ./driver { Command, Commands, Driver, down, escape, left, right, squeezed }
 import ./inventory { Inventory, Terms }
 import ./valuation { Facts, ItemTerms }
 import ./model { Step, Steps, amounts_in }
@@ -100,7 +100,7 @@ test "a newcomer is told what to do next" {
 test "the help fits on a standard screen, and on a narrow one" {
   var screen = Driver(household(), (each(80, 60), 24))
   screen.press("?")
-  expect keys.all.all(((key, action)) => screen.shows("{key.words().list().join(" ")} {action}"))
+  expect keys.all.all(((key, action)) => screen.shows("{squeezed(key)} {action}"))
   expect screen.shows("M Move some") and screen.shows("Esc close")
   screen.press(escape)
   expect screen.app.dialog is none
@@ -196,10 +196,7 @@ test "each item's receipt, and what replacing it would bring, agree with a slow 
   list = model.replacing_after(steps + given)
   var screen = Driver(list, (200, 72))
   for item in [choice, receipts[2].0] {
-    id = list.items[item % list.items.size].id
-    screen.app.select(
-      screen.app.rows.find_where(row => row.entry == :item(id)) else panic("it has a row")
-    )
+    screen.select_item(list.items[item % list.items.size].id)
     screen.press("")
     expect_model_figures(screen)
     screen.press("\t")

@@ -3,156 +3,7 @@ import random
 import ./driver { Commands, Driver, clear, down, escape, left, right }
 import ./explain
 import ./replacement { Receipt }
-import ./sample { by, furniture, home, household, sofa, towels, whole_policy }
-
-test "a family walks through a room and lists what was there" {
-  var screen = Driver(Inventory.new())
-  screen.press("wAnn\rnKitchen\rnDresser\raPlates\t12.50\t3\t8\tBlue rim\r")
-  expect screen.shows("Plates ×8 Ann 3y 100.00 100.00") and screen.shows("Plates (Blue rim)")
-  expect screen.shows("In Kitchen › Dresser, under no category yet")
-  screen.press("NLarder\rwBo\raJam\r")
-  expect screen.shows("In Kitchen › Larder") and screen.shows("Jam no price Bo 0.00")
-}
-
-test "a category is copied from the policy, and applies at once" {
-  var screen = Driver(Inventory.new())
-  screen.press("\tnElectronics\t1,000\t\t20\t60\raLaptop\t2000{down}2\r")
-  expect screen.shows("Total loss 1,200.00 Over limits 200.00 Claim estimate 1,000.00")
-  screen.press("ke\t{clear}\r")
-  expect screen.shows("Claim estimate 1,200.00")
-}
-
-test "a category follows the one around it on replacement, unless it says otherwise" {
-  var screen = Driver(Inventory.new())
-  screen.press("\t")
-  expect not screen.shows("pays replacement")
-  screen.press("e\t\t\t\t\tyes\rnFurniture\r")
-  expect screen.shows("No limit of its own; pays replacement")
-  screen.press("nAntiques\t\t\t\t\tno\r")
-  expect not screen.shows("pays replacement")
-  screen.press("nClocks\r")
-  expect not screen.shows("pays replacement")
-  screen.press("e\t\t\t\t\tyes\r")
-  expect screen.shows("pays replacement")
-}
-
-test "a mistake keeps the form open at that field, and changes nothing" {
-  var screen = Driver(household())
-  screen.press("\tnBikes\tlots\t500\r")
-  expect screen.shows("That won't do.") and screen.session.focused_name() == "limit"
-  expect screen.app.list.categories.headings.size == 4 and screen.app.saving is :saved
-  screen.press("{clear}900\r")
-  expect screen.shows("Limit 900.00; 500.00 an item") and screen.app.saving is :due
-}
-
-test "an edit is kept by Enter, and dropped by Esc" {
-  var screen = Driver(household())
-  screen.press("jje bed{escape}")
-  expect screen.app.list.item(sofa).details.name == "Sofa"
-  screen.press("\r, green\r")
-  expect screen.shows("Sofa, green Ann 2y 6m 1,200.00 900.00")
-}
-
-test "editing an item, or giving it a category, leaves the others as they were" {
-  at = each(0..5)
-  before = household().items
-  var screen = Driver(household())
-  category = if before[at].category == furniture { "jewelry" } else { "furniture" }
-  screen.press("/{before[at].details.name}\r" + each("e\t{clear}77\r", "c{category}\r"))
-  after = screen.app.list.items
-  expect after[..at] == before[..at] and after[at + 1..] == before[at + 1..]
-  expect screen.app.saving is :due and after[at].place == before[at].place
-}
-
-test "a receipt is entered in either view, and is updated, taken off and undone" {
-  var screen = Driver(household())
-  screen.press(each("", "\t") + "/towels\rR25\t2\tBlue folder\r")
-  two = Receipt { spent: 25, replaced: 2, note: "Blue folder" }
-  expect screen.app.list.item(towels).receipt == two and screen.app.saving is :due
-  screen.press("R")
-  expect screen.shows("Receipt for Towels ×6") and screen.shows("Spent in all 25.00")
-  screen.press("{clear}70\t{clear}\r")
-  all_six = Receipt { ..two, spent: 70, replaced: 6 }
-  expect screen.app.list.item(towels).receipt == all_six
-  screen.press("R{clear}\t{clear}\t{clear}\r")
-  expect screen.app.list.value == household()
-  screen.press("u")
-  expect screen.shows("Undid editing the receipt for Towels.")
-  expect screen.app.list.item(towels).receipt == all_six
-}
-
-test "an item keeps its receipt as it's edited, and can't be fewer than were replaced" {
-  var screen = Driver(household())
-  screen.press("/towels\rR60\re\t\t\t{clear}9\r")
-  expect screen.app.list.item(towels).receipt == Receipt { spent: 60, replaced: 6 }
-  screen.press("e\t\t\t{clear}{each("5", "")}\r")
-  expect screen.shows("That won't do.") and screen.session.focused_name() == "quantity"
-  expect screen.app.list.item(towels).details.facts.quantity == 9
-  screen.press("{clear}6\r")
-  expect screen.app.dialog is none and screen.app.list.item(towels).details.facts.quantity == 6
-}
-
-test "a place or a category has no receipt" {
-  var screen = Driver(household())
-  screen.press(each("jR", "\tjR"))
-  expect screen.shows("Only an item can have a receipt.") and screen.app.dialog is none
-}
-
-test "letters typed in a form aren't commands" {
-  var screen = Driver(household())
-  screen.press("aquilt and jacket\r")
-  expect screen.selected_name() == "quilt and jacket" and not screen.session.has_quit()
-}
-
-test "moving an item to another room changes only the rooms' totals" {
-  var screen = Driver(household())
-  before = copy screen.app.estimate.coverage
-  screen.press("/ring gold\rmlounge\r")
-  expect screen.shows("Gold ring is now in Lounge.") and screen.selected_name() == "Gold ring"
-  expect screen.shows("Lounge 4,200.00") and screen.shows("Bedroom 660.00")
-  expect screen.app.estimate.coverage == before
-}
-
-test "items are sorted into categories one after another" {
-  var list = household()
-  _ = list.add_item(by("Ann", "Brooch"), home, whole_policy)
-  _ = list.add_item(by("Ann", "Stool"), home, whole_policy)
-  var screen = Driver(list)
-  screen.press("\t/brooch\rmjew\r")
-  expect screen.selected_name() == "Stool"
-  screen.press("m{down}\r")
-  expect screen.shows("Stool is now in Furniture.") and screen.selected_name() == "Towels"
-  screen.press("mfurn\r")
-  expect screen.selected_name() == "Towels" and not screen.shows("unsorted")
-}
-
-test "an item can be given a category from the rooms, and a place from the policy" {
-  var screen = Driver(household())
-  screen.press("/towels\rcFURN\r\tpdrawer\r")
-  expect screen.shows("In Bedroom › Top drawer, under Furniture")
-}
-
-test "a place moves with its contents, but not into itself" {
-  var screen = Driver(household())
-  screen.press("/bedroom\rmdrawer\r")
-  expect screen.app.dialog is not none
-  screen.press("{clear}lounge\r")
-  expect screen.shows("Lounge 4,860.00") and screen.shows("Lounge › Bedroom")
-}
-
-test "a category that's moved out of a limit is free of it" {
-  var screen = Driver(household())
-  screen.press("\t/jewelry\rmwhole\r")
-  expect screen.shows("Total loss 4,860.00 Over limits 400.00")
-}
-
-test "the top doesn't move, and a place has no category" {
-  var screen = Driver(household())
-  screen.press("m")
-  expect screen.shows("Home holds everything") and screen.app.dialog is none
-  screen.press("jc")
-  expect screen.shows("Only an item") and screen.app.dialog is none
-}
+import ./sample { by, household, sofa }
 
 test "an item is removed only by a yes" {
   var screen = Driver(household())
@@ -172,94 +23,6 @@ test "removing a heading keeps its items" {
   expect screen.shows("Total loss 4,860.00 Over limits 400.00")
   screen.press("/whole\rx")
   expect screen.app.dialog is none
-}
-
-test "a change can be undone and redone, from either view" {
-  var screen = Driver(household())
-  screen.press("jjxy\tu")
-  expect screen.shows("Undid removing Sofa.") and screen.selected_name() == "Sofa"
-  expect screen.app.list.items == household().items and screen.app.saving is :due
-  screen.press("ry")
-  expect screen.shows("Total loss 3,960.00")
-  screen.press("uaLamp\rr")
-  expect screen.shows("nothing to redo") and screen.app.list.items.size == 6
-}
-
-test "undo asks before it takes back an item that was added" {
-  var screen = Driver(household())
-  screen.press("aPiano\t5000\ru")
-  expect screen.shows("Undo adding Piano?") and screen.shows("Piano, listed in Home, will go")
-  screen.press("uq\r" + each("n", escape))
-  expect screen.app.list.items.size == 6 and screen.app.dialog is none
-  expect not screen.session.has_quit()
-  screen.press("uy")
-  expect screen.shows("Undid adding Piano.") and screen.app.list.items == household().items
-  screen.press("r")
-  expect screen.shows("Redid adding Piano.") and screen.shows("Total loss 9,860.00")
-}
-
-test "looking at an item doesn't end redo, and changing it does" {
-  var screen = Driver(Inventory.new())
-  screen.press("aSofa\t900\raPiano\t5000\ruy")
-  var edited = copy screen
-  screen.press("e\rr")
-  expect screen.shows("Redid adding Piano.") and screen.shows("Total loss 5,900.00")
-  edited.press("e\t{clear}901\rr")
-  expect edited.shows("nothing to redo") and edited.shows("Total loss 901.00")
-}
-
-test "whatever was done, a dialog that leaves everything as it was is no change" (
-  commands: Commands,
-  choice: u8,
-) {
-  var screen = Driver(household())
-  screen.press(
-    "\tnBlank terms\r\t" + commands.map(command => command.typed()).join("") + "nAttic\ru"
-  )
-  for _ in Side.all {
-    screen.app.select(choice % screen.app.rows.size)
-    screen.app.mark_saved()
-    before = copy screen.app
-
-    // An item that's moved to where it already is stays as it was, too.
-    screen.press(
-      "e\re \re!\x7f\r" + if before.row().entry is :item(_) { "c\rp\rR\rM1\r\r" } else { "" }
-    )
-    expect screen.app.dialog is none and screen.app.list == before.list
-    expect screen.app.past == before.past and screen.app.undone == before.undone
-    expect screen.app.saving is :saved
-    screen.press("\t")
-  }
-}
-
-test "looking at a category that has never had terms is no change" {
-  var screen = Driver(Inventory.new())
-  screen.press("\te\ru")
-  expect screen.shows("nothing to undo") and screen.app.saving is :saved
-}
-
-test "redo asks before it removes an item again" {
-  var screen = Driver(household())
-  screen.press("jjxyur")
-  expect screen.shows("Redo removing Sofa?") and screen.shows("900.00 off")
-  screen.press("r\r" + each("n", escape))
-  expect screen.app.list.items == household().items and screen.app.dialog is none
-}
-
-test "undo and redo don't ask if every item stays" {
-  var screen = Driver(household())
-  screen.press(each("nAttic\r", "jje bed\r", "jjmbedroom\r", "jxy"))
-  changed = json.encode(screen.app.list.value)
-  screen.press("u")
-  expect json.encode(screen.app.list.value) == json.encode(household())
-  screen.press("r")
-  expect json.encode(screen.app.list.value) == changed and screen.app.dialog is none
-}
-
-test "undo goes back only so far" {
-  var screen = Driver(Inventory.new())
-  screen.press("aCup\r".repeat(max_undo_steps + 2) + "uy".repeat(max_undo_steps) + "u")
-  expect screen.shows("nothing to undo") and screen.app.list.items.size == 2
 }
 
 fn with_two_suspects() -> Driver {

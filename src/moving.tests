@@ -4,7 +4,57 @@ import ./explain
 import ./inventory { Inventory }
 import ./model { Step, Steps }
 import ./replacement { Receipt }
-import ./sample { household }
+import ./sample { by, home, household, whole_policy }
+
+test "moving an item to another room changes only the rooms' totals" {
+  var screen = Driver(household())
+  before = copy screen.app.estimate.coverage
+  screen.press("/ring gold\rmlounge\r")
+  expect screen.shows("Gold ring is now in Lounge.") and screen.selected_name() == "Gold ring"
+  expect screen.shows("Lounge 4,200.00") and screen.shows("Bedroom 660.00")
+  expect screen.app.estimate.coverage == before
+}
+
+test "items are sorted into categories one after another" {
+  var list = household()
+  _ = list.add_item(by("Ann", "Brooch"), home, whole_policy)
+  _ = list.add_item(by("Ann", "Stool"), home, whole_policy)
+  var screen = Driver(list)
+  screen.press("\t/brooch\rmjew\r")
+  expect screen.selected_name() == "Stool"
+  screen.press("m{down}\r")
+  expect screen.shows("Stool is now in Furniture.") and screen.selected_name() == "Towels"
+  screen.press("mfurn\r")
+  expect screen.selected_name() == "Towels" and not screen.shows("unsorted")
+}
+
+test "an item can be given a category from the rooms, and a place from the policy" {
+  var screen = Driver(household())
+  screen.press("/towels\rcFURN\r\tpdrawer\r")
+  expect screen.shows("In Bedroom › Top drawer, under Furniture")
+}
+
+test "a place moves with its contents, but not into itself" {
+  var screen = Driver(household())
+  screen.press("/bedroom\rmdrawer\r")
+  expect screen.app.dialog is not none
+  screen.press("{clear}lounge\r")
+  expect screen.shows("Lounge 4,860.00") and screen.shows("Lounge › Bedroom")
+}
+
+test "a category that's moved out of a limit is free of it" {
+  var screen = Driver(household())
+  screen.press("\t/jewelry\rmwhole\r")
+  expect screen.shows("Total loss 4,860.00 Over limits 400.00")
+}
+
+test "the top doesn't move, and a place has no category" {
+  var screen = Driver(household())
+  screen.press("m")
+  expect screen.shows("Home holds everything") and screen.app.dialog is none
+  screen.press("jc")
+  expect screen.shows("Only an item") and screen.app.dialog is none
+}
 
 // Ann's six chairs are selected, in the smallest window that has to show everything.
 fn with_chairs() -> Driver {

@@ -25,7 +25,7 @@ Options is cli.Cli { folder as "FOLDER" }
 // How long the program has to finish after a signal such as SIGTERM.
 const time_to_stop = 5s
 
-const time_between_tries = 2s
+pub const time_between_tries = 2s
 
 // The list is marked as saved only once that very list has been written.
 claim never uses App.mark_saved except [save_list]

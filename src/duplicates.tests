@@ -1,3 +1,7 @@
+import csv
+import server/scenarios { read_file }
+import ./main
+import ./sitting { open, press, saved_names, sheet_file, shows }
 import ./estimate { Estimate }
 import ./outline { HeadingId }
 import ./report
@@ -288,4 +292,24 @@ fn is_like(a: inventory.Item, b: inventory.Item) -> Bool {
   }
 
   shared * 3 >= min(ours.size, theirs.size) * 2
+}
+
+test "names that only look or read alike are marked, and are counted and saved as they were entered"
+    with scenarios {
+  names: List<Text> = [
+    "Thermos™",
+    "Thermos",
+    "Łóżko",
+    "Lozko",
+    "\u{200e}Sam\u{200b}sung",
+    "Samsung",
+  ]
+  scenarios.run(main.main, autostart: false, () => {
+    program = open()
+    for name in names { program.type_text("a\x1b[200~{name}\x1b[201~\t10\r") }
+    press(program, "s", "Saved estimate.txt")
+    expect shows(program, "Total loss 60.00") and shows(program, "3 possible duplicates")
+    expect saved_names() == names
+    expect csv.rows(read_file(sheet_file) else "", ',')[1..].map(row => row[0]) == names
+  })
 }

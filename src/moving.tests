@@ -1,4 +1,8 @@
+import csv
 import json
+import server/scenarios { read_file }
+import ./main
+import ./sitting { open, press, quit, sheet_file, shows }
 import ./driver { Commands, Driver, clear, down, escape, right, up }
 import ./explain
 import ./inventory { Inventory }
@@ -254,4 +258,19 @@ test "whatever was done, M keeps every article, and one undo puts the list back"
   expect screen.app.estimate.losses(:rooms)[0] == before.estimate.losses(:rooms)[0]
   screen.press("uy")
   expect json.encode(screen.app.list.value) == json.encode(before.list.value)
+}
+
+test "both parts of an item are in the spreadsheet, and are there after a restart" with scenarios {
+  scenarios.run(main.main, autostart: false, () => {
+    first = open()
+    first.type_text("\te\t\t\t10\t\tyes\rnFurniture\r\tnKitchen\rNDining room\r")
+    press(first, "aChair\t100\t2\t6\tOak\rcfurn\rM2\rkitchen\rs", "Saved estimate.txt")
+    quit(first)
+    expect csv.rows(read_file(sheet_file) else "", ',')[1..].map(row => row[..6].join(", "))
+      == ["Chair, Furniture, Dining room, Ann, Oak, 4", "Chair, Furniture, Kitchen, Ann, Oak, 2"]
+
+    second = open()
+    expect shows(second, "Kitchen 160.00 Chair ×2") and shows(second, "Dining room 320.00 Chair ×4")
+    press(second, "D", "You kept both of these (1 of 1)")
+  })
 }

@@ -1,4 +1,7 @@
 import json
+import server/scenarios { read_file }
+import ./main
+import ./sitting { list_file, open, press, quit, shows, type_and_pause }
 import ./driver { Driver, clear, escape, left, right }
 import ./explain
 import ./replacement { Receipt }
@@ -163,4 +166,27 @@ test "whatever was done since, each kept pair can be reopened, and nothing else 
   expect screen.app.dialog is none and screen.shows("no pair to show")
   screen.press("u".repeat(answered.size))
   expect screen.app.list == before.list
+}
+
+test "a pair that was kept can be reopened after a restart" with scenarios {
+  scenarios.run(main.main, autostart: false, () => {
+    first = open()
+    press(first, "aSofa\t900\rwBo\raCouch\t950\rdk", "No possible duplicates")
+    quit(first)
+
+    second = open()
+    press(second, "D", "listed by Ann")
+    expect shows(second, "listed by Bo")
+    press(second, "o", "Sofa duplicate?")
+    expect shows(second, "Couch duplicate?") and shows(second, "Total loss 1,850.00")
+    expect duplicates.find(json.decode_saved<Inventory>(read_file(list_file) else "")).size == 1
+    press(second, "d", "Is this one thing, listed twice? (1 of 1)")
+
+    type_and_pause(second, escape)
+    press(second, "u", "Undid")
+    expect not shows(second, "duplicate?")
+    press(second, "D", "listed by Bo")
+    type_and_pause(second, escape)
+    press(second, "/couch\rxyD", "no pair to show")
+  })
 }

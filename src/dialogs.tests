@@ -58,7 +58,8 @@ fn drawn_name(depth: Int, length: NameLength, is_wide: Bool) -> Text {
   "{depth}{unicode.first_graphemes(letters.repeat(7), length)}"
 }
 
-// Checks a path against the ticket's words. A wide letter may leave a column unused.
+// A path that doesn't fit loses its start, marked by "…". Its last name is cut, at its end, only if
+// there's no room for it and that mark. A wide letter may leave a column unused.
 fn expect_path(shown: Str, names: [Text], room: Int) {
   (path, last) = (names.join(" › "), names[names.size - 1])
   if tui.display_width(path) <= room {

@@ -50,7 +50,7 @@ fn is_warned_of(first: Str, second: Str) -> Bool {
   report.page(list, Estimate.of(list), find(list)).contains("may be one thing")
 }
 
-test "nor does an irregular plural" {
+test "an irregular plural doesn't hide a duplicate" {
   (first, second) = each(
     ("Man's watch", "Men's watch"),
     ("Child's books", "Children's books"),
@@ -61,7 +61,7 @@ test "nor does an irregular plural" {
   expect is_warned_of(first, second)
 }
 
-test "nor does an invisible character, a ™ or a stroked letter" {
+test "an invisible character, a ™ or a stroked letter doesn't hide a duplicate" {
   (first, second) = each(
     ("Samsung TV", "\u{200e}Samsung TV"),
     ("Samsung TV", "Sam\u{200b}sung TV"),
@@ -72,7 +72,7 @@ test "nor does an invisible character, a ™ or a stroked letter" {
   expect is_warned_of(first, second)
 }
 
-test "names that are only nearly alike still aren't suspected" {
+test "names that are only nearly alike aren't suspected" {
   (first, second) = each(
     ("Men's watch", "Women's watch"),
     ("Pen", "Pan"),

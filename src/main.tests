@@ -36,7 +36,7 @@ test "the terminal is put back after SIGTERM" with scenarios {
   })
 }
 
-test "it says so if there's no terminal" with scenarios {
+test "the program says so if there's no terminal" with scenarios {
   scenarios.run(main, autostart: false, () => {
     result = run_command("")
     expect result.exit_code == 1 and result.stderr.contains("can't use the terminal")

@@ -74,7 +74,7 @@ test "P shows the largest figures whole, and P or Esc closes it" {
   expect screen.app.dialog is none
 }
 
-// The same, with a top line that takes 10% a year and pays replacement.
+// A new list whose top line takes 10% a year and pays replacement.
 fn replacing() -> Driver {
   var screen = new_list()
   screen.press("e\t\t\t10\t\tyes\r")

@@ -72,7 +72,7 @@ test "a spreadsheet that's left from half a save is pointed out" with scenarios 
   })
 }
 
-test "it says so if the estimate can't be saved" with scenarios {
+test "s says so if the estimate can't be saved" with scenarios {
   scenarios.run(main.main, autostart: false, () => {
     program = open()
     set_disk_fault(:full)
@@ -190,7 +190,7 @@ test "an estimate that the program has no record of is kept" with scenarios {
   })
 }
 
-test "an edit that happens to leave an earlier estimate is kept too" with scenarios {
+test "an edit that happens to leave an earlier estimate is kept" with scenarios {
   scenarios.run(main.main, autostart: false, () => {
     program = open()
     press(program, "aSofa\t900\rs", "Saved estimate.txt")

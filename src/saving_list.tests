@@ -89,7 +89,7 @@ test "a list that can't be saved is printed at the end" with scenarios {
   })
 }
 
-test "Ctrl-C or a signal also prints a list that can't be saved" with scenarios {
+test "Ctrl-C or a signal prints a list that can't be saved" with scenarios {
   scenarios.run(main.main, autostart: false, () => {
     program = open()
     set_disk_fault(:full)

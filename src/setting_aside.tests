@@ -215,7 +215,8 @@ test "whatever is put in the file, all but the last list saved is kept and named
   scenarios.run(main.main, autostart: false, () => expect_versions_kept(turns))
 }
 
-test "so is a list that couldn't be saved, and one that comes back a second time" with scenarios {
+test "a list that's put back is kept and named, even if it was never saved or has come back before"
+    with scenarios {
   turns: List<Turn> = if each(true, false) {
     [Turn { is_undo: true, is_disk_full: true }, Turn { put_back: 0 }]
   } else {

@@ -4,13 +4,6 @@ import ./inventory { Side }
 import ./sample { by }
 import ./valuation { Facts }
 
-// What's inside the open dialog's border, a line at a time.
-fn Driver.dialog_lines(self) -> List<Text> {
-  @frame.text()
-    .lines()
-    .filter_map(line => line.split_text("│").get(1).map(part => Text(part.trim())))
-}
-
 fn Driver.has_line_ending(self, end: Str) -> Bool {
   @dialog_lines().any(line => line.ends_with(end))
 }

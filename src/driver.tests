@@ -45,6 +45,16 @@ pub fn Driver.shows(self, text: Str) -> Bool {
 // All the screen's words in order, for text that wraps.
 pub fn Driver.prose(self) -> Text { squeezed(@frame.text()) }
 
+// What's inside the open dialog's border, a line at a time.
+pub fn Driver.dialog_lines(self) -> List<Text> {
+  @frame.text()
+    .lines()
+    .filter_map(line => line.split_text("│").get(1).map(part => Text(part.trim())))
+}
+
+// All the open dialog's words in order, for text that wraps.
+pub fn Driver.dialog_prose(self) -> Text { squeezed(@dialog_lines().join(" ")) }
+
 pub fn Driver.selected_name(self) -> Str { @app.row().name(@app.list, @app.side) }
 
 pub fn Driver.select_item(edit self, id: ItemId) {

@@ -61,6 +61,15 @@ test "an irregular plural doesn't hide a duplicate" {
   expect is_warned_of(first, second)
 }
 
+test "a word that only ends as an irregular plural does still meets its own plural" {
+  one = each("Valve", "Olive", "Glove", "Ramen")
+  expect is_warned_of(one, "{one}s")
+}
+
+test "mice at the end of a longer word, and a plural that isn't listed, are missed" {
+  expect not is_warned_of("Dormouse", "Dormice") and not is_warned_of("Hoof", "Hooves")
+}
+
 test "an invisible character, a ™ or a stroked letter doesn't hide a duplicate" {
   (first, second) = each(
     ("Samsung TV", "\u{200e}Samsung TV"),

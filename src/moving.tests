@@ -117,6 +117,26 @@ test "only the undo of a split says that the total stays" {
   expect screen.shows("That takes 160.00 off")
 }
 
+test "each undo of a split of a split names the item that the articles go back to" {
+  var screen = Driver(Inventory.new())
+  screen.press("wAnn\rnKitchen\rNHall\rNDining room\raChair\t100\t\t6\rM3\rkitchen\rM1\rhall\r")
+
+  // A split that has been undone and redone is still a split.
+  screen.press(each("", "uyuyrr"))
+  for question in [
+    "Chair, listed by Ann in Hall, will be part of Chair ×3 in Kitchen again.",
+    "Chair ×3, listed by Ann in Kitchen, will be part of Chair ×6 in Dining room again.",
+  ] {
+    screen.press("u")
+    expect screen.dialog_prose() == "{question} The total loss stays as it is. y remove n keep"
+    expect screen.shows("Total loss 600.00")
+    screen.press("y")
+  }
+
+  expect screen.listed() == ["Chair ×6, listed by Ann in Dining room"]
+  expect screen.shows("Total loss 600.00")
+}
+
 test "a count that isn't from 1 to the quantity is refused" {
   var screen = with_chairs()
   screen.press("M{each("0", "7", "1.5", "", " ", "-1", "two")}\r")

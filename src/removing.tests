@@ -32,6 +32,19 @@ test "removing a heading keeps its items" {
   expect screen.app.dialog is none
 }
 
+test "x on a heading says where its contents go, and on a category that its terms end" {
+  var screen = Driver(Inventory.new())
+  screen.press("wAnn\r\tnValuables\rnJewelry\t1,000\raRing\t1,800\r/jewelry\rx")
+  expect screen.shows("Claim estimate 1,000.00")
+  expect screen.dialog_prose()
+    == "Whatever is inside it is kept, and goes to Valuables."
+      + " Its limits and allowances no longer apply. y remove n keep"
+  screen.press("y")
+  expect screen.shows("Claim estimate 1,800.00")
+  screen.press("\tnHall\rx")
+  expect screen.dialog_prose() == "Whatever is inside it is kept, and goes to Home. y remove n keep"
+}
+
 test "whatever is done, an item goes only at a yes to a question that names it" (
   commands: Commands,
 ) {

@@ -72,6 +72,20 @@ test "k keeps the pair that's shown, and leaves the others to be looked at" {
   expect screen.app.suspects.value == others and screen.app.list.items.size == 8
 }
 
+test "d starts at the selected item's pair, goes round, and comes back to it after a no" {
+  var screen = Driver(Inventory.new())
+  screen.press("wAnn\raSofa\raLamp\raRug\rwBo\raSofa\raLamp\raRug\rkd")
+  expect screen.shows("(2 of 3)") and screen.shows("1 Lamp") and screen.shows("2 Lamp")
+  screen.press(left)
+  expect screen.shows("(1 of 3)") and screen.shows("1 Sofa") and screen.shows("2 Sofa")
+  screen.press(left)
+  expect screen.shows("(3 of 3)") and screen.shows("1 Rug") and screen.shows("2 Rug")
+  screen.press("2")
+  expect screen.shows("Remove Rug?") and screen.shows("Rug, listed by Bo")
+  screen.press("n")
+  expect screen.shows("(3 of 3)")
+}
+
 test "a pair can be skipped, or kept for good" {
   var screen = with_two_suspects()
   screen.press("d{right}k")
@@ -90,6 +104,16 @@ test "D starts at the selected item's pair, and goes round" {
   expect screen.shows("(1 of 3)") and screen.shows("│ Sofa │")
   screen.press(left)
   expect screen.shows("(3 of 3)")
+}
+
+test "reopening the only kept pair closes the dialog, and marks both again" {
+  var screen = Driver(Inventory.new())
+  screen.press("wAnn\raSofa\t900\rwBo\raCouch\t950\rdkDo")
+  expect screen.app.dialog is none
+  expect screen.shows("Sofa duplicate?") and screen.shows("Couch duplicate?")
+  expect screen.shows(
+    `Reopened Sofa and Couch. There's no pair to show where you chose "Keep both".`
+  )
 }
 
 test "a reopened pair is judged by the names that it has now" {

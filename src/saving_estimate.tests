@@ -81,6 +81,24 @@ test "s says so if the estimate can't be saved" with scenarios {
   })
 }
 
+test "a folder in the spreadsheet's place is reported, and the page is still saved" with scenarios {
+  scenarios.run(main.main, autostart: false, () => {
+    program = open()
+    press(program, "aLamp\t10\r", "Total loss 10.00")
+    write_file("{sheet_file}/notes.txt", "This makes the folder.")
+    press(
+      program,
+      "s",
+      "The estimate wasn't saved in full. estimate.csv wasn't replaced: it can't be read (it's a folder).",
+    )
+    expect read_file(page_file) is some(page) and page.contains("Lamp")
+    quit(program)
+    expect program.terminal_output().contains(
+      "Can't tell whether the saved estimate is up to date: claim/estimate.csv: it's a folder"
+    )
+  })
+}
+
 test "a failing save doesn't hide that the estimate wasn't saved" with scenarios {
   scenarios.run(main.main, autostart: false, () => {
     program = open()

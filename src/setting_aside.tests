@@ -49,6 +49,26 @@ test "the same list in another layout isn't set aside" with scenarios {
   })
 }
 
+test "other line endings are replaced at the end only if the list was changed" with scenarios {
+  scenarios.run(main.main, autostart: false, () => {
+    first = open()
+    press(first, "aLamp\t10\r", "Total loss 10.00")
+    as_saved = read_file(list_file) else ""
+    with_crlf = as_saved.replace("\n", "\r\n")
+    write_file(list_file, with_crlf)
+    quit(first)
+    expect read_file(list_file) == as_saved
+
+    second = open()
+    write_file(list_file, with_crlf)
+    quit(second)
+    expect read_file(list_file) == with_crlf and count_files_containing("Lamp") == 1
+    for program in [first, second] {
+      expect not program.terminal_output().contains("Something else changed")
+    }
+  })
+}
+
 test "a power cut or a failing disk never loses a list that's being set aside" with scenarios {
   scenarios.run(main.main, autostart: false, () => {
     (program, _) = open_with_twin()

@@ -308,7 +308,8 @@ pub type Steps = List<Step> where it.size <= 25
 // Each item and heading has a name of its own, by which its line can be found.
 pub fn household_after(steps: [Step]) -> Inventory { after(household(), steps) }
 
-// The same, but things start out old and the policy pays replacement, so that receipts matter.
+// A drawn household whose things start out old and whose policy pays replacement, so that receipts
+// matter.
 pub fn replacing_after(steps: [Step]) -> Inventory {
   var list = household()
   each_item = ItemTerms { yearly_allowance: 7.77, pays_replacement: true }

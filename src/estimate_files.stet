@@ -91,6 +91,6 @@ fn note_as_written(folder: Path, document: Document, contents: Str) {
 // Whether either file was saved earlier and is no longer the same as this. A save that fails
 // halfway replaces just one of them, so neither can vouch for the other.
 pub fn has_stale_estimate(folder: Path, page: Str, sheet: Str) -> Bool {
-  holds_other("{folder}/{Document.page.file_name}", page)
-    or holds_other("{folder}/{Document.sheet.file_name}", sheet)
+  exists_and_differs("{folder}/{Document.page.file_name}", page)
+    or exists_and_differs("{folder}/{Document.sheet.file_name}", sheet)
 }

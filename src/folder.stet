@@ -27,8 +27,8 @@ fn read_if_there(file: Path) -> List<u8>? {
   some(io.read(file) catch io.Error { reason: :missing, .. } { return none })
 }
 
-// Whether the file is there, with something other than this in it.
-fn holds_other(file: Path, contents: [u8]) -> Bool {
+// This compares byte for byte, and fails if the file is there but can't be read.
+fn exists_and_differs(file: Path, contents: [u8]) -> Bool {
   saved = io.read(file) catch io.Error { reason: :missing, .. } { return false }
   saved != contents
 }

@@ -23,8 +23,9 @@ pub fn load(folder: Path) -> Inventory {
 
 pub fn encode(list: Inventory) -> Text { json.pretty(json.encode(list)) + "\n" }
 
-// Whether the file is known to hold this list. One that can't be read isn't.
-pub fn holds(folder: Path, list: Inventory) -> Bool {
+// Whether the file is known to have just the bytes that saving this list would write. Another
+// layout doesn't count, and nor does a file that's missing or can't be read.
+pub fn is_saved_exactly(folder: Path, list: Inventory) -> Bool {
   claim if result {
     any io.read returned saved { saved == encode(list).bytes }
   }
@@ -33,25 +34,29 @@ pub fn holds(folder: Path, list: Inventory) -> Bool {
   saved == encode(list).bytes
 }
 
-// A list that's only laid out differently, as with other line endings, is the same version.
-fn is_version(saved: [u8], list: Inventory) -> Bool {
+// Whether these bytes read as this list, even if they're laid out differently, as with other line
+// endings. Bytes that aren't a list don't.
+fn is_list_in_any_layout(saved: [u8], list: Inventory) -> Bool {
   encoded = encode(list)
   if saved == encoded.bytes { return true }
   decoded = json.decode_saved<Inventory>(saved) catch _ { return false }
   encode(decoded) == encoded
 }
 
+// What was in the list's file before a save, or none if it was missing, and the name of the folder
+// that it was set aside in, if it had to be.
+pub data Found { contents: List<u8>?, set_aside_in: Text? = none }
+
 // Gets ready to save. The lock doesn't keep out a syncing service or an editor, so anything in the
-// file but the list that was last saved is first copied to a folder of its own. Returns what's in
-// the file, and the name of any such folder.
-pub fn make_way(folder: Path, last_saved: Inventory) -> (List<u8>?, Text?) {
-  claim if succeeds and result.0 is some(found) {
-    is_version(found, last_saved) or any io.save(_, kept, _) returned _ { kept == found }
+// file but the list that was last saved is first copied to a folder of its own.
+pub fn make_way(folder: Path, last_saved: Inventory) -> Found {
+  claim if succeeds and result.contents is some(found) {
+    is_list_in_any_layout(found, last_saved) or any io.save(_, kept, _) returned _ { kept == found }
   }
 
-  saved = read_if_there("{folder}/{list_name}") else return (none, none)
-  kept_in = if is_version(saved, last_saved) { none } else { some(set_aside(folder, saved)) }
-  (saved, kept_in)
+  saved = read_if_there("{folder}/{list_name}") else return Found { contents: none }
+  if is_list_in_any_layout(saved, last_saved) { return Found { contents: saved } }
+  Found { set_aside_in: set_aside(folder, saved), contents: saved }
 }
 
 // If a try fails after making its copy, the next uses the same folder, so copies don't pile up.
@@ -61,7 +66,7 @@ fn set_aside(folder: Path, contents: [u8]) -> Text {
   }
 
   var number = 1
-  while holds_other("{folder}/set-aside-{number}/{list_name}", contents) { number += 1 }
+  while exists_and_differs("{folder}/set-aside-{number}/{list_name}", contents) { number += 1 }
   name = "set-aside-{number}"
   io.make_folders("{folder}/{name}")
   io.save("{folder}/{name}/{list_name}", contents)

@@ -39,21 +39,21 @@ fn save_list(path: Path, edit app: App) {
 
   // What something else wrote to the file is set aside before it's written over.
   claim before folder.save(_, replaced, _) {
-    any folder.make_way(_, own) returned (found, _) {
-      identical(own, (old app).last_saved.value) and replaced == found
+    any folder.make_way(_, own) returned made {
+      identical(own, (old app).last_saved.value) and replaced == made.contents
     }
   }
 
   // A panic here has to count as a failed save. Otherwise the screen's loop would take back the key
   // that made the change.
-  (found, kept_in) = tasks.isolated(() => folder.make_way(path, app.last_saved))
-  if kept_in is some(name) {
+  found = tasks.isolated(() => folder.make_way(path, app.last_saved))
+  if found.set_aside_in is some(name) {
     app.set_aside = app.set_aside.filter(earlier => earlier != name) + [name]
   }
 
-  tasks.isolated(() => folder.save(path, found, app.list)) catch e {
+  tasks.isolated(() => folder.save(path, found.contents, app.list)) catch e {
     // A save can fail after the new file has taken its place.
-    if tasks.isolated(() => folder.holds(path, app.list)) { app.mark_written() }
+    if tasks.isolated(() => folder.is_saved_exactly(path, app.list)) { app.mark_written() }
     fail e
   }
 
@@ -209,10 +209,13 @@ fn save_or_print(path: Path, edit app: App) {
   // What was saved earlier in this sitting may have been replaced or removed since.
   claim if succeeds and (old app).has_changed() {
     save_list returned _
-      or any folder.holds(_, held) returned true { identical(held, app.list.value) }
+      or any folder.is_saved_exactly(_, held) returned true { identical(held, app.list.value) }
   }
 
-  if app.saving is :saved and (not app.has_changed() or folder.holds(path, app.list)) { return }
+  if app.saving is :saved and (not app.has_changed() or folder.is_saved_exactly(path, app.list)) {
+    return
+  }
+
   save_list(path, edit app) catch e {
     Console.print(folder.encode(app.list))
     fail Unusable {

@@ -10,7 +10,6 @@ import ./duplicates
 import ./estimate { Estimate }
 import ./folder { Document }
 import ./inventory { Inventory }
-import ./main
 import ./report
 import ./sample { household }
 import ./sitting {
@@ -19,7 +18,7 @@ import ./sitting {
 }
 
 test "s saves the estimate, and one that's out of date is pointed out" with scenarios {
-  scenarios.run(main.main, autostart: false, () => {
+  scenarios.run(main, autostart: false, () => {
     first = open()
     press(first, "aSofa\t1200\rs", "Saved estimate.txt and estimate.csv in claim")
     quit(first)
@@ -35,7 +34,7 @@ test "s saves the estimate, and one that's out of date is pointed out" with scen
 }
 
 test "s writes both files from the list as it's saved" (commands: Commands) with scenarios {
-  scenarios.run(main.main, autostart: false, () => {
+  scenarios.run(main, autostart: false, () => {
     (program, _) = open_with_twin()
     program.type_text("s")
     for command in commands { type_and_pause(program, command.typed()) }
@@ -57,7 +56,7 @@ test "s writes both files from the list as it's saved" (commands: Commands) with
 }
 
 test "a spreadsheet that's left from half a save is pointed out" with scenarios {
-  scenarios.run(main.main, autostart: false, () => {
+  scenarios.run(main, autostart: false, () => {
     program = open()
     press(program, "aSofa\t1200\rs", "Saved estimate.txt")
     main_host().edit_disk(disk => disk.denied = ["claim/estimate.txt"])
@@ -73,7 +72,7 @@ test "a spreadsheet that's left from half a save is pointed out" with scenarios 
 }
 
 test "s says so if the estimate can't be saved" with scenarios {
-  scenarios.run(main.main, autostart: false, () => {
+  scenarios.run(main, autostart: false, () => {
     program = open()
     set_disk_fault(:full)
     press(program, "s", "The estimate wasn't saved")
@@ -82,7 +81,7 @@ test "s says so if the estimate can't be saved" with scenarios {
 }
 
 test "a folder in the spreadsheet's place is reported, and the page is still saved" with scenarios {
-  scenarios.run(main.main, autostart: false, () => {
+  scenarios.run(main, autostart: false, () => {
     program = open()
     press(program, "aLamp\t10\r", "Total loss 10.00")
     write_file("{sheet_file}/notes.txt", "This makes the folder.")
@@ -100,7 +99,7 @@ test "a folder in the spreadsheet's place is reported, and the page is still sav
 }
 
 test "a failing save doesn't hide that the estimate wasn't saved" with scenarios {
-  scenarios.run(main.main, autostart: false, () => {
+  scenarios.run(main, autostart: false, () => {
     program = open()
     set_disk_fault(:full)
     press(program, "aSofa\t1200\r", "Not saved")
@@ -111,7 +110,7 @@ test "a failing save doesn't hide that the estimate wasn't saved" with scenarios
 
 test "an estimate that's out of date is pointed out even if the list can't be saved"
     with scenarios {
-  scenarios.run(main.main, autostart: false, () => {
+  scenarios.run(main, autostart: false, () => {
     program = open()
     press(program, "aSofa\t1200\rs", "Saved estimate.txt")
     set_disk_fault(:full)
@@ -123,7 +122,7 @@ test "an estimate that's out of date is pointed out even if the list can't be sa
 }
 
 test "s saves the three figures, and a receipt with its item" with scenarios {
-  scenarios.run(main.main, autostart: false, () => {
+  scenarios.run(main, autostart: false, () => {
     program = open()
     program.type_text("\te\t\t\t10\t\tyes\rnFurniture\rNAntiques\t\t\t\t\tno\r")
     press(program, "aClock\t1000\t3\rR950\t\tBlue folder\rmfurn\rs", "Saved estimate.txt")
@@ -153,7 +152,7 @@ fn edited_copies() -> List<Text> {
 }
 
 test "s keeps a spreadsheet that was edited, each time under the next number" with scenarios {
-  scenarios.run(main.main, autostart: false, () => {
+  scenarios.run(main, autostart: false, () => {
     first = open()
     press(first, "aSofa\t900\rs", "Saved estimate.txt")
     quit(first)
@@ -172,7 +171,7 @@ test "s keeps a spreadsheet that was edited, each time under the next number" wi
 }
 
 test "an estimate that's as the program wrote it is replaced with no copy" with scenarios {
-  scenarios.run(main.main, autostart: false, () => {
+  scenarios.run(main, autostart: false, () => {
     first = open()
     press(first, "aSofa\t900\rsaLamp\t50\r", "Total loss 950.00")
     quit(first)
@@ -186,7 +185,7 @@ test "an estimate that's as the program wrote it is replaced with no copy" with 
 }
 
 test "an edited file isn't replaced if the disk refuses its copy" with scenarios {
-  scenarios.run(main.main, autostart: false, () => {
+  scenarios.run(main, autostart: false, () => {
     program = open()
     press(program, "aSofa\t900\rs", "Saved estimate.txt")
     edited = add_line(page_file, "Ask about the curtains")
@@ -198,7 +197,7 @@ test "an edited file isn't replaced if the disk refuses its copy" with scenarios
 }
 
 test "an estimate that the program has no record of is kept" with scenarios {
-  scenarios.run(main.main, autostart: false, () => {
+  scenarios.run(main, autostart: false, () => {
     list = household()
     page = report.page(list, Estimate.of(list), [])
     write_file(list_file, folder.encode(list))
@@ -209,7 +208,7 @@ test "an estimate that the program has no record of is kept" with scenarios {
 }
 
 test "an edit that happens to leave an earlier estimate is kept" with scenarios {
-  scenarios.run(main.main, autostart: false, () => {
+  scenarios.run(main, autostart: false, () => {
     program = open()
     press(program, "aSofa\t900\rs", "Saved estimate.txt")
     without_lamp = read_file(sheet_file) else ""
@@ -221,7 +220,7 @@ test "an edit that happens to leave an earlier estimate is kept" with scenarios 
 }
 
 test "an edit that arrives while the copy is being made isn't written over" with scenarios {
-  scenarios.run(main.main, autostart: false, () => {
+  scenarios.run(main, autostart: false, () => {
     program = open()
     press(program, "aSofa\t900\rs", "Saved estimate.txt")
     _ = add_line(page_file, "Ask about the curtains")
@@ -236,7 +235,7 @@ test "an edit that arrives while the copy is being made isn't written over" with
 }
 
 test "a power cut or a failing disk never loses an edited estimate" with scenarios {
-  scenarios.run(main.main, autostart: false, () => {
+  scenarios.run(main, autostart: false, () => {
     program = open()
     press(program, "aSofa\t900\rs", "Saved estimate.txt")
     edited = add_line(sheet_file, "Receipt in the blue folder")
@@ -251,7 +250,7 @@ test "a power cut or a failing disk never loses an edited estimate" with scenari
 }
 
 test "a narrow window has all that s has to say" with scenarios {
-  scenarios.run(main.main, autostart: false, () => {
+  scenarios.run(main, autostart: false, () => {
     for file in [page_file, sheet_file] { write_file(file, "Notes") }
     program = open()
     program.resize(60, 24)
@@ -291,7 +290,7 @@ type Rounds = List<Round> where it.size <= 5
 
 test "whatever happens between saves, s copies each edit once, and nothing else" (rounds: Rounds)
     with scenarios {
-  scenarios.run(main.main, autostart: false, () => {
+  scenarios.run(main, autostart: false, () => {
     var program = open(), edits = Map<Document, List<u8>>(), copies = Map<Text, List<u8>>()
     for round in rounds {
       var denied = List<Text>()

@@ -4,7 +4,6 @@ import server/scenarios {
 }
 import ./driver { Command, Commands, Driver }
 import ./folder
-import ./main
 import ./sitting {
   list_file, open, open_with_twin, page_file, press, quit, saved_names, sheet_file, shows,
 }
@@ -18,7 +17,7 @@ fn expect_saved_after(command: Command, program: HostProcess, edit twin: Driver)
 
 test "every kind of change is saved at once, down to the last undo and the last redo"
     with scenarios {
-  scenarios.run(main.main, autostart: false, () => {
+  scenarios.run(main, autostart: false, () => {
     var (program, twin) = open_with_twin()
     changes: List<Command> = [
       :add_heading,
@@ -47,14 +46,14 @@ test "every kind of change is saved at once, down to the last undo and the last 
 
 test "whatever is done, the file holds the list that's on the screen" (commands: Commands)
     with scenarios {
-  scenarios.run(main.main, autostart: false, () => {
+  scenarios.run(main, autostart: false, () => {
     var (program, twin) = open_with_twin()
     for command in commands { expect_saved_after(command, program, edit twin) }
   })
 }
 
 test "what was typed outlasts a kill" with scenarios {
-  scenarios.run(main.main, autostart: false, () => {
+  scenarios.run(main, autostart: false, () => {
     first = open()
     press(first, "nLounge\raSofa\t1200\r", "Total loss 1,200.00")
     first.signal(:kill)
@@ -66,7 +65,7 @@ test "what was typed outlasts a kill" with scenarios {
 }
 
 test "a failing save is shown, and tried again until it works" with scenarios {
-  scenarios.run(main.main, autostart: false, () => {
+  scenarios.run(main, autostart: false, () => {
     program = open()
     set_disk_fault(:full)
     press(program, "aSofa\r", "Not saved")
@@ -80,7 +79,7 @@ test "a failing save is shown, and tried again until it works" with scenarios {
 }
 
 test "a list that can't be saved is printed at the end" with scenarios {
-  scenarios.run(main.main, autostart: false, () => {
+  scenarios.run(main, autostart: false, () => {
     program = open()
     set_disk_fault(:full)
     press(program, "aSofa\r", "Not saved")
@@ -90,7 +89,7 @@ test "a list that can't be saved is printed at the end" with scenarios {
 }
 
 test "Ctrl-C or a signal prints a list that can't be saved" with scenarios {
-  scenarios.run(main.main, autostart: false, () => {
+  scenarios.run(main, autostart: false, () => {
     program = open()
     set_disk_fault(:full)
     press(program, "aSofa\r", "Not saved")
@@ -100,7 +99,7 @@ test "Ctrl-C or a signal prints a list that can't be saved" with scenarios {
 }
 
 test "a power cut or a failing disk never damages the list" with scenarios {
-  scenarios.run(main.main, autostart: false, () => {
+  scenarios.run(main, autostart: false, () => {
     first = open()
     press(first, "aSofa\t1200\r", "Total loss 1,200.00")
     simulate(() => {
@@ -115,7 +114,7 @@ test "a power cut or a failing disk never damages the list" with scenarios {
 }
 
 test "a panic while saving doesn't take back what was typed" with scenarios {
-  scenarios.run(main.main, autostart: false, () => {
+  scenarios.run(main, autostart: false, () => {
     first = open()
     press(first, "aSofa\t1200\r", "Total loss 1,200.00")
     simulate(replay: "task_panic(Disk.publish, 1)", () => {
@@ -128,7 +127,7 @@ test "a panic while saving doesn't take back what was typed" with scenarios {
 }
 
 test "the deductible, the terms and a receipt are all there after a restart" with scenarios {
-  scenarios.run(main.main, autostart: false, () => {
+  scenarios.run(main, autostart: false, () => {
     first = open()
     press(first, "\te\t\t\t10\t\tyes\t500\raSofa\t2000\t4\rR1700\r", "Claim estimate 1,200.00")
     quit(first)
@@ -189,7 +188,7 @@ const earlier_sheet = "\u{feff}Item,Category,Place,Listed by,Note,Quantity,Price
   + "\"Over the limit of 1,000.00\",Jewelry,,,,,,,,,,500.00,\"-500.00\",\"\"\r\n"
 
 test "a list from before receipts has the same figures, and the same estimate" with scenarios {
-  scenarios.run(main.main, autostart: false, () => {
+  scenarios.run(main, autostart: false, () => {
     write_file(list_file, earlier_list)
     write_file(page_file, earlier_page)
     write_file(sheet_file, earlier_sheet)

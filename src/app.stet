@@ -1,10 +1,10 @@
 // The state of the interface, and what the family can do to it. Nothing here draws or saves.
-import ./duplicates { Pair }
+import ./duplicates
 import ./estimate { Estimate }
 import ./explain
 import ./form { Form, Mistake }
 import ./inventory {
-  Details, Inventory, Item, ItemId, Side, Terms, differs_only_in_item, differs_only_in_items,
+  Details, Inventory, Item, ItemId, Pair, Side, Terms, differs_only_in_item, differs_only_in_items,
   differs_only_in_receipt, differs_only_in_rooms, is_split,
 }
 import ./outline { HeadingId }

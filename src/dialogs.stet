@@ -231,16 +231,16 @@ fn show_review_kept(edit app: App, at: Size) {
   claim keeps_all_but([], (old app).list, app.list)
 
   pairs = app.list.kept_pairs()
-  (first, second) = pairs[at]
+  pair = pairs[at]
   dialog(edit app, "kept", "You kept both of these ({at + 1} of {pairs.size})", (edit current) => {
-    for id in [first, second] {
+    for id in [pair.first, pair.second] {
       item_summary(current, id)
       ui.separator()
     }
 
     keys.show([("o", "reopen"), ("←→", "skip"), ("Esc", "close")])
     if ui.is_pressed(:char('o')) {
-      current.reopen(first, second)
+      current.reopen(pair)
       current.review_kept(at)
     }
 

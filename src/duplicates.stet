@@ -1,10 +1,7 @@
 // Spots items that may be one thing listed twice. It only suggests, and changes nothing.
 import unicode
-import ./inventory { Details, Inventory, ItemId }
+import ./inventory { Details, Inventory, Pair }
 import ./words
-
-// `first` was listed before `second`.
-pub data Pair { first: ItemId, second: ItemId }
 
 // What's compared about an item. `lister` is none if nobody is named.
 type Profile { words: List<Text>, lister: Text? }
@@ -13,7 +10,8 @@ type Profile { words: List<Text>, lister: Text? }
 type Likeness = (Int, Bool)
 
 // Returns each suspect item with its closest match, the likeliest pair first. So there are never
-// more pairs than items, and once one is settled, the next closest match takes its place.
+// more pairs than items, and once one is settled, the next closest match takes its place. In each
+// pair, `first` was listed before `second`.
 pub fn find(list: Inventory) -> List<Pair> {
   profiles = list.items.map(item => profile_of(item.details))
   index = Index(profiles)
@@ -25,7 +23,7 @@ pub fn find(list: Inventory) -> List<Pair> {
       is_same_place = list.items[at].place == list.items[other].place
       likeness = compare(profile, profiles[other], shared, is_same_place) else return
       if closest is some((_, best)) and likeness <= best { return }
-      if not list.are_told_apart(list.items[at].id, list.items[other].id) {
+      if not list.is_kept(Pair(list.items[at].id, list.items[other].id)) {
         closest = (other, likeness)
       }
     })
@@ -37,7 +35,7 @@ pub fn find(list: Inventory) -> List<Pair> {
 
   likeness_of.entry_list()
     .sorted_by(pair => (-pair.value.0, not pair.value.1))
-    .map(pair => Pair { first: list.items[pair.key.0].id, second: list.items[pair.key.1].id })
+    .map(pair => Pair(list.items[pair.key.0].id, list.items[pair.key.1].id))
 }
 
 fn profile_of(details: Details) -> Profile {

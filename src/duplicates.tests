@@ -1,5 +1,6 @@
 import csv
 import server/scenarios { read_file }
+import ./inventory { ItemId }
 import ./main
 import ./sitting { open, press, saved_names, sheet_file, shows }
 import ./estimate { Estimate }
@@ -253,13 +254,13 @@ test "an item with no lister may have come from anyone" {
 test "the likeliest pair comes first, and settling one brings up the next" {
   var list = household().with_item("Bo", "Ring").with_item("Bo", "Couch").with_item("Cy", "Settee")
   expect names(list) == ["Sofa/Couch", "Sofa/Settee", "Gold ring/Ring"]
-  list.tell_apart(ItemId(7), sofa)
+  list.keep_both(Pair(ItemId(7), sofa))
   expect names(list) == ["Sofa/Settee", "Couch/Settee", "Gold ring/Ring"]
 }
 
 test "a new item isn't covered by what was said about a removed one" {
   var list = household().with_item("Bo", "Couch")
-  list.tell_apart(sofa, ItemId(6))
+  list.keep_both(Pair(sofa, ItemId(6)))
   expect names(list) == []
   list.remove_item(ItemId(6))
   expect names(list.with_item("Bo", "Settee")) == ["Sofa/Settee"]

@@ -17,6 +17,16 @@ pub fn Side.other(self) -> Side {
 
 pub type ItemId = distinct Int
 
+// Two items that may be one thing. The family can answer "Keep both", which makes it a kept pair.
+pub data Pair { first: ItemId, second: ItemId }
+
+pub fn Pair.new(first: ItemId, second: ItemId) -> Pair { Pair { first, second } }
+
+pub fn Pair.has(self, id: ItemId) -> Bool { @first == id or @second == id }
+
+// How a kept pair is saved. The lower id comes first, so it's the same either way round.
+fn Pair.saved(self) -> (ItemId, ItemId) { (min(@first, @second), max(@first, @second)) }
+
 pub data Details is Json { name: Text, listed_by: Text = "", note: Text = "", facts: Facts }
 
 pub data Item is Json {
@@ -50,8 +60,8 @@ pub type Inventory {
   pub readonly terms: Map<HeadingId, Terms> = Map(),
   pub readonly deductible: Amount? = none,
   pub readonly items: List<Item> = [],
-  // Pairs of items that the family has said are two different things, the lower id first.
-  told_apart: Set<(ItemId, ItemId)> = Set(),
+  // The pairs that the family has said are two different things, as `Pair.saved` gives them.
+  kept: Set<(ItemId, ItemId)> = Set(),
 }
   // Each item is somewhere in both outlines, and is in the list once.
   // allow(slow-guard): this only runs as a file is read, and is quick for 10,000 items
@@ -72,7 +82,10 @@ pub type Inventory {
       and every at in 0..(old @items).size { @items[at].id == (old @items)[at].id }
   }
 
-pub Inventory is Json { is_saved = true }
+pub Inventory is Json {
+  is_saved = true
+  kept as "told_apart"
+}
 
 pub spec fn differs_only_in_rooms(before: Inventory, after: Inventory) -> Bool {
   before.categories == after.categories
@@ -205,31 +218,31 @@ pub fn Inventory.split_item(edit self, id: ItemId, count: Quantity, place: Headi
   // No article is gained or lost.
   claim @count_articles() == (old self).count_articles()
 
-  // The new item is told apart from the old one, and from each listed item that the old one was.
-  claim @are_told_apart(id, result)
+  // The two are a kept pair, and each kept pair of the old item holds for the new one.
+  claim @is_kept(Pair(id, result))
   claim every item in old @items {
-    if (old self).are_told_apart(id, item.id) { @are_told_apart(item.id, result) }
+    if (old self).is_kept(Pair(id, item.id)) { @is_kept(Pair(item.id, result)) }
   }
 
   item = copy @item(id)
   (staying, moved) = item.details.facts.split(count)
   partners = @kept_pairs()
-    .filter(pair => pair.0 == id or pair.1 == id)
-    .map(pair => if pair.0 == id { pair.1 } else { pair.0 })
+    .filter(pair => pair.has(id))
+    .map(pair => if pair.first == id { pair.second } else { pair.first })
 
   prove every other in @items {
-    if other.id != id and @are_told_apart(id, other.id) { partners.has(other.id) }
+    if other.id != id and @is_kept(Pair(id, other.id)) { partners.has(other.id) }
   } by {
-    prove @kept_pairs().has((min(id, other.id), max(id, other.id)))
+    prove @kept_pairs().has(Pair(id, other.id)) or @kept_pairs().has(Pair(other.id, id))
   }
 
   @set_details(id, Details { ..item.details, facts: staying })
   new_id = @add_item(Details { ..item.details, facts: moved }, place, item.category)
-  @tell_apart(id, new_id)
+  @keep_both(Pair(id, new_id))
   for at, partner in partners {
-    invariant every done in partners[..at] { @are_told_apart(done, new_id) }
+    invariant every done in partners[..at] { @is_kept(Pair(done, new_id)) }
 
-    @tell_apart(partner, new_id)
+    @keep_both(Pair(partner, new_id))
   }
 
   new_id
@@ -244,38 +257,38 @@ pub fn Inventory.remove_item(edit self, id: ItemId) {
   claim differs_only_in_items(old self, self)
 
   _ = @items.remove(@position(id))
-  @told_apart.retain(pair => pair.0 != id and pair.1 != id)
+  @kept.retain(((first, second)) => not Pair(first, second).has(id))
 }
 
-pub fn Inventory.tell_apart(edit self, a: ItemId, b: ItemId) {
+pub fn Inventory.keep_both(edit self, pair: Pair) {
   claim @items == old @items and differs_only_in_items(old self, self)
 
-  _ = @told_apart.add((min(a, b), max(a, b)))
+  _ = @kept.add(pair.saved())
 }
 
-pub fn Inventory.are_told_apart(self, a: ItemId, b: ItemId) -> Bool {
-  @told_apart.has((min(a, b), max(a, b)))
-}
+pub fn Inventory.is_kept(self, pair: Pair) -> Bool { @kept.has(pair.saved()) }
 
-// Takes back `tell_apart`, so that the two are judged afresh.
-pub fn Inventory.reopen(edit self, a: ItemId, b: ItemId) {
+// Takes back `keep_both`, so that the two are judged afresh.
+pub fn Inventory.reopen(edit self, pair: Pair) {
   claim @items == old @items and differs_only_in_items(old self, self)
-  claim not @are_told_apart(a, b)
+  claim not @is_kept(pair)
 
-  @told_apart.retain(pair => pair != (min(a, b), max(a, b)))
+  @kept.retain(other => other != pair.saved())
 }
 
-// The pairs that were told apart, the oldest answer first. A file that was edited by hand can name
-// items that aren't listed, so those are left out.
-pub fn Inventory.kept_pairs(self) -> List<(ItemId, ItemId)> {
+// The oldest answer comes first, and in each pair the lower id. A file that was edited by hand can
+// name items that aren't listed, so those are left out.
+pub fn Inventory.kept_pairs(self) -> List<Pair> {
   claim every a: ItemId {
     every b: ItemId {
-      result.has((a, b)) == (a < b and @are_told_apart(a, b) and @has_item(a) and @has_item(b))
+      result.has(Pair(a, b)) == (a < b and @is_kept(Pair(a, b)) and @has_item(a) and @has_item(b))
     }
   }
 
   listed = Set.of(@items.map(item => item.id))
-  @told_apart.keys().filter(pair => pair.0 < pair.1 and listed.has(pair.0) and listed.has(pair.1))
+  @kept
+    .map(((first, second)) => Pair(first, second))
+    .filter(pair => pair.first < pair.second and listed.has(pair.first) and listed.has(pair.second))
 }
 
 pub fn Inventory.add_heading(edit self, side: Side, parent: HeadingId, name: Str) -> HeadingId {

@@ -53,13 +53,13 @@ test "articles that are split off have all that was entered, but for the place a
     ]
 }
 
-test "articles that are split off are told apart from the rest, and from all that those were" {
+test "articles that are split off make a kept pair with the rest, and with all that those did" {
   var list = household()
   lamp = list.add_item(by("Ann", "Lamp"), home, valuables)
-  for (a, b) in [(sofa, towels), (towels, lamp), (ring, painting)] { list.tell_apart(a, b) }
+  for (a, b) in [(sofa, towels), (towels, lamp), (ring, painting)] { list.keep_both(Pair(a, b)) }
   before = list.kept_pairs()
   id = list.split_item(towels, 2, lounge)
-  expect list.kept_pairs() == before + [(towels, id), (sofa, id), (lamp, id)]
+  expect list.kept_pairs() == before + [Pair(towels, id), Pair(sofa, id), Pair(lamp, id)]
 }
 
 test "splitting an item changes no category's figures, nor what's paid so far" (

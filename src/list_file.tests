@@ -1,5 +1,5 @@
 import system { FakeDisk }
-import ./inventory { Details }
+import ./inventory { Details, Pair }
 import ./model { Steps }
 import ./replacement { Receipt }
 import ./sample { household, towels }
@@ -19,7 +19,7 @@ test "any list reads back with all that was entered" (steps: Steps, details: Det
   var list = model.household_after(steps)
   place = list.add_heading(:rooms, list.places.top(), name)
   id = list.add_item(details, place, list.categories.top())
-  list.tell_apart(id, list.items[0].id)
+  list.keep_both(Pair(id, list.items[0].id))
 
   _lock = lock("claim")
   save("claim", none, list)

@@ -225,7 +225,7 @@ test "whatever the receipts and the terms, M never changes the estimate or what'
   }
 }
 
-test "the chairs that move are kept apart from the rest, and from Bo's" {
+test "the chairs that move make a kept pair with the rest, and with Bo's" {
   var screen = with_chairs()
   screen.press("wBo\r/kitchen\raChair\t50\rdk/chair dining\rM2\rkitchen\r")
   expect screen.listed().last() == "Chair ×2, listed by Ann in Kitchen"

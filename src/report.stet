@@ -4,10 +4,9 @@ import printf
 import unicode
 import unicode/wrapping
 import ./age
-import ./duplicates { Pair }
 import ./estimate { Estimate }
 import ./explain
-import ./inventory { Inventory }
+import ./inventory { Inventory, Pair }
 import ./money { Cents, plain, show }
 import ./replacement { Receipt }
 import ./rows

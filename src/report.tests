@@ -1,4 +1,5 @@
 import ./driver { squeezed }
+import ./duplicates
 import ./inventory { Terms }
 import ./model { Steps, amounts_in }
 import ./sample { by, furniture, household, lounge, sofa, valuables }

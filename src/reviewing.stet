@@ -1,14 +1,12 @@
 // Going through the possible duplicates, or those that were kept, a pair at a time.
 part of app
 
-pub fn App.is_suspect(self, id: ItemId) -> Bool {
-  @suspects.any(pair => pair.first == id or pair.second == id)
-}
+pub fn App.is_suspect(self, id: ItemId) -> Bool { @suspects.any(pair => pair.has(id)) }
 
 // Starts at the selected item's pair, if it has one.
 pub fn App.begin_review(edit self) {
   entry = @row().entry
-  own = @suspects.find_where(pair => entry == :item(pair.first) or entry == :item(pair.second))
+  own = @suspects.find_where(pair => entry is :item(id) and pair.has(id))
   @review(own else 0)
 }
 
@@ -27,7 +25,7 @@ pub fn App.keep_both(edit self, at: Size) {
 
   pair = @suspects[at]
   @change("marking {@list.item(pair.first).details.name} as no duplicate", (edit list) => {
-    list.tell_apart(pair.first, pair.second)
+    list.keep_both(pair)
     :item(pair.second)
   })
 
@@ -37,7 +35,7 @@ pub fn App.keep_both(edit self, at: Size) {
 // Starts at the selected item's pair, if it has one.
 pub fn App.begin_review_kept(edit self) {
   entry = @row().entry
-  own = @list.kept_pairs().find_where(pair => entry == :item(pair.0) or entry == :item(pair.1))
+  own = @list.kept_pairs().find_where(pair => entry is :item(id) and pair.has(id))
   @review_kept(own else 0)
 }
 
@@ -52,16 +50,16 @@ pub fn App.review_kept(edit self, at: Int) {
   }
 }
 
-pub fn App.reopen(edit self, first: ItemId, second: ItemId) {
-  claim not @list.are_told_apart(first, second)
+pub fn App.reopen(edit self, pair: Pair) {
+  claim not @list.is_kept(pair)
 
   // So by `estimate.answers_are_ignored`, it changes no figure.
   claim @list.items == (old @list).items and differs_only_in_items(old @list, @list)
 
-  names = "{@list.item(first).details.name} and {@list.item(second).details.name}"
+  names = "{@list.item(pair.first).details.name} and {@list.item(pair.second).details.name}"
   @change("reopening {names}", (edit list) => {
-    list.reopen(first, second)
-    :item(second)
+    list.reopen(pair)
+    :item(pair.second)
   })
 
   @notice = "Reopened {names}. "

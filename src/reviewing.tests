@@ -132,11 +132,12 @@ test "D leaves out a pair in the file that isn't two listed items" {
 }
 
 // The pairs of listed items that the family has kept, found by trying every two.
-fn answered_pairs(list: Inventory) -> List<(ItemId, ItemId)> {
-  var pairs = List<(ItemId, ItemId)>()
+fn kept_pairs_by_search(list: Inventory) -> List<Pair> {
+  var pairs = List<Pair>()
   for at, second in list.items {
     for first in list.items[..at] {
-      if list.are_told_apart(first.id, second.id) { pairs.push((first.id, second.id)) }
+      pair = Pair(first.id, second.id)
+      if list.is_kept(pair) { pairs.push(pair) }
     }
   }
 
@@ -172,23 +173,23 @@ test "whatever was done since, each kept pair can be reopened, and nothing else 
   }
 
   before = copy screen.app
-  answered = answered_pairs(before.list)
-  var remaining = copy answered
+  kept = kept_pairs_by_search(before.list)
+  var remaining = copy kept
   screen.press("D")
   while not remaining.is_empty() {
     screen.press(right.repeat(skips % 4))
     shown = items_in_dialog(screen)
-    expect shown.size == 2 and remaining.has((shown[0], shown[1]))
-    remaining.retain(pair => pair != (shown[0], shown[1]))
+    expect shown.size == 2 and remaining.has(Pair(shown[0], shown[1]))
+    remaining.retain(pair => pair != Pair(shown[0], shown[1]))
     screen.app.mark_saved()
     screen.press("o")
-    expect answered_pairs(screen.app.list) == remaining and screen.app.saving is :due
+    expect kept_pairs_by_search(screen.app.list) == remaining and screen.app.saving is :due
     expect screen.app.list.items == before.list.items and screen.app.estimate == before.estimate
   }
 
   screen.press("D")
   expect screen.app.dialog is none and screen.shows("no pair to show")
-  screen.press("u".repeat(answered.size))
+  screen.press("u".repeat(kept.size))
   expect screen.app.list == before.list
 }
 

@@ -25,8 +25,7 @@ pub type Dialog =
   | removal(entry: Entry, review_at: Size?)
   // An undo or a redo that would take an item off the list.
   | retrace(Direction)
-  | review(at: Size)
-  | review_kept(at: Size)
+  | review(Review, at: Size)
   | payout
   | help
   | quit_unsaved

@@ -2,7 +2,7 @@
 import extra/term_ui as ui
 import extra/tui { Style }
 import ./age
-import ./app { App, Direction, keeps_all_but }
+import ./app { App, Direction, Review, keeps_all_but }
 import ./explain
 import ./form { Form }
 import ./inventory { Inventory, ItemId }
@@ -28,8 +28,8 @@ pub fn show(edit app: App) {
     :picker(_, open) => show_picker(edit app, open.title)
     :removal(entry, _) => show_removal(edit app, entry)
     :retrace(direction) => show_retrace(edit app, direction)
-    :review(at) => show_review(edit app, at)
-    :review_kept(at) => show_review_kept(edit app, at)
+    :review(:suspects, at) => show_suspect_pair(edit app, at)
+    :review(:kept, at) => show_kept_pair(edit app, at)
     :payout => show_payout(edit app)
     :help => show_help(edit app)
     :quit_unsaved => show_quit_unsaved(edit app)
@@ -165,11 +165,12 @@ fn has_receipt(receipt: Receipt) -> Text {
   "It has a receipt for {money.show_amount(receipt.spent)}"
 }
 
-fn show_review(edit app: App, at: Size) {
+fn show_suspect_pair(edit app: App, at: Size) {
   claim keeps_all_but([], (old app).list, app.list)
 
   // A number asks about the item that's shown beside it.
-  claim if (old app).dialog is some(:review(_)) and app.dialog is some(:removal(asked, _)) {
+  claim if (old app).dialog is some(:review(:suspects, _))
+      and app.dialog is some(:removal(asked, _)) {
     any suspect(_, number, shown) returned _ {
       asked == :item(shown) and ui.is_pressed(key: :char(number)) returned true
     }
@@ -182,10 +183,14 @@ fn show_review(edit app: App, at: Size) {
     keys.show([("1 or 2", "remove that one"), ("k", "keep both"), ("←→", "skip"), ("Esc", "close")])
     if ui.is_pressed(:char('1')) { current.dialog = :removal(:item(pair.first), at) }
     if ui.is_pressed(:char('2')) { current.dialog = :removal(:item(pair.second), at) }
-    if ui.is_pressed(:char('k')) { current.keep_both(at) }
-    if ui.is_pressed(:right) { current.review(at + 1) }
-    if ui.is_pressed(:left) { current.review(at - 1) }
+    if ui.is_pressed(:char('k')) { current.keep_both(pair, at) }
+    skip_with_arrows(edit current, :suspects, at)
   })
+}
+
+fn skip_with_arrows(edit app: App, review: Review, at: Size) {
+  if ui.is_pressed(:right) { app.review_at(review, at + 1) }
+  if ui.is_pressed(:left) { app.review_at(review, at - 1) }
 }
 
 fn suspect(app: App, number: Char, id: ItemId) {
@@ -227,7 +232,7 @@ fn path_after(lead: Str, trail: Trail) {
   })
 }
 
-fn show_review_kept(edit app: App, at: Size) {
+fn show_kept_pair(edit app: App, at: Size) {
   claim keeps_all_but([], (old app).list, app.list)
 
   pairs = app.list.kept_pairs()
@@ -239,13 +244,8 @@ fn show_review_kept(edit app: App, at: Size) {
     }
 
     keys.show([("o", "reopen"), ("←→", "skip"), ("Esc", "close")])
-    if ui.is_pressed(:char('o')) {
-      current.reopen(pair)
-      current.review_kept(at)
-    }
-
-    if ui.is_pressed(:right) { current.review_kept(at + 1) }
-    if ui.is_pressed(:left) { current.review_kept(at - 1) }
+    if ui.is_pressed(:char('o')) { current.reopen(pair, at) }
+    skip_with_arrows(edit current, :kept, at)
   })
 }
 

@@ -41,5 +41,5 @@ pub fn App.confirm_removal(edit self, entry: Entry) {
 }
 
 pub fn App.close_dialog(edit self) {
-  if @dialog is some(:removal(_, some(at))) { @review(at) } else { @dialog = none }
+  if @dialog is some(:removal(_, some(at))) { @review_at(:suspects, at) } else { @dialog = none }
 }

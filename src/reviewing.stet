@@ -1,56 +1,53 @@
-// Going through the possible duplicates, or those that were kept, a pair at a time.
+// Going through the possible duplicates, or the kept pairs, a pair at a time.
 part of app
+
+// Which pairs are gone through, and what's said if there are none.
+pub table Review | if_none: Str {
+  suspects       | "No possible duplicates are left to look at."
+  kept           | "There's no pair to show where you chose \"Keep both\"."
+}
 
 pub fn App.is_suspect(self, id: ItemId) -> Bool { @suspects.any(pair => pair.has(id)) }
 
-// Starts at the selected item's pair, if it has one.
-pub fn App.begin_review(edit self) {
-  entry = @row().entry
-  own = @suspects.find_where(pair => entry is :item(id) and pair.has(id))
-  @review(own else 0)
-}
-
-// Shows the pair at this position, going round from the last to the first.
-pub fn App.review(edit self, at: Int) {
-  if @suspects.is_empty() {
-    @dialog = none
-    @notice = "No possible duplicates are left to look at."
-  } else {
-    @dialog = :review(at.floor_mod(@suspects.size))
+fn App.pairs_in(self, review: Review) -> Frozen<List<Pair>> {
+  match review {
+    :suspects => @suspects
+    :kept => Frozen.of(@list.kept_pairs())
   }
 }
 
-pub fn App.keep_both(edit self, at: Size) {
-  claim @dialog is none | some(:review(_))
+// Starts at the selected item's pair, if it has one.
+pub fn App.begin_review(edit self, review: Review) {
+  entry = @row().entry
+  own = @pairs_in(review).find_where(pair => entry is :item(id) and pair.has(id))
+  @review_at(review, own else 0)
+}
 
-  pair = @suspects[at]
+// Shows the pair at this position, going round from the last to the first.
+pub fn App.review_at(edit self, review: Review, at: Int) {
+  count = @pairs_in(review).size
+  if count == 0 {
+    @dialog = none
+    @notice = review.if_none
+  } else {
+    @dialog = :review(review, at.floor_mod(count))
+  }
+}
+
+// The pair leaves the review, which carries on from position `at`.
+pub fn App.keep_both(edit self, pair: Pair, at: Size) {
+  claim @dialog is none | some(:review(:suspects, _))
+
   @change("marking {@list.item(pair.first).details.name} as no duplicate", (edit list) => {
     list.keep_both(pair)
     :item(pair.second)
   })
 
-  @review(at)
+  @review_at(:suspects, at)
 }
 
-// Starts at the selected item's pair, if it has one.
-pub fn App.begin_review_kept(edit self) {
-  entry = @row().entry
-  own = @list.kept_pairs().find_where(pair => entry is :item(id) and pair.has(id))
-  @review_kept(own else 0)
-}
-
-// Shows the kept pair at this position, going round from the last to the first.
-pub fn App.review_kept(edit self, at: Int) {
-  count = @list.kept_pairs().size
-  if count == 0 {
-    @dialog = none
-    @notice.add("There's no pair to show where you chose \"Keep both\".")
-  } else {
-    @dialog = :review_kept(at.floor_mod(count))
-  }
-}
-
-pub fn App.reopen(edit self, pair: Pair) {
+// Takes back "Keep both", and carries on through the kept pairs from position `at`.
+pub fn App.reopen(edit self, pair: Pair, at: Size) {
   claim not @list.is_kept(pair)
 
   // So by `estimate.answers_are_ignored`, it changes no figure.
@@ -62,5 +59,6 @@ pub fn App.reopen(edit self, pair: Pair) {
     :item(pair.second)
   })
 
-  @notice = "Reopened {names}. "
+  @review_at(:kept, at)
+  @notice = "Reopened {names}." + if @dialog is none { " {Review.kept.if_none}" } else { "" }
 }

@@ -100,13 +100,18 @@ pub fn App.new(take list: Inventory) -> App {
   }
 }
 
-// Every change to the list comes through here. `change` returns the entry to select afterward. If
+// Every change to the list comes through here. `apply` returns the entry to select afterward. If
 // it fails, nothing has changed. If it leaves the list as it was, there's nothing to undo or save.
-fn App.change<E>(edit self, action: Str, change: fn(edit Inventory) -> Entry fails E) {
+fn App.change<E>(
+  edit self,
+  action: Str,
+  split_from: ItemId? = none,
+  apply: fn(edit Inventory) -> Entry fails E,
+) {
   var list = copy @list.value
-  entry = change(edit list)
+  entry = apply(edit list)
   if list == @list.value { return @go_to(@side, entry) }
-  @remember(action)
+  @remember(Change { action, split_from })
   @show_list(Frozen.of(list), @side, entry)
 }
 

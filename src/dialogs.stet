@@ -5,9 +5,10 @@ import ./age
 import ./app { App, Direction, Review, keeps_all_but }
 import ./explain
 import ./form { Form }
-import ./inventory { Inventory, ItemId }
+import ./inventory { Inventory, Item, ItemId }
 import ./keys
 import ./money
+import ./outline { HeadingId }
 import ./replacement { Receipt }
 import ./rows { Entry }
 import ./trail { Trail }
@@ -16,7 +17,7 @@ import ./trail { Trail }
 pub spec fn drops_only_confirmed(before: Inventory, after: Inventory) -> Bool {
   every item in before.items {
     after.has_item(item.id)
-      or any is_removal_confirmed(_, asked) returned true { asked.has(:item(item.id)) }
+      or any is_removal_confirmed(_, asked, _) returned true { asked.has(:item(item.id)) }
   }
 }
 
@@ -122,7 +123,11 @@ fn show_retrace(edit app: App, direction: Direction) {
   claim drops_only_confirmed((old app).list, app.list)
 
   dialog(edit app, "retrace", "{direction.title} {app.next_action(direction)}?", (edit current) => {
-    if is_removal_confirmed(current, current.dropped_by(direction)) {
+    if is_removal_confirmed(
+      current,
+      current.dropped_by(direction),
+      current.rejoined_by(direction),
+    ) {
       return current.confirm_retrace(direction)
     }
 
@@ -130,35 +135,46 @@ fn show_retrace(edit app: App, direction: Direction) {
   })
 }
 
-// Only y says yes. Enter doesn't, since it's so often pressed once too many.
-pub fn is_removal_confirmed(app: App, entries: [Entry]) -> Bool {
+// Only y says yes. Enter doesn't, since it's so often pressed once too many. If the question is
+// about undoing a split, `rejoined` is the item that the articles go back to.
+pub fn is_removal_confirmed(app: App, entries: [Entry], rejoined: Item? = none) -> Bool {
   claim if result { ui.is_pressed(key: :char('y')) returned true }
 
-  for entry in entries { ui.text(removal_warning(app, entry)) }
+  for entry in entries {
+    ui.text(match entry {
+      :heading(id) => heading_warning(app, id)
+      :item(id) if rejoined is some(whole) => rejoin_warning(app, id, whole)
+      :item(id) => item_warning(app, id)
+    })
+  }
+
   keys.show([("y", "remove"), ("n", "keep")])
   ui.is_pressed(:char('y'))
 }
 
-fn removal_warning(app: App, entry: Entry) -> Text {
-  match entry {
-    :item(id) => {
-      item = app.list.item(id)
-      described = "{explain.name_and_count(item.details)}, {explain.origin(app.list, item)}"
-      if app.dialog is some(:retrace(direction)) and app.rejoined_by(direction) is some(whole) {
-        return "{described}, will be part of {explain.name_and_count(whole.details)} in"
-          + " {app.list.places.path(whole.place)} again. The total loss stays as it is."
-      }
+fn heading_warning(app: App, id: HeadingId) -> Text {
+  outline = app.list.outline(app.side)
+  moved = "Whatever is inside it is kept, and goes to {outline.name(outline.around(id))}."
+  if app.side is :rooms { moved } else { "{moved} Its limits and allowances no longer apply." }
+}
 
-      loss = money.show(app.estimate.coverage.items[app.list.position(id)].loss)
-      receipt = item.receipt.map(kept => "\n{has_receipt(kept)}, which goes too.") else ""
-      "{described}, will go from both views. That takes {loss} off the total loss.{receipt}"
-    }
-    :heading(id) => {
-      outline = app.list.outline(app.side)
-      moved = "Whatever is inside it is kept, and goes to {outline.name(outline.around(id))}."
-      if app.side is :rooms { moved } else { "{moved} Its limits and allowances no longer apply." }
-    }
-  }
+fn item_warning(app: App, id: ItemId) -> Text {
+  at = app.list.position(id)
+  item = app.list.items[at]
+  loss = money.show(app.estimate.coverage.items[at].loss)
+  receipt = item.receipt.map(kept => "\n{has_receipt(kept)}, which goes too.") else ""
+  "{name_and_origin(app.list, item)}, will go from both views."
+    + " That takes {loss} off the total loss.{receipt}"
+}
+
+fn rejoin_warning(app: App, id: ItemId, whole: Item) -> Text {
+  "{name_and_origin(app.list, app.list.item(id))}, will be part of"
+    + " {explain.name_and_count(whole.details)} in {app.list.places.path(whole.place)} again."
+    + " The total loss stays as it is."
+}
+
+fn name_and_origin(list: Inventory, item: Item) -> Text {
+  "{explain.name_and_count(item.details)}, {explain.origin(list, item)}"
 }
 
 fn has_receipt(receipt: Receipt) -> Text {

@@ -9,16 +9,20 @@ pub table Direction | title: Str {
   redo              | "Redo"
 }
 
-// The list and the selection on the other side of a change. `action` is worded to follow "Undid".
-type Step { action: Text, list: Frozen<Inventory>, side: Side, entry: Entry }
+// What was done. `action` is worded to follow "Undid". If some of an item's articles were split
+// off, `split_from` is that item.
+type Change { action: Text, split_from: ItemId? }
 
-fn App.as_step(self, action: Str) -> Step {
-  Step { action, list: @list, side: @side, entry: @row().entry }
+// The list and the selection on the other side of a change.
+type Step { change: Change, list: Frozen<Inventory>, side: Side, entry: Entry }
+
+fn App.as_step(self, take change: Change) -> Step {
+  Step { change, list: @list, side: @side, entry: @row().entry }
 }
 
-fn App.remember(edit self, action: Str) {
+fn App.remember(edit self, take change: Change) {
   if @past.size == max_undo_steps { _ = @past.remove(0) }
-  @past.push(@as_step(action))
+  @past.push(@as_step(change))
   @undone.clear()
 }
 
@@ -39,7 +43,7 @@ spec fn App.can_undo_to(self, list: Inventory) -> Bool {
 
 // The change that would be undone or redone next.
 pub fn App.next_action(self, direction: Direction) -> Str {
-  (@next_step(direction) else panic("there's a step that way")).action
+  (@next_step(direction) else panic("there's a step that way")).change.action
 }
 
 // The items that the next undo or redo would take off the list.
@@ -51,19 +55,11 @@ pub fn App.dropped_by(self, direction: Direction) -> List<Entry> {
   @list.items.filter(item => not kept.has(item.id)).map(item => Entry.item(item.id))
 }
 
-// If the next step takes back a split, returns the whole item that it would restore. No other step
-// both drops an item and raises a count.
+// If the next step takes back a split, returns the whole item that it would restore.
 pub fn App.rejoined_by(self, direction: Direction) -> Item? {
-  list = (try @next_step(direction)).list
-  if list.items.size >= @list.items.size { return none }
-  for at, item in list.items {
-    now = @list.items[at]
-    if now.id == item.id and now.details.facts.quantity < item.details.facts.quantity {
-      return item
-    }
-  }
-
-  none
+  if direction is :redo { return none }
+  step = try @next_step(direction)
+  step.list.item(try step.change.split_from)
 }
 
 // Undoes or redoes a change, but asks first if an item would go, since quitting would make that
@@ -92,13 +88,13 @@ fn App.take_step(edit self, direction: Direction) {
   match direction {
     :undo => {
       _ = @past.pop()
-      @undone.push(@as_step(step.action))
-      @notice = "Undid {step.action}. Press r to redo it."
+      @undone.push(@as_step(step.change))
+      @notice = "Undid {step.change.action}. Press r to redo it."
     }
     :redo => {
       _ = @undone.pop()
-      @past.push(@as_step(step.action))
-      @notice = "Redid {step.action}."
+      @past.push(@as_step(step.change))
+      @notice = "Redid {step.change.action}."
     }
   }
 

@@ -128,7 +128,7 @@ fn App.move_some(edit self, id: ItemId, count: Quantity, place: HeadingId) {
 
   moved = some_of(item.details, count)
   held_back = @estimate.payout.still_held_back()
-  @change("moving {moved}", (edit list) => {
+  @change("moving {moved}", split_from: id, (edit list) => {
     new_id = list.split_item(id, count, place)
     if Estimate.of(list).payout.still_held_back() != held_back { fail ChangesPayment {} }
     :item(new_id)

@@ -1,5 +1,6 @@
 // Reduces an item's name to the words that say what it is, however a relative happened to put it.
 import unicode
+import ./plurals
 
 const fillers: List<Text> = [
   "a", "an", "and", "the", "of", "for", "with", "my", "our", "set", "pair",
@@ -18,28 +19,6 @@ const synonyms: List<(Text, List<Text>)> = [
   ("glass", ["spectacle", "eyeglass"]),
   ("photo", ["photograph"]),
   ("curtain", ["drape"]),
-  ("mouse", ["mice"]),
-]
-
-// The endings of a plural and of its singular, which also suit a word such as "bookshelves".
-const irregular_endings: List<(Text, Text)> = [
-  ("men", "man"),
-  ("children", "child"),
-  ("people", "person"),
-  ("feet", "foot"),
-  ("teeth", "tooth"),
-  ("geese", "goose"),
-  ("cacti", "cactus"),
-  ("heroes", "hero"),
-  ("atoes", "ato"),
-  ("knives", "knife"),
-  ("wives", "wife"),
-  ("alves", "alf"),
-  ("elves", "elf"),
-  ("leaves", "leaf"),
-  ("loaves", "loaf"),
-  ("scarves", "scarf"),
-  ("wolves", "wolf"),
 ]
 
 fn usual_word(word: Str) -> Text {
@@ -93,37 +72,13 @@ pub fn of(name: Str) -> List<Text> {
     bare.push_char(if unicode.is_punctuation_or_symbol(char) { ' ' } else { char })
   }
 
-  typed = unicode.words(bare).map(word => singular(word))
+  typed = unicode.words(bare).map(word => plurals.singular(word))
   if typed.is_empty() { return [unicode.words(plain).join(" ")] }
   var words = typed.filter(word => not fillers.has(word)).map(word => usual_word(word))
   if words.is_empty() { return [typed.join(" ")] }
   words.sort()
   words.dedup()
   words
-}
-
-// This needn't be a real word, as long as a singular and its plural give the same one. Where the
-// ending leaves that in doubt, `readings` makes up for it.
-fn singular(word: Str) -> Text {
-  // A final s is set aside, since "men's" has lost its apostrophe by now.
-  stem = word.trim_suffix("s")
-  for (many, one) in irregular_endings {
-    if stem.strip_suffix(many.trim_suffix("s")) is some(start) {
-      return regular_singular(start + one)
-    }
-  }
-
-  regular_singular(word)
-}
-
-fn regular_singular(word: Str) -> Text {
-  if word.size <= 2 or word.ends_with("ss") { return word }
-  if ["sses", "xes", "ches", "shes"].any(ending => word.ends_with(ending)) {
-    return word.trim_suffix("es")
-  }
-
-  stem = word.trim_suffix("s")
-  if stem.strip_suffix("ie") is some(start) { start + "y" } else { stem }
 }
 
 // Returns a word from `of`, and the other words that may have been meant by it.
@@ -135,21 +90,13 @@ fn readings(word: Str) -> List<Text> {
     if usual == word { found.extend(others) }
   }
 
-  // "Lenses" ends as "vases" does, and "axes" as "boxes" does, so they're read both ways.
-  if ["se", "xe", "che", "she"].any(ending => word.ends_with(ending)) {
-    found.push(singular(word.trim_suffix("e")))
-  }
+  if plurals.whole_word_plural(word) is some(many) { found.push(many) }
+  if plurals.other_singular(word) is some(other) { found.push(other) }
 
-  // These put back what `singular` may have taken, for a slip to be compared with.
-  if is_long(word) {
-    if word.strip_suffix("y") is some(start) { found.push(start + "ie") }
-    if ["ss", "x", "ch", "sh"].any(ending => word.ends_with(ending)) { found.push(word + "e") }
-  }
-
-  for (many, one) in irregular_endings {
-    if word.strip_suffix(one) is some(start) and is_long(start + many.trim_suffix("es")) {
-      found.push(start + many.trim_suffix("s"))
-    }
+  // These put back what `plurals.singular` may have taken, for a slip to be compared with.
+  if is_long(word) and plurals.regular_stem(word) is some(stem) { found.push(stem) }
+  if plurals.irregular_plural(word) is some(many) and is_long(many.trim_suffix("es")) {
+    found.push(many.trim_suffix("s"))
   }
 
   found
@@ -167,7 +114,11 @@ pub fn spellings(word: Str) -> List<Text> {
     for shorter in without_a_letter(reading) {
       _ = found.push_unique(shorter)
       _ = found.push_unique(
-        if shorter.ends_with("s") { singular(shorter) } else { regular_singular(shorter) }
+        if shorter.ends_with("s") {
+          plurals.singular_by_ending(shorter)
+        } else {
+          plurals.regular_singular(shorter)
+        }
       )
     }
   }

@@ -27,15 +27,6 @@ pub data Estimate { coverage: Coverage, place_losses: List<Cents>, payout: Payou
 // All that an item's estimate depends on. Its place is left out on purpose.
 data Filed { facts: Facts, category: HeadingId }
 
-// What was entered for the category at this position, leaving out what it inherits.
-spec fn own_item_terms(categories: Outline, terms: Map<HeadingId, Terms>, at: Int) -> ItemTerms {
-  if categories.headings.get(at) is some(category) and terms.get(category.id) is some(own) {
-    own.each_item
-  } else {
-    ItemTerms {}
-  }
-}
-
 pub fn Estimate.of(list: Inventory) -> Estimate {
   claim result.coverage == cover(list.categories, list.terms, filed_items(list))
 
@@ -84,93 +75,6 @@ pub fn Estimate.of(list: Inventory) -> Estimate {
   payout = payout_of(list, coverage.item_terms)
   proof starts_from_coverage(payout, coverage)
   Estimate { coverage, place_losses, payout }
-}
-
-// With no receipt counted, the payment is worked out from the same figures as the claim estimate.
-proof fn starts_from_coverage(payout: Payout, coverage: Coverage) {
-  spec policy = payout.policy
-  spec estimates = estimates_of(coverage.items)
-
-  require is_rolled_up(coverage.categories, policy.parents, policy.limits, policy.homes, estimates)
-  require payout.items.size == coverage.items.size
-  require every at, item in coverage.items {
-    payout.items[at].without_receipt.before_limit == item.loss
-      and payout.items[at].without_receipt.allowed == item.estimate
-  }
-
-  claim payout.payable_now() == max(
-    0,
-    min(coverage.categories[0].allowed, coverage.items.sum(item => item.loss) - policy.deductible),
-  )
-
-  spec now = payout.items.map(item => item.without_receipt)
-  spec (own, other) = (payout.without_receipts.categories, coverage.categories)
-  prove now.map(item => item.allowed) == estimates
-  totals.more_never_allows_less(
-    policy.parents,
-    policy.limits,
-    policy.homes,
-    estimates,
-    estimates,
-    own,
-    other,
-    0,
-  )
-  totals.more_never_allows_less(
-    policy.parents,
-    policy.limits,
-    policy.homes,
-    estimates,
-    estimates,
-    other,
-    own,
-    0,
-  )
-}
-
-fn payout_of(list: Inventory, item_terms: [ItemTerms]) -> Payout {
-  // Each item counts once, with its own receipt, in its own category and on that category's terms.
-  claim result.items.size == list.items.size
-  claim every at, item in list.items {
-    result.items[at] == replacement.stages(
-      item.details.facts,
-      item_terms[list.categories.position(item.category)],
-      item.receipt,
-    )
-  }
-
-  claim result.policy.homes == homes_of(filed_items(list), list.categories)
-  claim result.policy.parents == list.categories.parents()
-  claim result.policy.limits == limits_of(list.categories, list.terms)
-  claim result.policy.deductible == (list.deductible?.units else 0)
-
-  // No receipt takes a category past its limit, or the payment past the top line's.
-  claim every at, category in list.categories.headings {
-    if list.terms.get(category.id)?.limit is some(limit) {
-      result.with_receipts.categories[at].allowed <= limit.units
-        and result.all_replaced.categories[at].allowed <= limit.units
-        and if at == 0 { result.all_replaced.paid <= limit.units }
-    }
-  }
-
-  homes = homes_of(filed_items(list), list.categories)
-  items = List.filled_by(list.items.size, at => {
-    item = list.items[at]
-    replacement.stages(item.details.facts, item_terms[homes[at]], item.receipt)
-  })
-
-  policy = Policy(
-    list.categories.parents(),
-    limits_of(list.categories, list.terms),
-    homes,
-    list.deductible.map(amount => cents(amount)) else 0,
-  )
-
-  Payout.of(policy, items)
-}
-
-fn filed_items(list: Inventory) -> List<Filed> {
-  list.items.map(item => Filed { facts: item.details.facts, category: item.category })
 }
 
 fn cover(categories: Outline, terms: Map<HeadingId, Terms>, filed: [Filed]) -> Coverage {
@@ -234,29 +138,6 @@ fn cover(categories: Outline, terms: Map<HeadingId, Terms>, filed: [Filed]) -> C
   }
 }
 
-fn homes_of(filed: [Filed], categories: Outline) -> List<Size> {
-  claim result.size == filed.size
-  claim every at, item in filed { result[at] == categories.position(item.category) }
-  claim every home in result { home < categories.headings.size }
-
-  filed.map(item => categories.position(item.category))
-}
-
-fn limits_of(categories: Outline, terms: Map<HeadingId, Terms>) -> List<Cents?> {
-  claim result.size == categories.headings.size
-  claim every at, category in categories.headings {
-    if terms.get(category.id)?.limit is some(limit) {
-      result[at] is some(most) and most == limit.units
-    } else {
-      result[at] is none
-    }
-  }
-
-  categories.headings.map(category => terms.get(category.id)?.limit.map(limit => cents(limit)))
-}
-
-fn estimates_of(items: [Valuation]) -> List<Cents> { items.map(item => Cents(item.estimate)) }
-
 // Returns the terms that apply in each category.
 fn inherit(categories: Outline, terms: Map<HeadingId, Terms>) -> List<ItemTerms> {
   claim result.size == categories.headings.size
@@ -285,6 +166,106 @@ fn inherit(categories: Outline, terms: Map<HeadingId, Terms>) -> List<ItemTerms>
   inherited
 }
 
+fn losses_by_heading(outline: Outline, homes: [Size], items: [Valuation]) -> List<Cents> {
+  proved require every home in homes { home < outline.headings.size }
+  claim result.size == outline.headings.size and result[0] == items.sum(item => item.loss)
+
+  own = totals.by_heading(outline.headings.size, homes, items.map(item => Cents(item.loss)))
+  totals.with_contents(outline.parents(), own)
+}
+
+fn payout_of(list: Inventory, item_terms: [ItemTerms]) -> Payout {
+  // Each item counts once, with its own receipt, in its own category and on that category's terms.
+  claim result.items.size == list.items.size
+  claim every at, item in list.items {
+    result.items[at] == replacement.stages(
+      item.details.facts,
+      item_terms[list.categories.position(item.category)],
+      item.receipt,
+    )
+  }
+
+  claim result.policy.homes == homes_of(filed_items(list), list.categories)
+  claim result.policy.parents == list.categories.parents()
+  claim result.policy.limits == limits_of(list.categories, list.terms)
+  claim result.policy.deductible == (list.deductible?.units else 0)
+
+  // No receipt takes a category past its limit, or the payment past the top line's.
+  claim every at, category in list.categories.headings {
+    if list.terms.get(category.id)?.limit is some(limit) {
+      result.with_receipts.categories[at].allowed <= limit.units
+        and result.all_replaced.categories[at].allowed <= limit.units
+        and if at == 0 { result.all_replaced.paid <= limit.units }
+    }
+  }
+
+  homes = homes_of(filed_items(list), list.categories)
+  items = List.filled_by(list.items.size, at => {
+    item = list.items[at]
+    replacement.stages(item.details.facts, item_terms[homes[at]], item.receipt)
+  })
+
+  policy = Policy(
+    list.categories.parents(),
+    limits_of(list.categories, list.terms),
+    homes,
+    list.deductible.map(amount => cents(amount)) else 0,
+  )
+
+  Payout.of(policy, items)
+}
+
+fn filed_items(list: Inventory) -> List<Filed> {
+  list.items.map(item => Filed { facts: item.details.facts, category: item.category })
+}
+
+fn homes_of(filed: [Filed], categories: Outline) -> List<Size> {
+  claim result.size == filed.size
+  claim every at, item in filed { result[at] == categories.position(item.category) }
+  claim every home in result { home < categories.headings.size }
+
+  filed.map(item => categories.position(item.category))
+}
+
+fn limits_of(categories: Outline, terms: Map<HeadingId, Terms>) -> List<Cents?> {
+  claim result.size == categories.headings.size
+  claim every at, category in categories.headings {
+    if terms.get(category.id)?.limit is some(limit) {
+      result[at] is some(most) and most == limit.units
+    } else {
+      result[at] is none
+    }
+  }
+
+  categories.headings.map(category => terms.get(category.id)?.limit.map(limit => cents(limit)))
+}
+
+fn estimates_of(items: [Valuation]) -> List<Cents> { items.map(item => Cents(item.estimate)) }
+
+// The loss under each heading of this view, with all that's inside it. The first is the total.
+pub fn Estimate.losses(self, side: Side) -> [Cents] {
+  match side {
+    :rooms => @place_losses
+    :policy => @coverage.category_losses
+  }
+}
+
+// What can be claimed, after every limit.
+pub fn Estimate.total(self) -> Cents { @coverage.categories[0].allowed }
+
+pub fn Estimate.over_limits(self) -> Cents { @coverage.category_losses[0] - @total() }
+
+// The rest is only for the claims above, and never runs.
+
+// What was entered for the category at this position, leaving out what it inherits.
+spec fn own_item_terms(categories: Outline, terms: Map<HeadingId, Terms>, at: Int) -> ItemTerms {
+  if categories.headings.get(at) is some(category) and terms.get(category.id) is some(own) {
+    own.each_item
+  } else {
+    ItemTerms {}
+  }
+}
+
 spec fn fills_blanks(applied: ItemTerms, own: ItemTerms, outer: ItemTerms) -> Bool {
   applied.yearly_allowance == (own.yearly_allowance else outer.yearly_allowance)
     and applied.max_allowance == (own.max_allowance else outer.max_allowance)
@@ -311,23 +292,44 @@ spec fn has_lowest_limit(
     })
 }
 
-fn losses_by_heading(outline: Outline, homes: [Size], items: [Valuation]) -> List<Cents> {
-  proved require every home in homes { home < outline.headings.size }
-  claim result.size == outline.headings.size and result[0] == items.sum(item => item.loss)
+// With no receipt counted, the payment is worked out from the same figures as the claim estimate.
+proof fn starts_from_coverage(payout: Payout, coverage: Coverage) {
+  spec policy = payout.policy
+  spec estimates = estimates_of(coverage.items)
 
-  own = totals.by_heading(outline.headings.size, homes, items.map(item => Cents(item.loss)))
-  totals.with_contents(outline.parents(), own)
-}
-
-// The loss under each heading of this view, with all that's inside it. The first is the total.
-pub fn Estimate.losses(self, side: Side) -> [Cents] {
-  match side {
-    :rooms => @place_losses
-    :policy => @coverage.category_losses
+  require is_rolled_up(coverage.categories, policy.parents, policy.limits, policy.homes, estimates)
+  require payout.items.size == coverage.items.size
+  require every at, item in coverage.items {
+    payout.items[at].without_receipt.before_limit == item.loss
+      and payout.items[at].without_receipt.allowed == item.estimate
   }
+
+  claim payout.payable_now() == max(
+    0,
+    min(coverage.categories[0].allowed, coverage.items.sum(item => item.loss) - policy.deductible),
+  )
+
+  spec now = payout.items.map(item => item.without_receipt)
+  spec (own, other) = (payout.without_receipts.categories, coverage.categories)
+  prove now.map(item => item.allowed) == estimates
+  totals.more_never_allows_less(
+    policy.parents,
+    policy.limits,
+    policy.homes,
+    estimates,
+    estimates,
+    own,
+    other,
+    0,
+  )
+  totals.more_never_allows_less(
+    policy.parents,
+    policy.limits,
+    policy.homes,
+    estimates,
+    estimates,
+    other,
+    own,
+    0,
+  )
 }
-
-// What can be claimed, after every limit.
-pub fn Estimate.total(self) -> Cents { @coverage.categories[0].allowed }
-
-pub fn Estimate.over_limits(self) -> Cents { @coverage.category_losses[0] - @total() }

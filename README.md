@@ -6,72 +6,36 @@ limits of your policy. It applies your allowances for age, points out things tha
 both have listed, shows where a limit bites and what the insurer pays, and saves an itemized claim
 estimate.
 
-```
- Total loss 3,780.00   Over limits 400.00   Claim estimate 3,380.00
-
-                                             Limit      Loss    Over  Estimate
- ▾ Whole policy                                     3,780.00  400.00  3,380.00
-   ▾ Jewelry                 limit bites  2,000.00  2,400.00  400.00  2,000.00
-       Gold ring             limit bites  1,500.00  1,800.00  300.00  1,500.00
-       Earrings ×2                                    600.00            600.00
-   ▸ Household                                      1,380.00          1,380.00
-```
-
 ## Running it
+
+Build the program, and then start it in a terminal.
 
     stet build
     tmp/main            # keeps its files in the folder ./claim
     tmp/main our-claim  # or in a folder that you name
 
-Press `?` for all the keys. In a form, Tab goes to the next field and Enter finishes. To try it:
+In a form, Tab goes to the next field, Enter finishes and Esc cancels. Press `?` on the main screen for
+all the keys. These steps make a first claim, starting from an empty folder:
 
-1. Give your name, `Ann`. Press `n` to add `Bedroom`, and `n` again to add `Top drawer` inside it.
-2. Press `a` to add a `Gold ring` at `1800`.
-3. Press `w` to become `Bo`, and add a `Ring` at `1500`. It's marked as a possible duplicate. Press
-   `d` to compare them, and `2` and then `y` to remove Bo's.
-4. Press Tab for the policy view, and `n` to add `Jewelry` with a limit of `1000`.
-5. Select the ring, press `m` and choose Jewelry. The limit bites by 800.00.
+1. The program asks who is listing. Type `Ann`, and press Enter.
+2. Press `n` to add a place named `Bedroom`, and `n` again to add `Top drawer` inside it. Then press `a`
+   to add an item named `Gold ring`, with a price of `1800`.
+3. Press `w` to become `Bo`, and `a` to add a `Ring` at `1500`. It's marked as a possible duplicate.
+   Press `d` to compare the two, and `2` and then `y` to remove Bo's.
+4. Press Tab for the policy view, and `n` to add a category named `Jewelry`, with a limit of `1000`.
+5. To select the ring, press `/`, type `ring` and press Enter. To sort it, press `m`, type `Jewelry` and
+   press Enter. The limit bites by 800.00, and the screen shows this:
+
+   ```
+    Total loss 1,800.00   Over limits 800.00   Claim estimate 1,000.00
+
+                                                Limit      Loss    Over  Estimate
+    ▾ Whole policy                                     1,800.00  800.00  1,000.00
+      ▾ Jewelry                 limit bites  1,000.00  1,800.00  800.00  1,000.00
+          Gold ring                                    1,800.00          1,800.00
+   ```
+
 6. Press `s` to save `estimate.txt` for printing and `estimate.csv` for a spreadsheet, and `q` to quit.
-
-Esc by itself cancels. In a field, Alt-B and Alt-F move by a word, and Alt-Backspace and Alt-D delete
-one. Alt never closes or answers anything, or runs a command. A terminal sends Alt and a key as Esc and
-that key, so a key that comes within a twentieth of a second of Esc is taken as Alt. So is one that
-follows an Esc while the program is still busy.
-
-The list itself is saved in `inventory.json` after every change. If something else, such as a syncing
-service, changes that file while the program is open, its version is kept in a folder such as
-`claim/set-aside-1`. So is an earlier copy that you put back. Name that folder when you start the
-program, to see what's in it.
-
-If two of six chairs stood in another room, select the chairs, press `M`, and give the count and the
-place. The two become an item of their own, and a receipt stays with the other four. A move never
-changes a total. So if a cheap receipt means that this one would change Still held back, `M` refuses,
-and says what to do.
-
-If you chose "Keep both" by mistake, press `D` to go through the pairs that you kept, and `o` to reopen
-the one on the screen.
-
-You can add your own notes to `estimate.txt` or `estimate.csv`. Before `s` replaces a file that you've
-edited, it keeps it as `estimate-edited-1.txt` or `estimate-edited-1.csv`, or under the next free
-number, and names that copy on the screen.
-
-## Spotting duplicates
-
-Names are compared by their words, as NOTES.md says, and case, accents, invisible characters and ™ don't
-matter. It misses some things, so read through the list before you send it.
-
-- **Plurals.** It knows a final s, es after s, x, ch or sh, and ies for y. The only others that it knows
-  are men, women, children, people, feet, teeth, geese, mice, cacti, heroes, potatoes, tomatoes, knives,
-  wives, calves, elves, halves, leaves, loaves, scarves, shelves and wolves. All but mice count
-  at the end of a longer word too, as in snowmen. Any other can be missed, such as Oxen for Ox.
-- **A word written in two parts** is missed: Book shelf for Bookshelf, X-box for Xbox, or PS 5 for PS5.
-- **Slips.** One letter that's dropped, added, mistyped or swapped with the next is forgiven in a long
-  word, which has 6 to 30 letters, all from a to z. These can be missed:
-  - A slip in a shorter word. A final s or a plural's ending isn't counted, and a final ie counts as one
-    letter. So Hodie for Hoodie is missed, and so is Cnvas for Canvas.
-  - A slip that gives the word an ending like a plural's, or ie, as in Washes for Washer, or Kettie for
-    Kettle.
-  - A slip in the first letter, one that isn't a letter, two slips in a word, or one in a model number.
 
 ## How the estimate is worked out
 
@@ -119,6 +83,62 @@ Still held back.
 
 Once there's a deductible, a category that pays replacement or a receipt, `estimate.txt` has those
 figures and each receipt, and `estimate.csv` ends with the columns Replaced, Spent and Receipt note.
+
+## Moving some of an item
+
+If two of six chairs stood in another room, select the chairs, press `M`, and give the count and the
+place. The two become an item of their own, and a receipt stays with the other four. A move never
+changes a total. So if a cheap receipt means that this one would change Still held back, `M` refuses,
+and says what to do.
+
+## Spotting duplicates
+
+If you chose "Keep both" by mistake, press `D` to go through the pairs that you kept, and `o` to reopen
+the one on the screen.
+
+Names are compared by their words, as NOTES.md says, and case, accents, invisible characters and ™ don't
+matter. It misses some things, so read through the list before you send it.
+
+- **Plurals.** It knows a final s, es after s, x, ch or sh, and ies for y. The only others that it knows
+  are men, women, children, people, feet, teeth, geese, mice, cacti, heroes, potatoes, tomatoes, knives,
+  wives, calves, elves, halves, leaves, loaves, scarves, shelves and wolves. All but mice count
+  at the end of a longer word too, as in snowmen. Any other can be missed, such as Oxen for Ox.
+- **A word written in two parts** is missed: Book shelf for Bookshelf, X-box for Xbox, or PS 5 for PS5.
+- **Slips.** One letter that's dropped, added, mistyped or swapped with the next is forgiven in a long
+  word, which has 6 to 30 letters, all from a to z. These can be missed:
+  - A slip in a shorter word. A final s or a plural's ending isn't counted, and a final ie counts as one
+    letter. So Hodie for Hoodie is missed, and so is Cnvas for Canvas.
+  - A slip that gives the word an ending like a plural's, or ie, as in Washes for Washer, or Kettie for
+    Kettle.
+  - A slip in the first letter, one that isn't a letter, two slips in a word, or one in a model number.
+
+## Your files
+
+The list itself is saved in `inventory.json` after every change. If something else, such as a syncing
+service, changes that file while the program is open, its version is kept in a folder such as
+`claim/set-aside-1`. So is an earlier copy that you put back. Name that folder when you start the
+program, to see what's in it.
+
+You can add your own notes to `estimate.txt` or `estimate.csv`. Before `s` replaces a file that you've
+edited, it keeps it as `estimate-edited-1.txt` or `estimate-edited-1.csv`, or under the next free
+number, and names that copy on the screen.
+
+## Esc and Alt
+
+Esc by itself cancels. In a field, Alt-B and Alt-F move by a word, and Alt-Backspace and Alt-D delete
+one. Alt never closes or answers anything, or runs a command. A terminal sends Alt and a key as Esc and
+that key, so a key that comes within a twentieth of a second of Esc is taken as Alt. So is one that
+follows an Esc while the program is still busy.
+
+## Limits of the program
+
+- Lists can't be merged, so relatives take turns with one list.
+- `s` writes the estimate of the list on the screen, and doesn't say if `inventory.json` has been
+  replaced since it was read.
+- A note added to `estimate.txt` makes the program call the estimate out of date as it ends.
+- Look-alikes are settled one pair at a time.
+- A set-aside list or an edited estimate's copy doesn't keep its original's private permissions.
+- If `inventory.json` is a link to another file in its folder, it opens but can't be saved.
 
 ## What's proved
 

@@ -7,6 +7,14 @@ import settings
 import tasks
 import extra/tui
 
+// The table as README.md shows it.
+const picture: List<Text> = [
+  "                                             Limit      Loss    Over  Estimate",
+  " ▾ Whole policy                                     1,800.00  800.00  1,000.00",
+  "   ▾ Jewelry                 limit bites  1,000.00  1,800.00  800.00  1,000.00",
+  "       Gold ring                                    1,800.00          1,800.00",
+]
+
 // Plays the program's output on `screen`, which is a terminal emulator, until that shows `text`.
 fn wait_for(terminal: net.Conn, edit screen: tui.Pane, text: Str) {
   while not screen.frame(0).text().contains(text) {
@@ -33,12 +41,15 @@ fn main() {
     ("Ann\rnBedroom\rnTop drawer\raGold ring\t1800\r", "Total loss 1,800.00"),
     ("wBo\raRing\t1500\r", "1 possible duplicate"),
     ("d2y", "Removed Ring."),
-    ("\tnJewelry\t1000\r/ring\rmjew\r", "Over limits 800.00   Claim estimate 1,000.00"),
-    ("s", "Saved estimate.txt"),
+    ("\tnJewelry\t1000\r/ring\rmJewelry\r", "Over limits 800.00   Claim estimate 1,000.00"),
   ] {
     terminal.add(keys.bytes)
     wait_for(terminal, edit screen, expected)
   }
+
+  for line in picture { wait_for(terminal, edit screen, line) }
+  terminal.add("s".bytes)
+  wait_for(terminal, edit screen, "Saved estimate.txt")
 
   terminal.add("q".bytes)
 

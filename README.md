@@ -142,12 +142,17 @@ follows an Esc while the program is still busy.
 
 ## What's proved
 
-The figures:
+`stet prove` proves what's in this section for every input. The proofs say nothing about a call that
+panics, as a bug could make one do. They stop at the calls that read a key and that read or write a
+file, and don't cover which file is named. The jobs around them that are only tested are in the next
+section, under the same headings.
+
+### The figures
 
 - Each item is in the list once, in one place and one category, and both outlines add up to the same
   total loss, which is the sum of the items' losses.
-- An item's loss is worked out exactly as step 2 says. Age never makes it worth less than nothing or
-  more than new.
+- An item's loss is worked out exactly as step 2 of "How the estimate is worked out" says. Age never
+  makes it worth less than nothing or more than new.
 - Each article is held to the lowest limit per item of its own category and of all those around it,
   and nothing else comes off an item's loss.
 - Each category's limit is applied to what its inner limits let through, and no category is allowed
@@ -156,100 +161,120 @@ The figures:
   item's estimate, no category's figures and nothing about what's paid.
 - Editing an item, or giving it a place or a category, leaves the other items, their losses and
   their estimates as they were.
-- The figures, the possible duplicates and the rows that the screen is drawn from are always those of
-  the current list, even after an undo. Drawing them is only tested.
+- The figures, the possible duplicates and the rows that the program keeps for drawing the screen are
+  always worked out from the current list, even after an undo.
 
-Moving some of an item:
-
-- No article is gained or lost: the two counts add up to the old one. The new item has the same
-  details and category, and the receipt stays with the old one. No other item changes.
-- The total loss, what each category allows, Payable now and Due on receipts stay as they were, to the
-  cent. Still held back is checked on every such move, which is refused if that figure would change.
-  This covers only the figures at the time of the move. From then on each part has its own receipt, so
-  buying the same things at the same prices can bring more or less than it would have without the move.
-- The two items are a kept pair, and each "Keep both" of the old one holds for the new one.
-- It's one change, and what undo puts back is the very list from before it.
-- It's only tested that `M` moves the count that you typed to the place that you chose, and that it
-  refuses no move that it should allow.
-
-What's paid:
+### What's paid
 
 - The three figures are worked out exactly as "What the insurer pays" says, from each item's own
-  receipt and its own category's terms, and none is below 0.00. Which label each gets, on the screen
-  and on the page, is only tested.
+  receipt and its own category's terms, and none is below 0.00.
 - Entering, updating or taking off a receipt changes no loss, no estimate and not Payable now. With a
-  receipt for an item, you're never paid less than with none for it. An update can bring less than the
-  receipt did before, as NOTES.md explains.
+  receipt for an item, you're never paid less than with none for it.
 - With the receipts, or with everything replaced, no item counts as more than its limit per item times
   its quantity, and no category is allowed more than its limit. The three figures never come to more
   than would be payable now if everything had been new.
 - No receipt is for more articles than its item has. Editing or moving an item leaves its receipt as
   it was.
-- What replacing one item would bring is from 0.00 to Still held back. The amount itself is only tested.
+- What replacing one item would bring is from 0.00 to Still held back.
 
-Removing:
+### Moving some of an item
+
+- No article is gained or lost: the two counts add up to the old one. The new item has the same
+  details and category, and the receipt stays with the old one. No other item changes.
+- The total loss, what each category allows, Payable now and Due on receipts stay as they were, to the
+  cent. This covers only the figures at the time of the move. From then on each part has its own receipt,
+  so buying the same things at the same prices can bring more or less than it would have without the move.
+- The two items are a kept pair, and each "Keep both" of the old one holds for the new one.
+- The move is one change, and what undo puts back is the very list from before it.
+
+### Removing, duplicates and undo
 
 - An item leaves the list only when `y` is pressed at a question about that very item. That covers
-  undo and redo too. The question's wording is only tested.
+  undo and redo too.
 - In the review of duplicates, `1` or `2` asks about no item but the one that was drawn with that
-  number. That `x` asks about the selected row is only tested.
-- The pairs that `D` goes through are just those that were kept and whose items are both listed.
-  Reopening one takes the answer back, and changes no item and no figure. That `o` reopens the pair
-  on the screen, and no other, is only tested.
+  number.
+- The program's list of kept pairs has just those that were kept and whose items are both listed.
+  Reopening a pair takes the answer back, and changes no item and no figure.
+- A form or a move that changes nothing in the list doesn't alter what you can undo or redo.
 
-Undo:
-
-- A form or a move that changes nothing in the list doesn't alter what you can undo or redo. That an
-  untouched form changes nothing is only tested.
-
-Saving:
+### Saving
 
 - Any change to the list marks it as not saved, and the mark comes off only once that very list has
-  been written. A save is tried straight after the key that made the change. Showing a failed save,
-  and trying it again, are only tested.
-- When you quit, the list has been saved, or else it's printed. If you changed it, that's so even if
-  its file has since been replaced or removed. Telling that you changed it is only tested.
+  been written. A save is tried straight after the key that made the change.
+- When you quit, the list has been saved, or else it's printed. If the program can tell that you changed
+  it, that's so even if its file has since been replaced or removed.
 - The list is never saved unless it was first read without error, or there wasn't one yet, and you
   carry on from the very list that was read.
-- Before each save, what's in the file is copied elsewhere, unless it's recognized as the list that was
-  last saved. A version that lands in the instant before the file is replaced can be missed. Comparing
-  the two lists, telling whether a failed save reached the file, and that the copy is named and replaces
-  no other, are only tested.
+- Before each save, what's found in the file is copied elsewhere, unless the program takes it for the
+  list that was last saved.
 - Both files of the estimate are made from the current list, with its own figures and possible
-  duplicates. What goes on each of their lines is only tested.
-- Before `s` replaces a file of the estimate, it copies it, unless it recognizes the file as one that it
-  wrote. An edit that lands in the instant before the file is replaced can be missed. Recognizing the
-  file, naming the copy, and that the copy replaces no other, are only tested.
+  duplicates.
+- Before `s` replaces a file of the estimate, it copies what it finds there, unless it takes that for
+  what it last wrote.
 
-The proofs say nothing about a call that panics, as a bug could make one do. They stop at the calls
-that read a key and that read or write a file, and don't cover which file is named. That a saved list
-reads back with all that was entered is only tested.
+Neither copy is sure to have a change that lands in the instant before the file is replaced.
 
 ## What's only tested
 
-- On drawn lists, a slow model checks the subtotal of each room and category, the amounts in each row
-  of both views and in the working below them, and the amounts that are worked out for `estimate.txt`
-  and `estimate.csv`. The tests also check that each item appears there once.
-- The model also checks the three figures, each receipt's working, and what replacing an item would
-  bring. A list from before receipts is tested to give the very same page and spreadsheet.
+`stet test --scripts` runs the tests. Many of them try lists, names or keys that are drawn at random.
+Some compare the program with a slow model, which is a second and plainer working of the same rules.
+
+### The figures
+
+- Drawing the screen is only tested, and so is what goes on each line of `estimate.txt` and
+  `estimate.csv`. The model checks the subtotal of each room and category, the amounts in each row of
+  both views and in the working below them, and the amounts in both files. The tests also check that
+  each item appears there once.
+- From 60 columns up, each row is tested to keep the start of its name and its whole working. On drawn
+  widths, the tests also check that no amount in the table is cut short, and that each list to choose
+  from and each review of duplicates shows as much of the end of a path as fits.
+- Reading what's typed is only tested, and so is moving or removing a heading with its contents.
+
+### What's paid
+
+- Which label each of the three figures gets, on the screen and on the page, is only tested. So are
+  each receipt's working, and the amount that replacing one item would bring. The model checks them all.
+- A list from before receipts is tested to give the very same page and spreadsheet.
+
+### Moving some of an item
+
+- It's only tested that `M` moves the count that you typed to the place that you chose, and that it
+  refuses no move that it should allow.
+
+### Removing, duplicates and undo
+
+- The wording of each question is only tested, and so is that `x` asks about the selected row.
+- Spotting duplicates is only tested. So is that `D` goes through the kept pairs, and that `o` reopens
+  the pair on the screen and no other.
+- It's only tested that an untouched form changes nothing. So is what undo and redo put back, apart
+  from the undo of a move.
+- Two tests type keys at random, up to 500 on each draw and 5,000 in one fixed sitting. They check that
+  no item goes without a yes, that the views agree, and that the list can be read back.
+
+### Saving
+
+- It's only tested that a saved list reads back with all that was entered.
+- Showing a failed save and trying it again are only tested. So are telling whether a failed save
+  reached the file, and telling whether you changed the list.
+- Recognizing the list that was last saved, or an estimate that the program wrote, is only tested. So is
+  that each copy is named to you and replaces no other.
+- The warning that an estimate is out of date is only tested, and so is saving through a full disk or a
+  power cut.
 - The whole program is run on drawn commands, to check that `inventory.json` holds the current list
   after each one, and that `s` writes the estimate of that list. It's also run while something else
   replaces or removes that file or puts an earlier list back, to check that no version is lost, and
   while the estimate's files are edited, removed or refused by the disk, to check that each edit is
   copied once and nothing else is.
-- On drawn lists and window widths, the tests check that from 60 columns up each row keeps the start
-  of its name and its whole working, and that at any width no amount in the table is cut short.
-- On drawn names and window widths, the tests check that each list to choose from, and each review of
-  duplicates, shows as much of the end of a path as fits.
-- Two tests type keys at random, up to 500 on each draw and 5,000 in one fixed sitting. They check that
-  no item goes without a yes, that the views agree, and that the list can be read back.
-- Each ASCII key, the arrows and the editing keys are sent with Alt to the whole program, on the main
-  screen and in each kind of dialog, to check that none closes it, answers it or runs a command.
-- Reading what's typed, spotting duplicates, moving and removing headings with their contents, what
-  undo and redo put back after other changes, the warning that an estimate is out of date, and saving
-  through a full disk or a power cut are tested too, and so is a list of 10,000 items.
+
+### The whole program
+
+- Each ASCII key, the arrows and the editing keys are sent with Alt, on the main screen and in each kind
+  of dialog, to check that none closes it, answers it or runs a command.
+- The built program is run on the steps under "Running it", and on a list of 10,000 items.
 
 ## What's checked at run time
 
-A list that's read from a file is refused if an item is in it twice, has no place or category, or has
-a receipt for more articles than it has.
+- Still held back is checked on every move of some of an item, and the move is refused if that figure
+  would change.
+- A list that's read from a file is refused if an item is in it twice, has no place or category, or has
+  a receipt for more articles than it has.

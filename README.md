@@ -43,9 +43,8 @@ all the keys. These steps make a first claim, starting from an empty folder:
 2. Its **loss** is that, less a percentage for each year of its age, counted by the month and up to a
    maximum. Each of those two percentages comes from the nearest category around it that gives one,
    and an item can have a yearly percentage of its own. The loss is rounded once, to the nearest
-   cent, and half a cent goes to you. Articles that `M` has split off are rounded together with the
-   ones before them: their loss is that of all those articles, less that of the earlier ones. So it
-   can be a cent from the nearest, and the parts always add up to the whole.
+   cent, and half a cent goes to you. Articles that `M` has split off are rounded as "Moving some of an
+   item" says.
 3. Its **estimate** is the loss, with each article held to the lowest limit per item of the categories
    around it.
 4. Each category adds up its own items and what its inner categories allow, and holds that to its
@@ -62,8 +61,9 @@ spent in all, how many you've replaced, and a note. Blank the whole form to take
 
 1. Where replacement is paid, the replaced articles count at what you spent, but at no more than their
    cost new, and no less than the loss of an item of that many. **Articles on one receipt are taken to
-   have cost the same each,** so a cheap one and a dear one average out. The other articles keep the
-   rest of the item's loss. In any other category, a receipt is kept but adds nothing.
+   have cost the same each,** so a cheap one and a dear one average out, and an updated receipt can
+   bring less than it did before. The other articles keep the rest of the item's loss. In any other
+   category, a receipt is kept but adds nothing.
 2. Each of those two parts is held to the limit per item on its own, and then the categories' limits
    apply as above.
 3. The deductible comes off once, and what the limits cut off counts toward it. So the payment is the
@@ -87,22 +87,37 @@ figures and each receipt, and `estimate.csv` ends with the columns Replaced, Spe
 ## Moving some of an item
 
 If two of six chairs stood in another room, select the chairs, press `M`, and give the count and the
-place. The two become an item of their own, and a receipt stays with the other four. A move never
-changes a total. So if a cheap receipt means that this one would change Still held back, `M` refuses,
-and says what to do.
+place. The two become an item of their own, and a receipt stays with the other four.
+
+A move never changes a total. Articles that move no longer average out with a receipt for less than the
+price new, so if that would change Still held back, `M` refuses, and says what to do. After a move, each
+part has its own receipt, so buying the same things at the same prices can bring more or less than it
+would have without the move.
+
+Articles that are split off are rounded together with the ones before them: their loss is that of all
+those articles, less that of the earlier ones. So the parts add up to the whole to the cent, whatever
+the allowances are later changed to, and a part can be a cent from what it would be if it were typed in
+afresh. Editing an item's price, age, count or own allowance rounds it on its own again.
 
 ## Spotting duplicates
 
-If you chose "Keep both" by mistake, press `D` to go through the pairs that you kept, and `o` to reopen
-the one on the screen.
+Two items that may be one thing are marked, and both count until you remove one. Press `d` to go through
+those pairs, and either remove an item or choose "Keep both". If you chose that by mistake, press `D` to
+go through the pairs that you kept, and `o` to reopen the one on the screen.
 
-Names are compared by their words, as NOTES.md says, and case, accents, invisible characters and ™ don't
-matter. It misses some things, so read through the list before you send it.
+Two items are marked if they share two thirds of the words in the shorter name, in whatever rooms. If
+one named person listed both, they need to share every word, and the place. A few English synonyms, such
+as sofa and couch, count as one word. Case, invisible characters, ™ and ℠ don't matter, and nor do
+accents on Latin, Greek or Cyrillic letters, or the strokes of ø, ł and đ. A name is saved as you
+entered it.
 
-- **Plurals.** It knows a final s, es after s, x, ch or sh, and ies for y. The only others that it knows
-  are men, women, children, people, feet, teeth, geese, mice, cacti, heroes, potatoes, tomatoes, knives,
-  wives, calves, elves, halves, leaves, loaves, scarves, shelves and wolves. All but mice count
-  at the end of a longer word too, as in snowmen. Any other can be missed, such as Oxen for Ox.
+The program misses some things, so read through the list before you send it.
+
+- **Plurals.** In a word of three letters or more, it knows a final s, es after s, x, ch or sh, and ies
+  for y. The only others that it knows are men, women, children, people, feet, teeth, geese, mice,
+  cacti, heroes, potatoes, tomatoes, knives, wives, calves, elves, halves, leaves, loaves, scarves,
+  shelves and wolves. All but mice count at the end of a longer word too, as in snowmen. Any other can
+  be missed, such as Oxen for Ox.
 - **A word written in two parts** is missed: Book shelf for Bookshelf, X-box for Xbox, or PS 5 for PS5.
 - **Slips.** One letter that's dropped, added, mistyped or swapped with the next is forgiven in a long
   word, which has 6 to 30 letters, all from a to z. These can be missed:
@@ -114,14 +129,26 @@ matter. It misses some things, so read through the list before you send it.
 
 ## Your files
 
-The list itself is saved in `inventory.json` after every change. If something else, such as a syncing
-service, changes that file while the program is open, its version is kept in a folder such as
-`claim/set-aside-1`. So is an earlier copy that you put back. Name that folder when you start the
-program, to see what's in it.
+The list itself is saved in `inventory.json` after every change.
+
+Something else, such as a syncing service, may change that file while the program is open, or you may
+put an earlier copy back. The list on the screen wins, even if the other is newer, but the next save
+first copies the other to a folder such as `claim/set-aside-1`. It takes the next free number, unless
+one of those folders already has that very version. Only the list that the program last saved, or else
+the one that it opened, needs no copy, however that's laid out. The program names the folder on the
+screen until it ends, and again as it ends. To see what's in that folder, name it when you start the
+program. If the file changes again during a save, that save fails and is tried again.
 
 You can add your own notes to `estimate.txt` or `estimate.csv`. Before `s` replaces a file that you've
-edited, it keeps it as `estimate-edited-1.txt` or `estimate-edited-1.csv`, or under the next free
-number, and names that copy on the screen.
+edited, it keeps it as `estimate-edited-1.txt` or `estimate-edited-1.csv`, or under that file's next
+free number, and names the copy on the screen. It never replaces or removes a copy. A file counts as
+edited unless it's just what the program last wrote there. The program tells by a checksum in a hidden
+file beside it, and keeps a copy if that's missing or can't be read. If one of the two files can't be
+read, copied or written, or changes while `s` is at work, it stays as it is and `s` says so. The other
+is still saved.
+
+With the list and the estimate alike, a change in the instant before the new file takes the old one's
+place goes unnoticed.
 
 ## Esc and Alt
 
@@ -151,8 +178,9 @@ section, under the same headings.
 
 - Each item is in the list once, in one place and one category, and both outlines add up to the same
   total loss, which is the sum of the items' losses.
-- An item's loss is worked out exactly as step 2 of "How the estimate is worked out" says. Age never
-  makes it worth less than nothing or more than new.
+- An item's loss is worked out exactly as step 2 of "How the estimate is worked out" says, with the
+  rounding of articles that were split off. Age never makes it worth less than nothing or more than
+  new.
 - Each article is held to the lowest limit per item of its own category and of all those around it,
   and nothing else comes off an item's loss.
 - Each category's limit is applied to what its inner limits let through, and no category is allowed
@@ -182,8 +210,7 @@ section, under the same headings.
 - No article is gained or lost: the two counts add up to the old one. The new item has the same
   details and category, and the receipt stays with the old one. No other item changes.
 - The total loss, what each category allows, Payable now and Due on receipts stay as they were, to the
-  cent. This covers only the figures at the time of the move. From then on each part has its own receipt,
-  so buying the same things at the same prices can bring more or less than it would have without the move.
+  cent. This covers only the figures at the time of the move.
 - The two items are a kept pair, and each "Keep both" of the old one holds for the new one.
 - The move is one change, and what undo puts back is the very list from before it.
 
